@@ -1,0 +1,15 @@
+# Notes
+
+## Open questions about the spec
+- **Which file format?** The spec names none, so a file is raw values with no header, and the command line describes it. Chunks follow one another, and a chunk at an edge is stored at its real size, with no padding. Zarr, HDF5 and NetCDF containers aren't read.
+- **When does "a single pass reading each chunk once" fit?** A pass that reads and writes whole chunks, in any order, has to hold a box that's as long on each axis as the longer of the old and new chunks. So one pass is used whenever that box fits the budget, even if more passes would make larger requests. That covers every way of scheduling such a pass.
+- **May a chunk be read or written in parts?** Taken as yes, provided that no byte is read or written twice in a pass. So a chunk may be larger than the budget, and one pass is also used below the size above, if it's the cheapest plan.
+- **What does the budget cover?** The buffers that hold the array's values. The program itself takes a few megabytes more, and the system's file cache isn't counted.
+
+## Rules that must always hold
+1. Every value keeps its coordinates, including in partial chunks at the edges.
+2. The bytes read and written are exactly those in the preview.
+3. No intermediate file is used when a single pass reading each chunk once fits the budget.
+4. My array's values never take more memory than my budget.
+5. The new file appears whole or not at all, and no file of mine is changed or replaced.
+6. A preview touches no file.
