@@ -1,0 +1,76 @@
+// How a file stores an array. The file is a series of chunks with no header and no padding, so a
+// chunk at an edge is smaller than the others. One order of the axes, from the slowest to the
+// fastest, applies both to the chunks and to the values inside each. Offsets here count values.
+import ./shapes { Extent, Region, Shape, volume }
+
+pub data Layout { array: Shape, order: List<Size>, chunk: Shape }
+
+// The real length, along one axis, of the chunks that hold this coordinate.
+fn Layout.chunk_extent(self, axis: Size, at: Size) -> Extent {
+  min(@chunk[axis], @array[axis] - at / @chunk[axis] * @chunk[axis])
+}
+
+// Returns the position in the file of the value whose coordinates `point` gives for each axis.
+inline fn Layout.offset_of(self, point: fn(Size) -> Size) -> Size {
+  var before_chunk = 0, in_chunk = 0, chunk_section = 1
+  for axis in @order {
+    at = point(axis)
+    extent = @chunk_extent(axis, at)
+    before_chunk = before_chunk * @array[axis] + (at - at % @chunk[axis]) * chunk_section
+    in_chunk = in_chunk * extent + at % @chunk[axis]
+    chunk_section *= extent
+  }
+
+  before_chunk + in_chunk
+}
+
+// The position in the file of the region's first value.
+pub fn Layout.offset(self, region: Region) -> Size { @offset_of(axis => region.start[axis]) }
+
+// Whether the region's values are side by side in the file. Offsets rise along every axis, so the
+// others all lie between its first corner and its last.
+fn Layout.is_run(self, region: Region) -> Bool {
+  @offset_of(axis => region.end(axis) - 1) - @offset(region) + 1 == volume(region.shape)
+}
+
+// Cuts a region into runs, and visits them in the file's order. A run is a box of at most `limit`
+// values that are side by side in the file, so that one request can read or write it.
+pub fn Layout.each_run<E>(self, region: Region, limit: Extent, visit: fn(Region) fails E) fails E {
+  values = volume(region.shape)
+  if values <= limit and @is_run(region) {
+    visit(region)
+    return
+  }
+
+  (axis, unit) = @slowest_step(region)
+  longest = limit / (values / region.shape[axis])
+  end = region.end(axis)
+  var part = copy region, at = region.start[axis]
+  while at < end {
+    // Take all that fits if that's a run, or else its whole units, or else cut one unit further.
+    furthest = min(at + longest, end)
+    for stop in [furthest, furthest / unit * unit, min((at / unit + 1) * unit, end)] {
+      if stop <= at { continue }
+      part.set_range(axis, at, stop)
+      if @is_run(part) { break }
+    }
+
+    @each_run(part, limit, visit)
+    at = part.end(axis)
+  }
+}
+
+// Returns the axis along which the region's offsets change most slowly, and the length of a step
+// along it. That's a chunk, or one value if the region is inside a single chunk.
+fn Layout.slowest_step(self, region: Region) -> (Size, Extent) {
+  for axis in @order {
+    unit = @chunk[axis]
+    if region.start[axis] / unit != (region.end(axis) - 1) / unit { return (axis, unit) }
+  }
+
+  for axis in @order {
+    if region.shape[axis] > 1 { return (axis, 1) }
+  }
+
+  panic("a single value is always a run")
+}

@@ -1,0 +1,50 @@
+// A slow and obvious model of the file format, and random arrays to try it on. It's written from
+// the format's description, and calls none of the program's code.
+import sim
+import ./layouts { Layout }
+import ./shapes { Extent, Region, Shape }
+
+// The coordinates of every value in the region.
+pub fn points(region: Region) -> List<List<Int>> {
+  var all: List<List<Int>> = [[]]
+  for axis, start in region.start {
+    all = all.flat_map(point => List.filled_by(region.shape[axis], i => point + [start + i]))
+  }
+
+  all
+}
+
+// The coordinates of every value as the file has them: by chunk, and then by place in the chunk.
+pub fn file_order(layout: Layout) -> List<List<Int>> {
+  whole = Region { start: layout.array.map(_ => 0), shape: layout.array }
+  points(whole).sorted_by(point => {
+    layout.order.map(axis => point[axis] / layout.chunk[axis])
+      + layout.order.map(axis => point[axis])
+  })
+}
+
+// Up to four axes, and a few hundred values.
+pub fn any_array() -> Shape {
+  rank = 1 + Sim.below(4)
+  List.filled_by(rank, _ => 1 + Sim.below([60, 24, 9, 5][rank - 1]))
+}
+
+// Each extent is often 1 or the whole axis, as in real files.
+pub fn any_shape_in(array: [Extent]) -> Shape {
+  array.map(extent => match Sim.below(4) {
+    0 => 1
+    1 => extent
+    else => 1 + Sim.below(extent)
+  })
+}
+
+pub fn any_layout(array: [Extent]) -> Layout {
+  var order = List<Size>()
+  for axis in 0..array.size { order.insert(Sim.below(axis + 1), axis) }
+  Layout { array: copy array, order, chunk: any_shape_in(array) }
+}
+
+pub fn any_region(array: [Extent]) -> Region {
+  shape = any_shape_in(array)
+  Region { start: List.filled_by(array.size, i => Sim.below(array[i] - shape[i] + 1)), shape }
+}
