@@ -74,3 +74,46 @@ fn Layout.slowest_step(self, region: Region) -> (Size, Extent) {
 
   panic("a single value is always a run")
 }
+
+// Cuts a region into patches, and visits each. Along each axis, a patch either lies inside one
+// chunk or is made of full chunks, so its offsets change by the fixed steps that `steps` gives.
+pub fn Layout.each_patch(self, region: Region, visit: fn(Region)) {
+  for axis, unit in @chunk {
+    start = region.start[axis]
+    end = region.end(axis)
+    cut = if start % unit > 0 { start.round_up(unit) } else { end / unit * unit }
+    if start < cut < end {
+      var part = copy region
+      part.set_range(axis, start, cut)
+      @each_patch(part, visit)
+      part.set_range(axis, cut, end)
+      @each_patch(part, visit)
+      return
+    }
+  }
+
+  visit(region)
+}
+
+// How far the offset moves along one axis, from one value or one chunk to the next.
+pub data Step { value: Size, chunk: Size }
+
+// The steps along each axis of a patch.
+pub fn Layout.steps(self, patch: Region) -> List<Step> {
+  var steps = List.filled(@order.size, Step { value: 0, chunk: 0 })
+  var in_chunk = volume(List.filled_by(@order.size, axis => @chunk_extent(axis, patch.start[axis])))
+  var in_array = volume(@array), chunk_section = 1
+  for axis in @order {
+    extent = @chunk_extent(axis, patch.start[axis])
+    in_chunk /= extent
+    in_array /= @array[axis]
+    chunk_section *= extent
+    steps[axis] = Step { value: in_chunk, chunk: chunk_section * in_array }
+  }
+
+  steps
+}
+
+// The axes in the order in which the file varies them, from the slowest. That isn't always `order`:
+// an axis on which chunks are one value thick varies more slowly than those inside a chunk.
+pub fn Layout.stored_order(self) -> List<Size> { @order.sorted_by(axis => @chunk[axis] > 1) }

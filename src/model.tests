@@ -48,3 +48,18 @@ pub fn any_region(array: [Extent]) -> Region {
   shape = any_shape_in(array)
   Region { start: List.filled_by(array.size, i => Sim.below(array[i] - shape[i] + 1)), shape }
 }
+
+// The bytes of a file in which each value is a hash of its coordinates.
+pub fn file_bytes(layout: Layout, value_size: Int) -> List<u8> {
+  var bytes = List<u8>()
+  for point in file_order(layout) {
+    var hash = u64(1)
+    for at in point { hash = (hash +% u64(at)) *% 0x9e37_79b9_7f4a_7c15 }
+    for _ in 0..value_size {
+      hash = (hash ^ (hash >> 29)) *% 0xbf58_476d_1ce4_e5b9
+      bytes.push(u8(hash >> 56))
+    }
+  }
+
+  bytes
+}
