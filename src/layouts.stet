@@ -117,3 +117,10 @@ pub fn Layout.steps(self, patch: Region) -> List<Step> {
 // The axes in the order in which the file varies them, from the slowest. That isn't always `order`:
 // an axis on which chunks are one value thick varies more slowly than those inside a chunk.
 pub fn Layout.stored_order(self) -> List<Size> { @order.sorted_by(axis => @chunk[axis] > 1) }
+
+// Chunks that are slices of a plain unchunked file don't change its bytes, so this drops them.
+pub fn Layout.simplest(self) -> Layout {
+  thick = @order.find_where(axis => @chunk[axis] > 1) else @order.size - 1
+  is_plain = @order[thick + 1..].all(axis => @chunk[axis] == @array[axis])
+  Layout { ..self, chunk: if is_plain { @array } else { @chunk } }
+}

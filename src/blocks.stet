@@ -1,0 +1,122 @@
+// Chooses the shape of a pass's blocks, so that it takes few requests to read and write them.
+import ./layouts { Layout }
+import ./shapes { Extent, Shape, volume }
+
+// The most values that a block and a request may have.
+pub data Room { window: Extent, buffer: Extent }
+
+// Estimates how many requests it takes to read or write the whole array in blocks of this shape.
+// It takes no longer for a large array. Give it a layout's `simplest` form.
+pub fn requests(layout: Layout, block: [Extent], room: Room) -> Size {
+  // Going outward from the fastest axis, these count the runs in chunks that a block's side cuts,
+  // the chunks that none has cut, and the runs that those make.
+  var cut_runs = 0, whole_chunks = 1, whole_runs = 1, is_divided = false
+  for axis in reverse layout.order {
+    length = layout.array[axis]
+    chunk = layout.chunk[axis]
+    chunks = length.ceil_div(chunk)
+    blocks = length.ceil_div(block[axis])
+    cuts = blocks - 1 - (length - 1) / common_multiple(chunk, block[axis], length)
+    cut_chunks = if block[axis] >= chunk { cuts } else { min(cuts, chunks) }
+    whole = chunks - cut_chunks
+
+    cut_runs = cut_runs * length + (cuts + cut_chunks) * whole_chunks
+    whole_chunks *= whole
+    whole_runs *= if is_divided { whole } else { min(blocks, whole) }
+    is_divided = is_divided or blocks > 1
+  }
+
+  values = volume(layout.array)
+  max(min(cut_runs + whole_runs, values), values.ceil_div(room.buffer))
+}
+
+// The least common multiple, or the axis's length if that's less.
+fn common_multiple(a: Extent, b: Extent, length: Extent) -> Extent {
+  factor = a / a.gcd(b)
+  if factor > length / b { length } else { factor * b }
+}
+
+// Returns the block that takes the fewest requests, and the smallest of those, since memory that
+// doesn't make requests larger only makes the copy slower. `start` is a block to improve on.
+pub fn best(from: Layout, to: Layout, room: Room, start: [Extent]) -> Shape {
+  source = from.simplest()
+  target = to.simplest()
+  var chosen = copy start, limit = min(room.window, volume(from.array))
+  var score = (requests(source, start, room) + requests(target, start, room), volume(start))
+  loop {
+    var is_competitive = false
+    for block in candidates(source, target, limit) {
+      next = (requests(source, block, room) + requests(target, block, room), volume(block))
+      is_competitive = is_competitive or next.0 <= score.0
+      if next < score { (chosen, score) = (block, next) }
+    }
+
+    if limit == 1 or not is_competitive { return chosen }
+    limit /= 2
+  }
+}
+
+// Blocks of at most `limit` values, ranging from those that are one run in the first layout to
+// those that are one run in the second. Each is a run in one, widened along the other.
+pub fn candidates(a: Layout, b: Layout, limit: Extent) -> List<Shape> {
+  var found = Set<Shape>()
+  ones: Shape = List.filled(a.array.size, 1)
+  for (first, second) in [(a, b), (b, a)] {
+    for rounding in Rounding.all {
+      for halvings in 0..u64(limit).bit_width() {
+        run = grown(ones, first, ones, limit >> halvings, rounding)
+        found.add(grown(run, second, ones, limit, rounding))
+
+        // This one doesn't cut the chunks that the run has whole.
+        units: Shape = List.filled_by(run.size, i => {
+          if run[i] % first.chunk[i] == 0 { first.chunk[i] } else { 1 }
+        })
+
+        found.add(grown(run, second, units, limit, rounding))
+      }
+    }
+  }
+
+  found.keys()
+}
+
+// How many units a block takes when it can't have a whole axis. Powers of two leave some memory
+// unused, but they divide one another, so one pass's blocks don't cut those of the next.
+type Rounding = all_that_fit | power_of_two
+
+// Widens a block in the order in which the layout stores values: first to whole chunks, and then
+// to whole axes. Its extents stay multiples of `units`.
+fn grown(
+  start: [Extent],
+  layout: Layout,
+  units: [Extent],
+  limit: Extent,
+  rounding: Rounding,
+) -> Shape {
+  var block = copy start
+  for is_inside_chunk in [true, false] {
+    for axis in reverse layout.order {
+      length = layout.array[axis]
+      aligned = common_multiple(units[axis], layout.chunk[axis], length)
+      wanted = if is_inside_chunk { min(block[axis].round_up(aligned), length) } else { length }
+      fitting = limit / (volume(block) / block[axis])
+      if wanted <= fitting {
+        block[axis] = wanted
+      } else {
+        unit = if is_inside_chunk { units[axis] } else { aligned }
+        block[axis] = max(block[axis], rounded_down(fitting, unit, rounding))
+        return block
+      }
+    }
+  }
+
+  block
+}
+
+fn rounded_down(extent: Size, unit: Extent, rounding: Rounding) -> Size {
+  count = extent / unit
+  match rounding {
+    :all_that_fit => count * unit
+    :power_of_two => (1 << u64(count).bit_width()) / 2 * unit
+  }
+}

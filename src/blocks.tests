@@ -1,0 +1,71 @@
+import sim
+import ./model
+import ./shapes { each_block }
+
+fn counted_requests(layout: Layout, block: [Extent], room: Room) -> Int {
+  var count = 0
+  each_block(layout.array, block, layout.order, region => {
+    layout.each_run(region, room.buffer, _ => { count += 1 })
+  })
+
+  count
+}
+
+fn best_of(from: Layout, to: Layout, room: Room) -> Shape {
+  best(from, to, room, List.filled(from.array.size, 1))
+}
+
+test "a layout's simplest form has the same bytes" (_seed: u32) {
+  layout = model.any_layout(model.any_array())
+  expect model.file_order(layout.simplest()) == model.file_order(layout)
+}
+
+test "the estimate is within a small factor of the real number of requests" (_seed: u32) {
+  layout = model.any_layout(model.any_array())
+  block = model.any_shape_in(layout.array)
+  room = Room { window: volume(block), buffer: 1 + Sim.below(volume(block)) }
+  estimate = requests(layout.simplest(), block, room)
+  counted = counted_requests(layout, block, room)
+  expect estimate <= 4 * counted and counted <= 4 * estimate
+}
+
+test "the estimate is exact for blocks of whole chunks" (_seed: u32) {
+  layout = model.any_layout(model.any_array())
+  block: Shape = List.filled_by(layout.array.size, axis => {
+    min(layout.chunk[axis] * (1 + Sim.below(3)), layout.array[axis])
+  })
+
+  room = Room { window: volume(block), buffer: volume(block) }
+  expect requests(layout.simplest(), block, room) == counted_requests(layout, block, room)
+}
+
+test "every candidate fits the window and the array" (_seed: u32) {
+  array = model.any_array()
+  limit = 1 + Sim.below(volume(array))
+  for block in candidates(model.any_layout(array), model.any_layout(array), limit) {
+    expect volume(block) <= limit
+    for axis, extent in block { expect extent <= array[axis] }
+  }
+}
+
+test "a transposition takes square blocks" {
+  rows = Layout { array: [4096, 4096], order: [0, 1], chunk: [1, 4096] }
+  columns = Layout { array: [4096, 4096], order: [1, 0], chunk: [4096, 1] }
+  expect best_of(rows, columns, Room { window: 65_536, buffer: 8192 }) == [256, 256]
+}
+
+test "with chunks that don't divide each other, it's as good as lining up with both grids" {
+  from = Layout { array: [8760, 1400, 1400], order: [0, 1, 2], chunk: [24, 100, 100] }
+  to = Layout { ..from, chunk: [8760, 7, 7] }
+  room = Room { window: 100_000_000, buffer: 1 << 20 }
+  chosen = best_of(from, to, room)
+  aligned: Shape = [192, 700, 700]
+  expect requests(from, chosen, room) + requests(to, chosen, room)
+    <= requests(from, aligned, room) + requests(to, aligned, room)
+}
+
+test "memory that wouldn't make requests larger is left unused" {
+  from = Layout { array: [1024, 1024, 1024], order: [0, 1, 2], chunk: [1, 1024, 1024] }
+  to = Layout { ..from, chunk: [4, 32, 32] }
+  expect best_of(from, to, Room { window: 1 << 30, buffer: 1 << 20 }) == [4, 1024, 1024]
+}
