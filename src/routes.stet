@@ -1,0 +1,96 @@
+// Searches for the intermediate layouts that make a copy cheapest. Each extra pass reads and writes
+// the whole array again, but it can make every request far larger.
+//
+// It's a shortest path. The nodes are the blocks that a pass might use, and the edge between two of
+// them is the best layout for a file that one writes and the other reads.
+import ./blocks { Room, requests }
+import ./layouts { Layout }
+import ./passes { Pass }
+import ./shapes { Extent, Shape, volume }
+
+// The cheapest known way to have read the array in blocks of one shape.
+data Arrival {
+  cost: F64,        // in requests
+  previous: Size?,  // the block of the pass before, if there is one
+  layout: Layout,   // the file that's read
+  is_settled: Bool = false,
+}
+
+// Returns the cheapest passes that it finds. `pass_cost` is the number of requests that take as
+// long as moving one pass's bytes.
+pub fn cheapest(from: Layout, to: Layout, room: Room, pass_cost: F64) -> List<Pass> {
+  source = from.simplest()
+  target = to.simplest()
+  nodes = blocks.candidates(source, target, room.window)
+  var arrivals = nodes.map(block => {
+    Arrival { cost: F64(requests(source, block, room)), previous: none, layout: from }
+  })
+
+  var last = 0, lowest = F64.infinity()
+  while nearest_unsettled(arrivals) is some(at) and arrivals[at].cost < lowest {
+    arrivals[at].is_settled = true
+    cost = arrivals[at].cost
+    total = cost + F64(requests(target, nodes[at], room))
+    if total < lowest { (last, lowest) = (at, total) }
+
+    for next, edit arrival in arrivals {
+      if cost + pass_cost >= min(arrival.cost, lowest) { continue }
+      (layout, count) = best_between(source, nodes[at], nodes[next], room)
+      through = cost + pass_cost + F64(count)
+      if through < arrival.cost { arrival = Arrival { cost: through, previous: at, layout } }
+    }
+  }
+
+  var route: List<Pass> = [Pass { from: arrivals[last].layout, to, block: nodes[last] }]
+  while arrivals[last].previous is some(previous) {
+    route.push(Pass {
+      from: arrivals[previous].layout,
+      to: arrivals[last].layout,
+      block: nodes[previous],
+    })
+
+    last = previous
+  }
+
+  route.reversed()
+}
+
+fn nearest_unsettled(arrivals: [Arrival]) -> Size? {
+  nearest = try arrivals.find_min_by(arrival => (arrival.is_settled, arrival.cost))
+  if arrivals[nearest].is_settled { none } else { nearest }
+}
+
+// Returns the layout that takes the fewest requests to write in one shape of block and read in
+// another, and that number.
+fn best_between(source: Layout, written: Shape, reread: Shape, room: Room) -> (Layout, Int) {
+  rank = written.size
+  overlap: Shape = List.filled_by(rank, axis => min(written[axis], reread[axis]))
+  divisor: Shape = List.filled_by(rank, axis => {
+    // A block that spans an axis cuts no chunk on it.
+    if max(written[axis], reread[axis]) == source.array[axis] {
+      overlap[axis]
+    } else {
+      written[axis].gcd(reread[axis])
+    }
+  })
+
+  // One side gets long runs if the axes on which its blocks are the longer ones vary fastest.
+  for_reader = source.order.sorted_by(axis => F64(reread[axis]) / F64(written[axis]))
+  for_writer = source.order.sorted_by(axis => F64(written[axis]) / F64(reread[axis]))
+  options = [
+    (overlap, for_writer),
+    (overlap, for_reader),
+    (written, for_reader),
+    (reread, for_writer),
+    (divisor, for_writer),
+    (divisor, for_reader),
+  ]
+
+  costed = options.map(((chunk, order)) => {
+    layout = Layout { array: source.array, order, chunk }
+    simplest = layout.simplest()
+    (layout, requests(simplest, written, room) + requests(simplest, reread, room))
+  })
+
+  costed.min_by(option => option.1) else panic("there are six options")
+}
