@@ -1,0 +1,128 @@
+import sim
+import ./model
+import ./passes { Memory }
+import ./shapes { Region }
+
+fn any_job() -> Job {
+  array = model.any_array()
+  value_size = sim.one_of([1, 3, 4])
+  Job {
+    from: model.any_layout(array),
+    to: model.any_layout(array),
+    value_size,
+    budget: 2 * value_size + Sim.below(value_size * sim.one_of([10, 60, 700])),
+    request_cost: sim.one_of([4, 64, 1 << 20]),
+  }
+}
+
+// 1,000 snapshots of 1,000 by 1,000 values, which become one history for each location.
+fn snapshots_job(budget: Size) -> Job {
+  from = Layout { array: [1000, 1000, 1000], order: [0, 1, 2], chunk: [1, 1000, 1000] }
+  to = Layout { ..from, order: [1, 2, 0], chunk: [1000, 1, 1] }
+  Job { from, to, value_size: 4, budget, request_cost: 1 << 18 }
+}
+
+test "any plan gives the new layout, in its budget and with the bytes that it says" (_seed: u32) {
+  job = any_job()
+  plan = Plan(job)
+  expect plan.memory_bytes() <= job.budget
+
+  var memory = Memory(job.value_size, plan.room.window, plan.room.buffer)
+  var file = model.file_bytes(job.from, job.value_size), bytes_read = 0, bytes_written = 0
+  for pass in plan.passes {
+    var next = List.filled(file.size, u8(0))
+    pass.run(
+      edit memory,
+      (at, edit bytes) => {
+        bytes.copy_from(file[at..at + bytes.size])
+        bytes_read += bytes.size
+      },
+      (at, bytes) => {
+        next[at..at + bytes.size].copy_from(bytes)
+        bytes_written += bytes.size
+      },
+    )
+
+    file = next
+  }
+
+  expect file == model.file_bytes(job.to, job.value_size)
+  expect bytes_read == plan.bytes_each_way() and bytes_written == plan.bytes_each_way()
+}
+
+fn chunk_of(layout: Layout, point: [Int]) -> List<Int> {
+  List.filled_by(point.size, axis => point[axis] / layout.chunk[axis])
+}
+
+// Reads the old chunks once each in the given order, writes each new chunk as soon as it's whole,
+// and returns the most values that were held at once.
+fn peak_of_one_pass(from: Layout, to: Layout, order: Layout) -> Int {
+  var unread = Map<List<Int>, Int>(), sizes = Map<List<Int>, Int>()
+  var old_chunks = Map<List<Int>, List<List<Int>>>()
+  for point in model.file_order(order) {
+    unread.increment(chunk_of(to, point))
+    sizes.increment(chunk_of(to, point))
+    old_chunks.get_or_insert(chunk_of(from, point), []).push(chunk_of(to, point))
+  }
+
+  var held = 0, peak = 0
+  for _, destinations in old_chunks {
+    held += destinations.size
+    peak = max(peak, held)
+    for chunk in destinations {
+      edit left = unread.get_or_insert(chunk, 0)
+      left -= 1
+      if left == 0 {
+        held -= sizes.get(chunk) else panic("every chunk was counted")
+      }
+    }
+  }
+
+  peak
+}
+
+test "if any order of reading each chunk once fits, there's no intermediate file" (_seed: u32) {
+  job = any_job()
+  for order in [job.from, job.to, model.any_layout(job.from.array)] {
+    peak = peak_of_one_pass(job.from, job.to, order)
+    plan = Plan(Job { ..job, budget: max(peak, 2) * job.value_size })
+    expect plan.passes.size == 1 and plan.temporary_bytes() == 0
+  }
+}
+
+test "the rule holds to the byte, even where two passes would be cheaper" {
+  from = Layout { array: [4096, 4096], order: [0, 1], chunk: [1, 16] }
+  to = Layout { ..from, order: [1, 0], chunk: [16, 1] }
+  job = Job { from, to, value_size: 4, budget: 16 * 16 * 4, request_cost: 1 << 18 }
+  expect Plan(job).passes.size == 1
+  expect Plan(Job { ..job, budget: job.budget - 1 }).passes.size > 1
+}
+
+test "a smaller budget takes more passes, and never more than one temporary file" {
+  for (budget, pass_count) in [(1 << 32, 1), (1 << 28, 1), (1 << 24, 2), (1 << 18, 3)] {
+    plan = Plan(snapshots_job(budget))
+    expect plan.passes.size == pass_count
+    expect plan.temporary_bytes() == if pass_count == 1 { 0 } else { 4_000_000_000 }
+  }
+}
+
+test "passes take turns between the output and the temporary file" {
+  three = Plan(snapshots_job(1 << 18))
+  expect List.filled_by(4, done => three.place_after(done))
+    == [:input, :output, :temporary, :output]
+  two = Plan(snapshots_job(1 << 24))
+  expect List.filled_by(3, done => two.place_after(done)) == [:input, :temporary, :output]
+}
+
+test "the largest arrays can be planned" {
+  arrays: List<Shape> = [[1 << 56], [1 << 28, 1 << 28], [3, 1 << 26, 357_913_941]]
+  for array in arrays {
+    axes = List<Size>.filled_by(array.size, axis => axis)
+    from = Layout { array, order: axes, chunk: array }
+    to = Layout { array, order: axes.reversed(), chunk: array.map(extent => extent / 2 + 1) }
+    for budget in [2, 1000, 1 << 56] {
+      plan = Plan(Job { from, to, value_size: 1, budget, request_cost: 1 << 56 })
+      expect plan.memory_bytes() <= budget and plan.bytes_each_way() >= volume(array)
+    }
+  }
+}
