@@ -2,6 +2,8 @@
 import cli
 import io
 import settings
+import sockets
+import ./files
 import ./notation { Array }
 import ./plans { Job, Plan }
 import ./preview
@@ -20,6 +22,13 @@ data Options {
 
 type Command =
   | plan  // preview the passes and the temporary space, without touching any file
+  | run(input: cli.File, output: cli.File, Run)  // preview them, and then write OUTPUT, a new file
+
+data Run {
+  temp: cli.File?,  // the folder for the temporary file, which is OUTPUT's by default
+}
+
+Run is cli.Cli { temp as "--temp FOLDER" }
 
 Options is cli.Cli {
   command as "COMMAND",
@@ -58,12 +67,30 @@ fn parse_job(options: Options) -> (Array, Job) {
   (array, Job { from, to, value_size, budget, request_cost })
 }
 
+fn run(command: Command, array: Array, plan: Plan) {
+  :run(input_name, output, options) =
+    command else return io.write_stdout(preview.describe(array, plan))
+  input = files.open_input(input_name.path(), plan.array_bytes)
+  io.write_stdout(preview.describe(array, plan))
+
+  folder: Path = "{output.setting().parent_folder()}"
+  (whole, after_slash) = output.setting().path_text().cut_last('/')
+  traffic =
+    files.rewrite(plan, input, folder, after_slash else whole, options.temp?.path() else folder)
+  Console.print("Read: {preview.size_text(traffic.bytes_read)}")
+  Console.print("Wrote: {preview.size_text(traffic.bytes_written)}")
+}
+
 fn main() -> u8 {
   options = cli.read<Options>("rechunk") catch e { return cli.report(e) }
   (array, job) = parse_job(options) catch e { return cli.report(cli.invalid("rechunk", e.message)) }
-  io.write_stdout(preview.describe(array, Plan(job))) catch e {
-    return io.report(1, "rechunk: {e}")
-  }
 
-  0
+  // A signal cancels the copy, which then removes the unfinished output.
+  (exit_code, received) = sockets.until_signal([:int, :term, :hup], 30s, () => {
+    run(options.command, array, Plan(job)) catch e { return io.report(1, "rechunk: {e}") }
+    0
+  })
+
+  if received is some(signal) { Signals.exit_with_signal(signal) }
+  exit_code
 }

@@ -1,5 +1,10 @@
 // These tests run the real main on a simulated machine.
-import server/scenarios { CommandResult, run_command }
+import sim
+import server/scenarios {
+  CommandResult, check_all_or_nothing, check_concurrent, main_host, read_file, read_file_bytes,
+  run_command, write_file,
+}
+import ./model
 
 fn with_tool(scene: fn()) { scenarios.run(main, autostart: false, scene) }
 
@@ -64,5 +69,67 @@ test "a mistake in an option is named" with scenarios {
     expect_refusal("--shape x=2,y=0 --value-size 4 {rest}", "--shape: the length of y has to be")
     expect_refusal("--shape x=2,y=2 --value-size 0 {rest}", "--value-size has to be a size")
     expect_refusal("--shape x=9999999999,y=9999999999 --value-size 1 {rest}", "larger than 64 PiB")
+  })
+}
+
+// Three snapshots of five places. The letter is the time, and the digit is the place.
+const snapshots = "a1a2a3a4a5b1b2b3b4b5c1c2c3c4c5"
+const small = "--shape time=3,x=5 --value-size 2 --from time=1,x"
+
+fn file_names() -> List<Text> {
+  var names = List<Text>()
+  main_host().edit_disk(disk => { names = disk.files.keys().sorted() })
+  names
+}
+
+test "snapshots become histories, with partial chunks at the edges" with scenarios {
+  with_tool(() => {
+    write_file("in", snapshots)
+    expect run_command("run in whole {small} --to x=1,time --memory 1K").exit_code == 0
+    expect read_file("whole") == "a1b1c1a2b2c2a3b3c3a4b4c4a5b5c5"
+    expect run_command("run in tiled {small} --to x=2,time=2 --memory 1K").exit_code == 0
+    expect read_file("tiled") == "a1b1a2b2c1c2a3b3a4b4c3c4a5b5c5"
+    expect read_file("in") == snapshots and file_names() == ["in", "tiled", "whole"]
+  })
+}
+
+test "any run matches the model, and moves the bytes that its preview gives" (_seed: u32)
+    with scenarios {
+  shape = model.any_array()
+  array = Array.parse(List.filled_by(shape.size, axis => "a{axis}={shape[axis]}").join(","))
+  from = model.any_layout(shape)
+  to = model.any_layout(shape)
+  size = sim.one_of([1, 3, 8])
+  options =
+    "--shape {array.shape_text(shape)} --value-size {size} --memory {size * (16 + Sim.below(99))}"
+      + " --from {array.layout_text(from)} --to {array.layout_text(to)}"
+
+  with_tool(() => {
+    write_file("in", model.file_bytes(from, size))
+    planned = run_command("plan {options}").stdout
+    [.., to_read, to_write] = planned.lines() else panic("the preview ends with its totals")
+    totals = "{to_read.replace("To read", "Read")}\n{to_write.replace("To write", "Wrote")}\n"
+    expect run_command("run in out {options}") == CommandResult { stdout: planned + totals }
+    expect read_file_bytes("out") == model.file_bytes(to, size)
+    expect file_names() == ["in", "out"]
+  })
+}
+
+fn expect_failure(operands: Str, message: Str) {
+  result = run_command("run {operands} {small} --to x=1,time --memory 1K")
+  expect (result.exit_code, result.stderr) == (1, "rechunk: {message}\n")
+}
+
+test "a file that can't be used is named, and nothing changes" with scenarios {
+  with_tool(() => {
+    write_file("in", snapshots)
+    write_file("long", snapshots + "!")
+    expect_failure("missing out", `"missing": no such file or folder`)
+    expect_failure("long out", `"long" has 31 bytes, but --shape and --value-size describe 30`)
+    expect_failure("in long", `"long": it already exists`)
+    expect_failure("in ./in", `"in": it already exists`)
+    expect_failure("in nowhere/out", `"nowhere": no such file or folder`)
+    expect read_file("in") == snapshots and read_file("long") == snapshots + "!"
+    expect file_names() == ["in", "long"]
   })
 }

@@ -1,0 +1,121 @@
+// Carries out a plan on real files.
+import file_changes { SaveOptions }
+import io
+import system { FileId, FsError }
+import tasks
+import ./passes { Memory, Pass }
+import ./plans { Plan }
+
+// The bytes that were really moved, counted as each request returns.
+pub data Traffic { bytes_read: Int = 0, bytes_written: Int = 0 }
+
+pub data WrongSize { name: Text, found: Int, expected: Size }
+
+pub WrongSize is Shown {
+  fn text(self) -> LogLine {
+    "{@name} has {@found} bytes, but --shape and --value-size describe {@expected}"
+  }
+}
+
+// Opens the input, and checks that it's the size of the array.
+pub fn open_input(path: Path, array_bytes: Size) -> io.File {
+  file = io.open(path)
+  stat = file.stat()
+  if stat.kind is not :file { fail file.error(:not_file) }
+  if stat.size != array_bytes {
+    fail WrongSize { name: file.name, found: stat.size, expected: array_bytes }
+  }
+
+  file
+}
+
+// Makes the file `name` in `folder`. It's written under a hidden name until it's whole, and the
+// temporary file has no name at all, so a failure leaves nothing behind.
+pub fn rewrite(plan: Plan, input: io.File, folder: Path, name: Str, temp_folder: Path) -> Traffic {
+  parent = io.Folder.open_to_edit(folder)
+
+  // The commit refuses a name that's taken too, but that may be hours from now.
+  if parent.exists(name) { fail parent.error(name, :exists) }
+
+  options = SaveOptions { mode: 0o666, overwrite: :nothing }
+  file_changes.with_uncommitted_file_in(parent, name, options, draft => {
+    output = Handle { id: draft.file, name: parent.name_of(name) }
+    traffic = input.fail_if_changed(() => run_passes(plan, Handle.of(input), output, temp_folder))
+    draft.commit()
+    traffic
+  })
+}
+
+fn run_passes(plan: Plan, input: Handle, output: Handle, temp_folder: Path) -> Traffic {
+  output.reserve(plan.array_bytes)
+  var temporary: io.File? = none
+  if plan.temporary_bytes() > 0 {
+    file = file_changes.create_unnamed(temp_folder)
+    Handle.of(file).reserve(plan.temporary_bytes())
+    temporary = file
+  }
+
+  var memory = Memory(plan.value_size, plan.room.window, plan.room.buffer)
+  var traffic = Traffic {}, source = copy input
+  for done, pass in plan.passes {
+    target = if plan.place_after(done + 1) is :temporary {
+      Handle.of(temporary else panic("a plan with several passes has temporary space"))
+    } else {
+      output
+    }
+
+    run_pass(pass, source, target, edit memory, edit traffic)
+    source = target
+  }
+
+  traffic
+}
+
+fn run_pass(
+  pass: Pass,
+  source: Handle,
+  target: Handle,
+  edit memory: Memory,
+  edit traffic: Traffic,
+) {
+  pass.run(
+    edit memory,
+    (at, edit bytes) => {
+      source.load(at, edit bytes)
+      traffic.bytes_read += bytes.size
+    },
+    (at, bytes) => {
+      target.store(at, bytes)
+      traffic.bytes_written += bytes.size
+    },
+  )
+}
+
+// An open file, and its name for messages. An unfinished output can only be reached by the port
+// Disk, so all three files go through it.
+data Handle { id: FileId, name: Text }
+
+fn Handle.of(file: io.File) -> Handle { Handle { id: file.handle.id(), name: file.name } }
+
+fn Handle.error(self, reason: FsError) -> io.Error { io.Error { path: @name, reason } }
+
+// Takes the space now, so that a disk that's too small is found before the work and not after it.
+fn Handle.reserve(self, bytes: Size) {
+  match Disk.reserve(@id, 0, bytes) {
+    :done | :failed(:unsupported) => {}
+    :failed(reason) => fail @error(reason)
+  }
+}
+
+fn Handle.load(self, at: Size, edit bytes: [u8]) {
+  if not tasks.yield_now() { fail @error(:canceled) }
+  match Disk.read_at(@id, at, edit bytes) {
+    :ok(count) => if count < bytes.size { fail @error(:changed) }
+    :failed(reason) => fail @error(reason)
+  }
+}
+
+fn Handle.store(self, at: Size, bytes: [u8]) {
+  if not tasks.yield_now() { fail @error(:canceled) }
+  if Disk.write_at(@id, at, bytes) is :failed(reason) { fail @error(reason) }
+}
