@@ -133,3 +133,48 @@ test "a file that can't be used is named, and nothing changes" with scenarios {
     expect file_names() == ["in", "long"]
   })
 }
+
+// A transposition, with too little memory for one good pass.
+const square = "--shape y=64,x=64 --value-size 1 --from y=1,x --to x=1,y --memory 512"
+
+fn with_square(scene: fn()) {
+  with_tool(() => {
+    write_file("in", List.filled_by(4096, i => u8(i % 251)))
+    expect run_command("plan {square}").stdout.contains("the temporary file")
+    scene()
+  })
+}
+
+test "whatever fails, the output is whole or isn't there" with scenarios {
+  with_square(() => check_all_or_nothing("run in out {square}"))
+}
+
+test "of two runs that make the same file, only one succeeds" with scenarios {
+  with_square(() => {
+    other = "--shape y=64,x=64 --value-size 1 --from y=1,x --to x=2,y --memory 1M"
+    check_concurrent("run in out {other}", "run in out {square}", busy: ["busy"])
+  })
+}
+
+test "a disk with no room for the temporary file is left as it was" with scenarios {
+  with_square(() => {
+    main_host().edit_disk(disk => { disk.free_bytes = 6000 })
+    result = run_command("run in out {square}")
+    expect result.exit_code == 1 and result.stderr.contains("full")
+    expect file_names() == ["in"]
+  })
+}
+
+test "the temporary folder is only needed by a plan of several passes" with scenarios {
+  with_square(() => {
+    expect run_command("run in out {square} --temp nowhere").stderr
+      == "rechunk: \"nowhere\": no such file or folder\n"
+    expect file_names() == ["in"]
+    expect run_command("run in out {square} --temp /tmp").exit_code == 0
+    expect read_file_bytes("out") == List.filled_by(4096, i => u8((i % 64 * 64 + i / 64) % 251))
+
+    write_file("small", snapshots)
+    expect run_command("run small new {small} --to x,time --memory 1K --temp nowhere").exit_code
+      == 0
+  })
+}

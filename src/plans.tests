@@ -22,8 +22,8 @@ fn snapshots_job(budget: Size) -> Job {
   Job { from, to, value_size: 4, budget, request_cost: 1 << 18 }
 }
 
-test "any plan gives the new layout, in its budget and with the bytes that it says" (_seed: u32) {
-  job = any_job()
+// The plan has to give the new layout, in its budget and with the bytes that it says.
+fn expect_good_plan(job: Job) -> Plan {
   plan = Plan(job)
   expect plan.memory_bytes() <= job.budget
 
@@ -48,6 +48,29 @@ test "any plan gives the new layout, in its budget and with the bytes that it sa
 
   expect file == model.file_bytes(job.to, job.value_size)
   expect bytes_read == plan.bytes_each_way() and bytes_written == plan.bytes_each_way()
+  plan
+}
+
+test "any plan does its job" (_seed: u32) { _ = expect_good_plan(any_job()) }
+
+// The arrays above are too small for more passes to pay, as a rule.
+test "any plan of several passes does its job" (_seed: u32) {
+  loop {
+    array: Shape = List.filled_by(3, _ => 12 + Sim.below(12))
+    from = model.any_layout(array)
+    job = Job {
+      from,
+      to: model.any_layout(array),
+      value_size: 1,
+      budget: 400 + Sim.below(600),
+      request_cost: 1 << 20,
+    }
+
+    if Plan(job).passes.size > 1 {
+      expect expect_good_plan(job).temporary_bytes() == volume(array)
+      return
+    }
+  }
 }
 
 fn chunk_of(layout: Layout, point: [Int]) -> List<Int> {

@@ -1,0 +1,88 @@
+#!/usr/bin/env python3
+"""Runs the built program on real files, and checks it against what the system reports."""
+import array, os, random, re, signal, subprocess, time
+
+PROGRAM = os.environ["PROGRAM"]
+TIME, LAT, LON = 1003, 181, 367  # 254 MiB of 4-byte values, which no chunk divides
+SNAPSHOTS, HISTORIES = "time=1,lat,lon", "lat=10,lon=16,time=400"
+MIB = 1 << 20
+
+
+def command(source, target, old, new, memory):
+    return [PROGRAM, "run", source, target, "--shape", f"time={TIME},lat={LAT},lon={LON}",
+            "--value-size", "4", "--from", old, "--to", new, "--memory", str(memory)]
+
+
+def figure(text, label):
+    return int(re.search(rf"^{label}: ([\d,]+) ", text, re.M)[1].replace(",", ""))
+
+
+def convert(source, target, old, new, memory):
+    """Returns the number of passes, after checking the bytes moved and the memory used."""
+    with open("report", "w") as report:
+        child = subprocess.Popen(command(source, target, old, new, memory), stdout=report)
+    os.waitid(os.P_PID, child.pid, os.WEXITED | os.WNOWAIT)
+    with open(f"/proc/{child.pid}/io") as counters:
+        moved = {name: int(count) for name, count in (line.split(": ") for line in counters)}
+    _, status, usage = os.wait4(child.pid, 0)
+    child.returncode = status
+    with open("report") as report:
+        text = report.read()
+    assert status == 0, text
+
+    assert figure(text, "To read") == figure(text, "Read"), text
+    assert figure(text, "To write") == figure(text, "Wrote"), text
+    # The system also counts the report, and the little that the program reads as it starts.
+    assert 0 <= moved["rchar"] - figure(text, "To read") < 16384, (moved, text)
+    assert 0 <= moved["wchar"] - figure(text, "To write") - len(text) < 64, (moved, text)
+    assert figure(text, "Memory") <= memory, text
+    assert usage.ru_maxrss * 1024 < memory + 24 * MIB, (usage.ru_maxrss, text)
+    return text.count("Pass ")
+
+
+def check_histories(name):
+    """Compares the first chunks, the last ones and some others with the values' coordinates."""
+    chunks, offset = [], 0
+    for y in range(0, LAT, 10):
+        for x in range(0, LON, 16):
+            for t in range(0, TIME, 400):
+                box = range(y, min(y + 10, LAT)), range(x, min(x + 16, LON)), range(t, min(t + 400, TIME))
+                chunks.append((offset, box))
+                offset += 4 * len(box[0]) * len(box[1]) * len(box[2])
+    assert os.path.getsize(name) == offset
+    with open(name, "rb") as file:
+        for offset, (ys, xs, ts) in chunks[:3] + chunks[-6:] + random.Random(1).sample(chunks, 30):
+            expected = array.array("I", ((t * LAT + y) * LON + x for y in ys for x in xs for t in ts))
+            file.seek(offset)
+            assert file.read(4 * len(expected)) == expected.tobytes(), (ys, xs, ts)
+
+
+def stop_partway(signal_number):
+    child = subprocess.Popen(command("in", "out", SNAPSHOTS, HISTORIES, 512), stdout=subprocess.DEVNULL)
+    deadline = time.monotonic() + 30
+    while not any(name.startswith(".out") for name in os.listdir()) and time.monotonic() < deadline:
+        time.sleep(0.01)
+    child.send_signal(signal_number)
+    assert child.wait() == -signal_number
+
+
+# Each value is its own position in the snapshots.
+with open("in", "wb") as file:
+    for t in range(TIME):
+        array.array("I", range(t * LAT * LON, (t + 1) * LAT * LON)).tofile(file)
+
+stop_partway(signal.SIGTERM)
+assert os.listdir() == ["in"], os.listdir()
+
+# A kill leaves the unfinished output under a hidden name, and the next run removes it.
+stop_partway(signal.SIGKILL)
+assert not os.path.exists("out")
+
+for memory, passes in [(128 * MIB, 1), (8 * MIB, 2), (MIB // 4, 3)]:
+    assert convert("in", "out", SNAPSHOTS, HISTORIES, memory) == passes
+    check_histories("out")
+    convert("out", "back", HISTORIES, SNAPSHOTS, memory)
+    subprocess.run(["cmp", "in", "back"], check=True)
+    assert sorted(os.listdir()) == ["back", "in", "out", "report"], os.listdir()
+    os.remove("out")
+    os.remove("back")
