@@ -36,27 +36,40 @@ fn Layout.is_run(self, region: Region) -> Bool {
 // Cuts a region into runs, and visits them in the file's order. A run is a box of at most `limit`
 // values that are side by side in the file, so that one request can read or write it.
 pub fn Layout.each_run<E>(self, region: Region, limit: Extent, visit: fn(Region) fails E) fails E {
-  values = volume(region.shape)
-  if values <= limit and @is_run(region) {
-    visit(region)
-    return
-  }
+  if volume(region.shape) <= limit and @is_run(region) { return visit(region) }
 
   (axis, unit) = @slowest_step(region)
-  longest = limit / (values / region.shape[axis])
   end = region.end(axis)
-  var part = copy region, at = region.start[axis]
-  while at < end {
-    // Take all that fits if that's a run, or else its whole units, or else cut one unit further.
-    furthest = min(at + longest, end)
-    for stop in [furthest, furthest / unit * unit, min((at / unit + 1) * unit, end)] {
-      if stop <= at { continue }
-      part.set_range(axis, at, stop)
-      if @is_run(part) { break }
-    }
-
+  var part = copy region
+  loop {
+    @shorten(edit part, axis, unit, limit)
     @each_run(part, limit, visit)
-    at = part.end(axis)
+    if part.end(axis) == end { return }
+    part.set_range(axis, part.end(axis), end)
+  }
+}
+
+// The first run that `each_run` would visit.
+pub fn Layout.first_run(self, region: Region, limit: Extent) -> Region {
+  var part = copy region
+  while volume(part.shape) > limit or not @is_run(part) {
+    (axis, unit) = @slowest_step(part)
+    @shorten(edit part, axis, unit, limit)
+  }
+
+  part
+}
+
+// Keeps as much of the region as fits the limit if that's a run, or else its whole units if they
+// are, or else one unit, which has to be cut again along another axis.
+fn Layout.shorten(self, edit region: Region, axis: Size, unit: Extent, limit: Extent) {
+  start = region.start[axis]
+  end = region.end(axis)
+  furthest = min(start + limit / (volume(region.shape) / region.shape[axis]), end)
+  for stop in [furthest, furthest / unit * unit, min((start / unit + 1) * unit, end)] {
+    if stop <= start { continue }
+    region.set_range(axis, start, stop)
+    if @is_run(region) { return }
   }
 }
 

@@ -30,6 +30,7 @@ test "runs hold each of a region's values once, side by side and in order" (_see
   layout.each_run(region, limit, run => {
     stored = file[layout.offset(run)..][..volume(run.shape)]
     expect stored.size <= limit and stored.sorted() == model.points(run)
+    if seen.is_empty() { expect run == layout.first_run(region, limit) }
     seen.extend(stored)
   })
 

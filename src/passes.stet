@@ -51,8 +51,8 @@ pub fn Pass.run<E>(
 ) {
   size = memory.value_size
   limit = memory.buffer.size / size
-  window_order = @from.stored_order()
-  each_block(@from.array, @block, window_order, block => {
+  window_order = @window_order(limit)
+  each_block(@from.array, @block, @from.stored_order(), block => {
     placement = Placement(block, window_order, size)
     @from.each_run(block, limit, run => {
       edit bytes = memory.buffer[..volume(run.shape) * size]
@@ -72,6 +72,28 @@ pub fn Pass.run<E>(
       store(@to.offset(run) * size, bytes)
     })
   })
+}
+
+// The window can store its axes as either file does. Tiles only help within one request, so this
+// picks the order in which the requests of both sides cover long stretches of the window. A request
+// that holds one long history would take a single value from each cache line of a snapshot.
+fn Pass.window_order(self, limit: Extent) -> List<Size> {
+  block = Region.whole(@block)
+  runs = [@from.first_run(block, limit), @to.first_run(block, limit)]
+  [@from.stored_order(), @to.stored_order()].max_by(
+    order => min(@stretch(runs[0], order), @stretch(runs[1], order))
+  ) else panic("there are two orders")
+}
+
+// How many of a run's values would be side by side in a window with this order.
+fn Pass.stretch(self, run: Region, order: [Size]) -> Extent {
+  var values: Extent = 1
+  for axis in reverse order {
+    values *= run.shape[axis]
+    if run.shape[axis] < @block[axis] { break }
+  }
+
+  values
 }
 
 // Visits the copies that take a run's bytes to their places in the window. Each has an offset in
