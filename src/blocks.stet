@@ -36,24 +36,30 @@ fn common_multiple(a: Extent, b: Extent, length: Extent) -> Extent {
   if factor > length / b { length } else { factor * b }
 }
 
-// Returns the block that takes the fewest requests, and the smallest of those, since memory that
-// doesn't make requests larger only makes the copy slower. `start` is a block to improve on.
-pub fn best(from: Layout, to: Layout, room: Room, start: [Extent]) -> Shape {
+// Returns the cheapest block that it finds, which may be `start`. A request costs as much as moving
+// `request_values` values. Memory has a cost too, since touching it for the first time takes about
+// as long as moving what it holds. So a budget that wouldn't make requests much larger isn't used.
+pub fn best(from: Layout, to: Layout, room: Room, request_values: F64, start: [Extent]) -> Shape {
   source = from.simplest()
   target = to.simplest()
   var chosen = copy start, limit = min(room.window, volume(from.array))
-  var score = (requests(source, start, room) + requests(target, start, room), volume(start))
+  var lowest = F64(pass_requests(source, target, start, room)) * request_values + F64(volume(start))
   loop {
-    var is_competitive = false
+    var may_improve = false
     for block in candidates(source, target, limit) {
-      next = (requests(source, block, room) + requests(target, block, room), volume(block))
-      is_competitive = is_competitive or next.0 <= score.0
-      if next < score { (chosen, score) = (block, next) }
+      for_requests = F64(pass_requests(source, target, block, room)) * request_values
+      may_improve = may_improve or for_requests < lowest
+      cost = for_requests + F64(volume(block))
+      if cost < lowest { (chosen, lowest) = (block, cost) }
     }
 
-    if limit == 1 or not is_competitive { return chosen }
+    if limit == 1 or not may_improve { return chosen }
     limit /= 2
   }
+}
+
+fn pass_requests(from: Layout, to: Layout, block: [Extent], room: Room) -> Int {
+  requests(from, block, room) + requests(to, block, room)
 }
 
 // Blocks of at most `limit` values, ranging from those that are one run in the first layout to

@@ -12,7 +12,7 @@ fn counted_requests(layout: Layout, block: [Extent], room: Room) -> Int {
 }
 
 fn best_of(from: Layout, to: Layout, room: Room) -> Shape {
-  best(from, to, room, List.filled(from.array.size, 1))
+  best(from, to, room, 65_536.0, List.filled(from.array.size, 1))
 }
 
 test "a layout's simplest form has the same bytes" (_seed: u32) {
@@ -68,4 +68,10 @@ test "memory that wouldn't make requests larger is left unused" {
   from = Layout { array: [1024, 1024, 1024], order: [0, 1, 2], chunk: [1, 1024, 1024] }
   to = Layout { ..from, chunk: [4, 32, 32] }
   expect best_of(from, to, Room { window: 1 << 30, buffer: 1 << 20 }) == [4, 1024, 1024]
+}
+
+test "a window isn't made four times as large to save a few requests" {
+  from = Layout { array: [1024, 1024, 1024], order: [0, 1, 2], chunk: [1, 1024, 1024] }
+  to = Layout { ..from, order: [1, 2, 0], chunk: [1024, 1, 1] }
+  expect best_of(from, to, Room { window: 1 << 30, buffer: 1 << 20 }) == [1024, 256, 1024]
 }

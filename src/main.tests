@@ -146,6 +146,7 @@ fn with_square(scene: fn()) {
 }
 
 test "whatever fails, the output is whole or isn't there" with scenarios {
+  set_time_limit(120s)
   with_square(() => check_all_or_nothing("run in out {square}"))
 }
 

@@ -45,21 +45,21 @@ pub type Plan {
 
 pub fn Plan.new(job: Job) -> Plan {
   room = job.room()
-  array_bytes = job.array_bytes()
+  request_values = F64(job.request_cost) / F64(job.value_size)
   var passes = if job.least_for_one_pass() * job.value_size <= job.budget {
     List.filled(1, Pass { from: job.from, to: job.to, block: List.filled(job.from.array.size, 1) })
   } else {
-    routes.cheapest(job.from, job.to, room, 2.0 * F64(array_bytes) / F64(job.request_cost))
+    routes.cheapest(job.from, job.to, room, 2.0 * F64(volume(job.from.array)) / request_values)
   }
 
   var window: Extent = 1
   for edit pass in passes {
-    pass.block = blocks.best(pass.from, pass.to, room, pass.block)
+    pass.block = blocks.best(pass.from, pass.to, room, request_values, pass.block)
     window = max(window, volume(pass.block))
   }
 
   used = Room { window, buffer: min(room.buffer, window) }
-  Plan { passes, room: used, value_size: job.value_size, array_bytes }
+  Plan { passes, room: used, value_size: job.value_size, array_bytes: job.array_bytes() }
 }
 
 // The file that holds the array after this many passes. They take turns between the unfinished
