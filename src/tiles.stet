@@ -1,17 +1,39 @@
 // Copies a box of values between two buffers that arrange them differently. It goes a tile at a
 // time, so that each cache line on either side is used in full before it's evicted.
-import ./shapes { Extent }
+import ./shapes { Extent, volume }
 
 // A tile's source and its destination fit in a first-level cache together.
 const tile_bytes = 16 * 1024
 const vector_bytes = 16
 
+// A smaller share isn't worth handing to another core, and more shares would cut the rows short.
+const share_bytes = 128 * 1024
+const max_shares = 4
+
 // One loop of a copy: how many steps it takes, and how many bytes each moves on either side.
 pub data Loop { count: Extent, from: Size, to: Size }
 
 // Copies `width` bytes for each combination of the loops' steps, which may be listed in any order.
+// In the destination, each loop's step has to pass over all that the shorter steps write.
 pub fn copy_box(from: [u8], edit to: [u8], width: Extent, take loops: List<Loop>) {
   item_bytes = simplify(edit loops, width)
+  last = loops.size - 1
+  outer = loops[last]
+  bytes = item_bytes * volume(loops.map(each => each.count))
+  shares = min(min(bytes / share_bytes, outer.count), max_shares)
+  if shares < 2 { return copy_share(from, edit to, item_bytes, loops) }
+
+  // One core spends most of its time waiting for memory, so several each fill a stretch of `to`.
+  steps = outer.count.ceil_div(shares)
+  to[..min(outer.count * outer.to, to.size)].parallel_chunks(steps * outer.to, (at, edit share) => {
+    first = at / outer.to
+    var own = copy loops
+    own[last].count = min(steps, outer.count - first)
+    copy_share(from[first * outer.from..], edit share, item_bytes, own)
+  })
+}
+
+fn copy_share(from: [u8], edit to: [u8], item_bytes: Extent, loops: [Loop]) {
   whole_tile = tile_of(loops, item_bytes)
   order = loop_order(whole_tile, item_bytes)
   var tile = order.map(index => whole_tile[index])
@@ -34,15 +56,14 @@ fn simplify(edit loops: List<Loop>, width: Extent) -> Extent {
   }
 
   item = joined.remove(0)
-  joined.grow_to(2, Loop { count: 1, from: 0, to: 0 })
+  while joined.size < 2 { joined.insert(0, Loop { count: 1, from: 0, to: 0 }) }
   loops = joined
   item.count
 }
 
 // Shrinks the box to a tile, cutting first where that breaks up the fewest cache lines.
 fn tile_of(loops: [Loop], item_bytes: Extent) -> List<Loop> {
-  var tile = copy loops, items: Extent = 1
-  for each in loops { items *= each.count }
+  var tile = copy loops, items = volume(loops.map(each => each.count))
   while items > 1 and items * item_bytes > tile_bytes {
     index = tile.find_max_by(each => (each.count - 1) * min(each.from, each.to))
       else panic("a tile has loops")

@@ -75,3 +75,12 @@ test "a tile fits the cache, and is long on both sides" {
   square = [Loop { count: 5000, from: 20_000, to: 4 }, Loop { count: 5000, from: 4, to: 20_000 }]
   expect tile_of(square, 4).map(each => each.count) == [64, 64]
 }
+
+test "a large box is shared among cores, even if its steps don't divide evenly" {
+  expect_plain_result(4, [
+    Loop { count: 301, from: 2000, to: 4 },
+    Loop { count: 499, from: 4, to: 1300 },
+  ])
+
+  expect_plain_result(110_000, [Loop { count: 5, from: 110_001, to: 110_002 }])
+}
