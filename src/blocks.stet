@@ -1,6 +1,6 @@
 // Chooses the shape of a pass's blocks, so that it takes few requests to read and write them.
 import ./layouts { Layout }
-import ./shapes { Extent, Shape, volume }
+import ./shapes { Extent, Shape, longest_within, product, single, volume }
 
 // The most values that a block and a request may have.
 pub data Room { window: Extent, buffer: Extent }
@@ -40,6 +40,8 @@ fn common_multiple(a: Extent, b: Extent, length: Extent) -> Extent {
 // `request_values` values. Memory has a cost too, since touching it for the first time takes about
 // as long as moving what it holds. So a budget that wouldn't make requests much larger isn't used.
 pub fn best(from: Layout, to: Layout, room: Room, request_values: F64, start: [Extent]) -> Shape {
+  claim if product(start) <= room.window { product(result) <= room.window }
+
   source = from.simplest()
   target = to.simplest()
   var chosen = copy start, limit = min(room.window, volume(from.array))
@@ -65,8 +67,10 @@ fn pass_requests(from: Layout, to: Layout, block: [Extent], room: Room) -> Int {
 // Blocks of at most `limit` values, ranging from those that are one run in the first layout to
 // those that are one run in the second. Each is a run in one, widened along the other.
 pub fn candidates(a: Layout, b: Layout, limit: Extent) -> List<Shape> {
+  claim every block in result { product(block) <= limit }
+
   var found = Set<Shape>()
-  ones: Shape = List.filled(a.array.size, 1)
+  ones = single(a.array.size)
   for (first, second) in [(a, b), (b, a)] {
     for rounding in Rounding.all {
       for halvings in 0..u64(limit).bit_width() {
@@ -99,27 +103,46 @@ fn grown(
   limit: Extent,
   rounding: Rounding,
 ) -> Shape {
+  claim if product(start) <= limit { product(result) <= limit }
+
   var block = copy start
   for is_inside_chunk in [true, false] {
     for axis in reverse layout.order {
       length = layout.array[axis]
       aligned = common_multiple(units[axis], layout.chunk[axis], length)
       wanted = if is_inside_chunk { min(block[axis].round_up(aligned), length) } else { length }
-      fitting = limit / (volume(block) / block[axis])
-      if wanted <= fitting {
-        block[axis] = wanted
-      } else {
-        unit = if is_inside_chunk { units[axis] } else { aligned }
-        block[axis] = max(block[axis], rounded_down(fitting, unit, rounding))
-        return block
-      }
+      unit = if is_inside_chunk { units[axis] } else { aligned }
+      widen(edit block, axis, wanted, unit, limit, rounding)
+      if block[axis] < wanted { return block }
     }
   }
 
   block
 }
 
+// Widens one axis to `wanted`, or else by as many units as the limit allows.
+fn widen(
+  edit block: Shape,
+  axis: Size,
+  wanted: Extent,
+  unit: Extent,
+  limit: Extent,
+  rounding: Rounding,
+) {
+  claim if product(old block) <= limit { product(block) <= limit }
+
+  fitting = longest_within(block, axis, limit)
+  extent = if wanted <= fitting { wanted } else { rounded_down(fitting, unit, rounding) }
+  if extent > block[axis] {
+    block[axis] = extent
+    proof shapes.same_section(old block, block, axis)
+    proof shapes.volume_by_section(block, axis)
+  }
+}
+
 fn rounded_down(extent: Size, unit: Extent, rounding: Rounding) -> Size {
+  claim result <= extent
+
   count = extent / unit
   match rounding {
     :all_that_fit => count * unit

@@ -32,6 +32,10 @@ pub fn open_input(path: Path, array_bytes: Size) -> io.File {
 // Makes the file `name` in `folder`. It's written under a hidden name until it's whole, and the
 // temporary file has no name at all, so a failure leaves nothing behind.
 pub fn rewrite(plan: Plan, input: io.File, folder: Path, name: Str, temp_folder: Path) -> Traffic {
+  // The output only gets its name once every pass has succeeded, and success means that it has.
+  claim before file_changes.PendingFile.commit(_) { run_passes returned _ }
+  claim if succeeds { file_changes.PendingFile.commit returned _ }
+
   parent = io.Folder.open_to_edit(folder)
 
   // The commit refuses a name that's taken too, but that may be hours from now.

@@ -1,7 +1,7 @@
 // How a file stores an array. The file is a series of chunks with no header and no padding, so a
 // chunk at an edge is smaller than the others. One order of the axes, from the slowest to the
 // fastest, applies both to the chunks and to the values inside each. Offsets here count values.
-import ./shapes { Extent, Region, Shape, volume }
+import ./shapes { Extent, Region, Shape, longest_within, volume }
 
 pub data Layout { array: Shape, order: List<Size>, chunk: Shape }
 
@@ -65,7 +65,7 @@ pub fn Layout.first_run(self, region: Region, limit: Extent) -> Region {
 fn Layout.shorten(self, edit region: Region, axis: Size, unit: Extent, limit: Extent) {
   start = region.start[axis]
   end = region.end(axis)
-  furthest = min(start + limit / (volume(region.shape) / region.shape[axis]), end)
+  furthest = min(start + longest_within(region.shape, axis, limit), end)
   for stop in [furthest, furthest / unit * unit, min((start / unit + 1) * unit, end)] {
     if stop <= start { continue }
     region.set_range(axis, start, stop)

@@ -68,6 +68,10 @@ fn parse_job(options: Options) -> (Array, Job) {
 }
 
 fn run(command: Command, array: Array, plan: Plan) {
+  // A preview touches no file.
+  claim if command is :plan { files.open_input never called and files.rewrite never called }
+  claim never uses files except [files.open_input, files.rewrite]
+
   :run(input_name, output, options) =
     command else return io.write_stdout(preview.describe(array, plan))
   input = files.open_input(input_name.path(), plan.array_bytes)

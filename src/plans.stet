@@ -3,7 +3,7 @@ import ./blocks { Room }
 import ./layouts { Layout }
 import ./passes { Pass }
 import ./routes
-import ./shapes { Extent, Shape, volume }
+import ./shapes { Extent, Shape, product, single, volume }
 
 // Requests gain little from being larger, and a buffer of this size still stays in a cache.
 const max_request_bytes = 4 << 20
@@ -21,16 +21,35 @@ pub fn Job.array_bytes(self) -> Size { volume(@from.array) * @value_size }
 
 // Divides the budget between the window and the buffer.
 fn Job.room(self) -> Room {
+  claim (result.window + result.buffer) * @value_size <= @budget
+
   values = @budget / @value_size
   buffer = max(min(values / 8, max_request_bytes / @value_size), 1)
   Room { window: values - buffer, buffer }
 }
 
-// No pass that reads each old chunk once and writes each new one whole can hold fewer values than
-// this. Take the box at the origin that's as long on each axis as the longer of the two chunks.
-// Every old chunk in it overlaps every new one, so all of it is read before any can be written.
+// No pass that reads each old chunk once and writes each new one whole can hold less than a box
+// that's as long on each axis as the longer of the two chunks. At the array's origin, every old
+// chunk in it overlaps every new one, so all of it is read before any of it can be written.
 fn Job.least_for_one_pass(self) -> Extent {
-  volume(List.filled_by(@from.chunk.size, axis => max(@from.chunk[axis], @to.chunk[axis])))
+  claim every box: Shape {
+    if holds_chunks(self, box) { result <= product(box) }
+  }
+
+  least: Shape = List.filled_by(@from.chunk.size, axis => max(@from.chunk[axis], @to.chunk[axis]))
+  prove every box: Shape {
+    if holds_chunks(self, box) { product(least) <= product(box) }
+  } by {
+    if holds_chunks(self, box) { shapes.wider_is_larger(least, box) }
+  }
+
+  volume(least)
+}
+
+spec fn holds_chunks(job: Job, box: [Extent]) -> Bool {
+  box.size == job.from.chunk.size and box.size == job.to.chunk.size and every axis in 0..box.size {
+    job.from.chunk[axis] <= box[axis] and job.to.chunk[axis] <= box[axis]
+  }
 }
 
 // Where a pass reads or writes.
@@ -44,10 +63,25 @@ pub type Plan {
 }
 
 pub fn Plan.new(job: Job) -> Plan {
+  claim result.passes.size >= 1
+
+  // The buffers fit the budget, and every pass's block fits the buffers.
+  claim result.value_size == job.value_size
+  claim (result.room.window + result.room.buffer) * job.value_size <= job.budget
+  claim every pass in result.passes { product(pass.block) <= result.room.window }
+
+  // If the budget holds any box that has room for an old chunk and for a new one, there's no
+  // intermediate file.
+  claim every box: Shape {
+    if holds_chunks(job, box) and product(box) * job.value_size <= job.budget {
+      result.passes.size == 1 and result.temporary_bytes() == 0
+    }
+  }
+
   room = job.room()
   request_values = F64(job.request_cost) / F64(job.value_size)
   var passes = if job.least_for_one_pass() * job.value_size <= job.budget {
-    List.filled(1, Pass { from: job.from, to: job.to, block: List.filled(job.from.array.size, 1) })
+    List.filled(1, Pass { from: job.from, to: job.to, block: single(job.from.array.size) })
   } else {
     routes.cheapest(job.from, job.to, room, 2.0 * F64(volume(job.from.array)) / request_values)
   }
@@ -65,8 +99,23 @@ pub fn Plan.new(job: Job) -> Plan {
 // The file that holds the array after this many passes. They take turns between the unfinished
 // output and one temporary file, so that more passes need no more space.
 pub fn Plan.place_after(self, passes_done: Size) -> Place {
+  // No pass writes to the input, and the last one writes to the output.
+  claim if passes_done > 0 { result != :input }
+  claim if 0 < passes_done == @passes.size { result == :output }
+
+  // The preview counts the temporary file whenever a pass uses it.
+  claim if result == :temporary and passes_done <= @passes.size {
+    @temporary_bytes() == @array_bytes
+  }
+
   if passes_done == 0 { return :input }
   if (@passes.size - passes_done) % 2 == 0 { :output } else { :temporary }
+}
+
+// No pass overwrites the file that it's reading.
+pub proof fn passes_change_files(plan: Plan, done: Size) {
+  require done < plan.passes.size
+  claim plan.place_after(done) != plan.place_after(done + 1)
 }
 
 pub fn Plan.memory_bytes(self) -> Size { (@room.window + @room.buffer) * @value_size }

@@ -6,7 +6,7 @@
 import ./blocks { Room, requests }
 import ./layouts { Layout }
 import ./passes { Pass }
-import ./shapes { Extent, Shape, volume }
+import ./shapes { Extent, Shape, product }
 
 // The cheapest known way to have read the array in blocks of one shape.
 data Arrival {
@@ -19,6 +19,9 @@ data Arrival {
 // Returns the cheapest passes that it finds. `pass_cost` is the number of requests that take as
 // long as moving one pass's bytes.
 pub fn cheapest(from: Layout, to: Layout, room: Room, pass_cost: F64) -> List<Pass> {
+  claim result.size >= 1
+  claim every pass in result { product(pass.block) <= room.window }
+
   source = from.simplest()
   target = to.simplest()
   nodes = blocks.candidates(source, target, room.window)

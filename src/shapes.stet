@@ -7,11 +7,74 @@ pub type Shape = List<Extent>
 // A box of values.
 pub data Region { start: List<Size>, shape: Shape }
 
+pub spec fn product(shape: [Extent]) -> Int {
+  claim result >= 1
+
+  if shape.size == 0 { 1 } else { product(shape[..shape.size - 1]) * shape[shape.size - 1] }
+}
+
 // The number of values in a box of this shape.
 pub fn volume(shape: [Extent]) -> Extent {
+  claim result == product(shape)
+
   var values: Extent = 1
-  for extent in shape { values *= extent }
+  for at, extent in shape {
+    invariant values == product(shape[..at])
+
+    values *= extent
+  }
+
   values
+}
+
+// The number of values in a slice across one axis.
+pub spec fn section(shape: [Extent], axis: Int) -> Int {
+  claim result >= 1
+
+  last = shape.size - 1
+  if last < 0 { return 1 }
+  if axis == last { product(shape[..last]) } else { section(shape[..last], axis) * shape[last] }
+}
+
+pub proof fn volume_by_section(shape: [Extent], axis: Int) {
+  require 0 <= axis < shape.size
+  claim product(shape) == section(shape, axis) * shape[axis]
+
+  if axis < shape.size - 1 { volume_by_section(shape[..shape.size - 1], axis) }
+}
+
+pub proof fn same_section(a: [Extent], b: [Extent], axis: Int) {
+  require 0 <= axis < a.size, a.size == b.size
+  require every i in 0..a.size { i == axis or a[i] == b[i] }
+  claim section(a, axis) == section(b, axis)
+
+  last = a.size - 1
+  if axis < last { same_section(a[..last], b[..last], axis) } else { prove a[..last] == b[..last] }
+}
+
+pub proof fn wider_is_larger(a: [Extent], b: [Extent]) {
+  require a.size == b.size, every i in 0..a.size { a[i] <= b[i] }
+  claim product(a) <= product(b)
+
+  if a.size > 0 { wider_is_larger(a[..a.size - 1], b[..b.size - 1]) }
+}
+
+// The longest that a box can be on one axis, and have at most `limit` values.
+pub fn longest_within(shape: [Extent], axis: Size, limit: Extent) -> Size {
+  claim result == limit / section(shape, axis)
+
+  extent = shape[axis]
+  proof volume_by_section(shape, axis)
+  limit / (volume(shape) / extent)
+}
+
+// A box of one value.
+pub fn single(rank: Size) -> Shape {
+  claim product(result) == 1
+
+  ones: Shape = List.filled(rank, 1)
+  prove every n in 0..=rank { product(ones[..n]) == 1 }
+  ones
 }
 
 pub fn Region.whole(shape: [Extent]) -> Region {
