@@ -7,6 +7,7 @@ pub type Shape = List<Extent>
 // A box of values.
 pub data Region { start: List<Size>, shape: Shape }
 
+// What `volume` works out, for claims.
 pub spec fn product(shape: [Extent]) -> Int {
   claim result >= 1
 
@@ -18,12 +19,7 @@ pub fn volume(shape: [Extent]) -> Extent {
   claim result == product(shape)
 
   var values: Extent = 1
-  for at, extent in shape {
-    invariant values == product(shape[..at])
-
-    values *= extent
-  }
-
+  for extent in shape { values *= extent }
   values
 }
 
@@ -49,7 +45,7 @@ pub proof fn same_section(a: [Extent], b: [Extent], axis: Int) {
   claim section(a, axis) == section(b, axis)
 
   last = a.size - 1
-  if axis < last { same_section(a[..last], b[..last], axis) } else { prove a[..last] == b[..last] }
+  if axis < last { same_section(a[..last], b[..last], axis) }
 }
 
 pub proof fn wider_is_larger(a: [Extent], b: [Extent]) {
@@ -72,9 +68,7 @@ pub fn longest_within(shape: [Extent], axis: Size, limit: Extent) -> Size {
 pub fn single(rank: Size) -> Shape {
   claim product(result) == 1
 
-  ones: Shape = List.filled(rank, 1)
-  prove every n in 0..=rank { product(ones[..n]) == 1 }
-  ones
+  List.filled(rank, 1)
 }
 
 pub fn Region.whole(shape: [Extent]) -> Region {
