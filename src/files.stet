@@ -21,6 +21,7 @@ pub WrongSize is Shown {
 pub fn open_input(path: Path, array_bytes: Size) -> io.File {
   file = io.open(path)
   stat = file.stat()
+  if stat.kind is :folder { fail file.error(:is_folder) }
   if stat.kind is not :file { fail file.error(:not_file) }
   if stat.size != array_bytes {
     fail WrongSize { name: file.name, found: stat.size, expected: array_bytes }
@@ -41,16 +42,27 @@ pub fn rewrite(plan: Plan, input: io.File, folder: Path, name: Str, temp_folder:
   // The commit refuses a name that's taken too, but that may be hours from now.
   if parent.exists(name) { fail parent.error(name, :exists) }
 
+  // Running out of memory ends the program at once, so this comes before there's a file to remove.
+  var memory = Memory(plan.value_size, plan.room.window, plan.room.buffer)
+
   options = SaveOptions { mode: 0o666, overwrite: :nothing }
   file_changes.with_uncommitted_file_in(parent, name, options, draft => {
     output = Handle { id: draft.file, name: parent.name_of(name) }
-    traffic = input.fail_if_changed(() => run_passes(plan, Handle.of(input), output, temp_folder))
+    traffic = input.fail_if_changed(
+      () => run_passes(plan, Handle.of(input), output, temp_folder, edit memory)
+    )
     draft.commit()
     traffic
   })
 }
 
-fn run_passes(plan: Plan, input: Handle, output: Handle, temp_folder: Path) -> Traffic {
+fn run_passes(
+  plan: Plan,
+  input: Handle,
+  output: Handle,
+  temp_folder: Path,
+  edit memory: Memory,
+) -> Traffic {
   output.reserve(plan.array_bytes)
   var temporary: io.File? = none
   if plan.temporary_bytes() > 0 {
@@ -59,7 +71,6 @@ fn run_passes(plan: Plan, input: Handle, output: Handle, temp_folder: Path) -> T
     temporary = file
   }
 
-  var memory = Memory(plan.value_size, plan.room.window, plan.room.buffer)
   var traffic = Traffic {}, source = copy input
   for done, pass in plan.passes {
     target = if plan.place_after(done + 1) is :temporary {

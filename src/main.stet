@@ -77,10 +77,12 @@ fn run(command: Command, array: Array, plan: Plan) {
   input = files.open_input(input_name.path(), plan.array_bytes)
   io.write_stdout(preview.describe(array, plan))
 
-  folder: Path = "{output.setting().parent_folder()}"
   (whole, after_slash) = output.setting().path_text().cut_last('/')
-  traffic =
-    files.rewrite(plan, input, folder, after_slash else whole, options.temp?.path() else folder)
+  name = after_slash else whole
+  if name is "" | "." | ".." { fail io.error(output.path(), :is_folder) }
+
+  folder: Path = "{output.setting().parent_folder()}"
+  traffic = files.rewrite(plan, input, folder, name, options.temp?.path() else folder)
   Console.print("Read: {preview.size_text(traffic.bytes_read)}")
   Console.print("Wrote: {preview.size_text(traffic.bytes_written)}")
 }

@@ -128,6 +128,8 @@ test "a file that can't be used is named, and nothing changes" with scenarios {
     expect_failure("long out", `"long" has 31 bytes, but --shape and --value-size describe 30`)
     expect_failure("in long", `"long": it already exists`)
     expect_failure("in ./in", `"in": it already exists`)
+    expect_failure("in new/", `"new/": it's a folder`)
+    expect_failure("/tmp out", `"/tmp": it's a folder`)
     expect_failure("in nowhere/out", `"nowhere": no such file or folder`)
     expect read_file("in") == snapshots and read_file("long") == snapshots + "!"
     expect file_names() == ["in", "long"]
