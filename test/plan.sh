@@ -1,8 +1,13 @@
 #!/bin/sh
-# Plans a 62 TiB array with the built program, which has to take no time to speak of.
+# Plans huge arrays with the built program, which has to take no time to speak of.
 set -eu
 
 timeout 10 "$PROGRAM" plan --shape t=8761,z=37,y=721,x=1441,m=51 --value-size 4 \
   --from m=1,t=1,z,y,x --to y=3,x=3,z=1,m,t --memory 1G > out
 grep -qF 'Pass 2 of 2' out
 grep -qF 'Temporary space: 68,704,442,098,908 bytes' out
+
+# The largest that's allowed.
+timeout 10 "$PROGRAM" plan --shape t=268435456,x=268435456 --value-size 1 \
+  --from t=1,x --to x=1,t --memory 1M > out
+grep -qF 'Temporary space: 72,057,594,037,927,936 bytes' out
