@@ -13,3 +13,14 @@
 4. My array's values never take more memory than my budget.
 5. The new file appears whole or not at all, and no file of mine is changed or replaced.
 6. A preview touches no file.
+
+## Other rules
+- The output has to be a new name. An existing file is refused, and never replaced.
+- The input has to be a regular file of exactly the array's size. If its size or time of modification changes during the copy, the run fails.
+- Every axis has at least one value, and the array has at most 64 PiB. A chunk that's longer than its axis is the whole axis.
+- In a size, K, M, G, T and P are powers of 1,024, with or without a B. The budget has to hold at least two values.
+- A request is at most 4 MiB, and at most an eighth of the budget, unless one value is larger. Memory that wouldn't make requests much larger is left unused.
+- The temporary space is one file the size of the array, however many passes there are, since the unfinished output holds every other intermediate layout. The output's own space is on top of that. Both are reserved before the copy starts, where the file system can do so.
+- A failure or a signal leaves no file behind. A kill or a power loss can leave the unfinished output under a hidden name, which the next run for that output removes.
+- `run` ends by printing the bytes that it read and wrote.
+- The exit code is 2 for a mistake in the command line, 1 for a problem with a file, and 102 if the machine can't give the planned memory.
