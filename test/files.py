@@ -74,6 +74,15 @@ with open("in", "wb") as file:
 stop_partway(signal.SIGTERM)
 assert os.listdir() == ["in"], os.listdir()
 
+# An input that changes meanwhile would give a mixture of two arrays.
+child = subprocess.Popen(command("in", "out", SNAPSHOTS, HISTORIES, 8 * MIB), stdout=subprocess.DEVNULL,
+                         stderr=subprocess.PIPE, text=True)
+while child.poll() is None:
+    os.utime("in")
+    time.sleep(0.005)
+assert child.returncode == 1 and "changed" in child.stderr.read()
+assert os.listdir() == ["in"], os.listdir()
+
 # A kill leaves the unfinished output under a hidden name, and the next run removes it.
 stop_partway(signal.SIGKILL)
 assert not os.path.exists("out")
