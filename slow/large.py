@@ -15,7 +15,8 @@ for memory, passes in [("1G", 1), ("64M", 2)]:
     start = time.monotonic()
     report = subprocess.run(
         [os.environ["PROGRAM"], "run", "in", "out", "--shape", f"time={TIME},lat={LAT},lon={LON}",
-         "--value-size", "4", "--from", "time=1,lat,lon", "--to", "lat=1,lon=1,time", "--memory", memory],
+         "--value-size", "4", "--from", "time=1,lat,lon", "--to", "lat=1,lon=1,time", "--memory", memory,
+         "--request-cost", "256K"],
         check=True, capture_output=True, text=True).stdout
     print(f"--memory {memory}: {time.monotonic() - start:.1f} s")
     assert report.count("Pass ") == passes, report

@@ -17,7 +17,7 @@ data Options {
   from: Text,  // the old axes, slowest first, with their chunk lengths, as in time=1,lat,lon
   to: Text,  // the new ones, as in lat=10,lon=10,time. An axis with no length is whole
   memory: Text,  // the budget for the array's values, such as 512M or 4G
-  request_cost: Text = "256K",  // what the disk could move in the time it takes to start a request
+  request_cost: Text = "32K",  // what the disk could move in the time it takes to start a request
 }
 
 type Command =

@@ -23,7 +23,7 @@ test "the preview of one pass" with scenarios {
       To write: 4,147,200,000 bytes (3.9 GiB)
 
       """
-    expect run_command("plan {climate} --to lat=10,lon=10,time --memory 256M")
+    expect run_command("plan {climate} --to lat=10,lon=10,time --memory 256M --request-cost 256K")
       == CommandResult { stdout }
   })
 }
@@ -47,8 +47,17 @@ test "the preview of three passes" with scenarios {
       To write: 12,441,600,000 bytes (11.6 GiB)
 
       """
-    expect run_command("plan {climate} --to lat=10,lon=10,time --memory 4M")
+    expect run_command("plan {climate} --to lat=10,lon=10,time --memory 4M --request-cost 256K")
       == CommandResult { stdout }
+  })
+}
+
+test "requests of 28 KiB are only worth a second pass on a disk that's slow to start them"
+    with scenarios {
+  with_tool(() => {
+    command = "plan {climate} --to lat=1,lon=1,time --memory 32M"
+    expect run_command(command).stdout.contains("Pass 1 of 1")
+    expect run_command("{command} --request-cost 256K").stdout.contains("Pass 1 of 2")
   })
 }
 

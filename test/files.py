@@ -10,7 +10,7 @@ MIB = 1 << 20
 
 def command(source, target, old, new, memory):
     return [PROGRAM, "run", source, target, "--shape", f"time={TIME},lat={LAT},lon={LON}",
-            "--value-size", "4", "--from", old, "--to", new, "--memory", str(memory)]
+            "--value-size", "4", "--from", old, "--to", new, "--memory", str(memory), "--request-cost", "256K"]
 
 
 def figure(text, label):

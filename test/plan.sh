@@ -3,7 +3,7 @@
 set -eu
 
 timeout 10 "$PROGRAM" plan --shape t=8761,z=37,y=721,x=1441,m=51 --value-size 4 \
-  --from m=1,t=1,z,y,x --to y=3,x=3,z=1,m,t --memory 1G > out
+  --from m=1,t=1,z,y,x --to y=3,x=3,z=1,m,t --memory 1G --request-cost 256K > out
 grep -qF 'Pass 2 of 2' out
 grep -qF 'Temporary space: 68,704,442,098,908 bytes' out
 
