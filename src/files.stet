@@ -3,6 +3,7 @@ import file_changes { SaveOptions }
 import io
 import system { FileId, FsError }
 import tasks
+import ./backlog
 import ./passes { Memory, Pass }
 import ./plans { Plan }
 
@@ -79,7 +80,15 @@ fn run_passes(
       output
     }
 
-    run_pass(pass, source, target, edit memory, edit traffic)
+    if plan.syncs_early(done) {
+      backlog.sync_during(
+        wrote => run_pass(pass, source, target, edit memory, edit traffic, wrote),
+        () => target.sync(),
+      )
+    } else {
+      run_pass(pass, source, target, edit memory, edit traffic, _ => {})
+    }
+
     source = target
   }
 
@@ -92,6 +101,7 @@ fn run_pass(
   target: Handle,
   edit memory: Memory,
   edit traffic: Traffic,
+  wrote: concurrent fn(Size),
 ) {
   pass.run(
     edit memory,
@@ -102,6 +112,7 @@ fn run_pass(
     (at, bytes) => {
       target.store(at, bytes)
       traffic.bytes_written += bytes.size
+      wrote(bytes.size)
     },
   )
 }
@@ -133,4 +144,12 @@ fn Handle.load(self, at: Size, edit bytes: [u8]) {
 fn Handle.store(self, at: Size, bytes: [u8]) {
   if not tasks.yield_now() { fail @error(:canceled) }
   if Disk.write_at(@id, at, bytes) is :failed(reason) { fail @error(reason) }
+}
+
+fn Handle.sync(self) {
+  match Disk.sync_yielding(@id, false) {
+    :done => {}
+    :failed(reason) => fail @error(reason)
+    else => fail @error(:canceled)
+  }
 }

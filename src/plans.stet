@@ -8,6 +8,9 @@ import ./shapes { Extent, Shape, product, single, volume }
 // Requests gain little from being larger, and a buffer of this size still stays in a cache.
 const max_request_bytes = 4 << 20
 
+// A disk takes whole pages, so syncing between smaller requests would write many of them twice.
+const min_synced_request_bytes = 16 << 10
+
 pub data Job {
   from: Layout,
   to: Layout,
@@ -116,6 +119,13 @@ pub fn Plan.place_after(self, passes_done: Size) -> Place {
 pub proof fn passes_change_files(plan: Plan, done: Size) {
   require done < plan.passes.size
   claim plan.place_after(done) != plan.place_after(done + 1)
+}
+
+// Whether a pass's file should go to the disk as it's written. An intermediate one never has to.
+pub fn Plan.syncs_early(self, passes_done: Size) -> Bool {
+  pass = @passes[passes_done]
+  writes = blocks.requests(pass.to.simplest(), pass.block, @room)
+  passes_done == @passes.size - 1 and @array_bytes / writes >= min_synced_request_bytes
 }
 
 pub fn Plan.memory_bytes(self) -> Size { (@room.window + @room.buffer) * @value_size }

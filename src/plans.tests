@@ -149,3 +149,9 @@ test "the largest arrays can be planned" {
     }
   }
 }
+
+test "only the last pass is synced early, and only if its writes are large" {
+  two = Plan(snapshots_job(1 << 24))
+  expect not two.syncs_early(0) and two.syncs_early(1)
+  expect not Plan(snapshots_job(1 << 12)).syncs_early(Plan(snapshots_job(1 << 12)).passes.size - 1)
+}

@@ -1,0 +1,44 @@
+// Keeps the disk busy while a file is being written. Left alone, the system would hold gigabytes in
+// its cache, and the disk would only start on them at the final sync.
+import tasks
+
+// Fewer bytes than this aren't worth the fixed cost of a sync.
+const batch_bytes = 32 << 20
+const changed = tasks.Notify.new()
+
+type Unsynced { bytes: Int = 0, is_closed: Bool = false }
+
+locked port Backlog = Unsynced { add, close, next_step }
+
+fn Unsynced.add(edit self, bytes: Size) {
+  if @bytes < batch_bytes <= @bytes + bytes { changed.wake_all() }
+  @bytes += bytes
+}
+
+fn Unsynced.close(edit self) {
+  @is_closed = true
+  changed.wake_all()
+}
+
+type Step = sync | stop
+
+fn Unsynced.next_step(edit self) -> Step? {
+  if @is_closed { return :stop }
+  if @bytes < batch_bytes { return none }
+  @bytes = 0
+  :sync
+}
+
+// Runs `write`, which reports the bytes that it writes, and calls `sync` beside it as they add up.
+// If either fails, so does this. The caller still has to sync the file at the end.
+pub fn sync_during<E>(write: fn(concurrent fn(Size)) fails E, sync: concurrent fn() fails E) {
+  with Backlog = Unsynced {} {
+    _ = tasks.all(
+      () => {
+        write(bytes => Backlog.add(bytes))
+        Backlog.close()
+      },
+      () => while changed.wait_for_item(() => Backlog.next_step()) is :ok(:sync) { sync() },
+    )
+  }
+}

@@ -1,0 +1,57 @@
+type SyncFailed {}
+
+shared type Syncs { begun: Int = 0, ended: Int = 0 }
+
+shared port Drive = Syncs { begin, end, counts }
+
+fn Syncs.begin(edit self) { @begun += 1 }
+fn Syncs.end(edit self) { @ended += 1 }
+fn Syncs.counts(self) -> (Int, Int) { (@begun, @ended) }
+
+with Drive = Syncs {}
+
+// Writes a quarter of a batch each second.
+fn write_for(seconds: Int, wrote: fn(Size)) {
+  for _ in 0..seconds {
+    wrote(batch_bytes / 4)
+    _ = tasks.sleep(1s)
+  }
+}
+
+fn sync_for(time: Duration) {
+  Drive.begin()
+  _ = tasks.sleep(time)
+  Drive.end()
+}
+
+test "there's a sync for each batch, and none for a small file" {
+  for (seconds, syncs) in [(3, 0), (4, 1), (14, 3)] {
+    with Drive = Syncs {} {
+      sync_during(wrote => write_for(seconds, wrote), () => sync_for(1ms))
+      expect Drive.counts() == (syncs, syncs)
+    }
+  }
+}
+
+test "a slow sync doesn't hold up the writes, and ends before the call does" {
+  sync_during(
+    wrote => {
+      write_for(20, wrote)
+      expect Drive.counts() == (1, 0)
+    },
+    () => sync_for(1h),
+  )
+
+  expect Drive.counts() == (1, 1)
+}
+
+test "a failed sync isn't lost, even if it ends after the last write" {
+  time = each(1ms, 1h)
+  expect sync_during(
+    wrote => write_for(8, wrote),
+    () => {
+      sync_for(time)
+      fail SyncFailed {}
+    },
+  ) fails SyncFailed {}
+}
