@@ -90,6 +90,38 @@ pub fn candidates(a: Layout, b: Layout, limit: Extent) -> List<Shape> {
   found.keys()
 }
 
+// A piece should take this many bytes side by side from the window, so that it uses whole cache
+// lines. That isn't worth cutting requests to less than `ample_request_bytes`.
+const stretch_bytes = 128
+const ample_request_bytes = 256 << 10
+
+// The shape of the pieces in which a block is written. Each is gathered in a buffer from the
+// window, which has the old file's order. One that held a single request might take just one value
+// from each cache line, so it holds several if they fit.
+pub fn piece(from: Layout, to: Layout, block: Shape, room: Room, value_size: Extent) -> Shape {
+  target = to.simplest()
+  ones = single(block.size)
+  window = Layout { array: block, order: from.stored_order(), chunk: block }
+  inside = Layout {
+    array: block,
+    order: to.order,
+    chunk: List.filled_by(block.size, axis => min(target.chunk[axis], block[axis])),
+  }
+
+  thin = grown(ones, inside, ones, room.buffer, :all_that_fit)
+  ample = volume(to.array) * value_size / ample_request_bytes
+  most_requests = max(requests(target, thin, room), ample)
+  var stretch = min(stretch_bytes / value_size, room.buffer)
+  while stretch > 1 {
+    row = grown(ones, window, ones, stretch, :all_that_fit)
+    thick = grown(row, inside, ones, room.buffer, :all_that_fit)
+    if requests(target, thick, room) <= most_requests { return thick }
+    stretch /= 2
+  }
+
+  thin
+}
+
 // How many units a block takes when it can't have a whole axis. Powers of two leave some memory
 // unused, but they divide one another, so one pass's blocks don't cut those of the next.
 type Rounding = all_that_fit | power_of_two

@@ -75,3 +75,21 @@ test "a window isn't made four times as large to save a few requests" {
   to = Layout { ..from, order: [1, 2, 0], chunk: [1024, 1, 1] }
   expect best_of(from, to, Room { window: 1 << 30, buffer: 1 << 20 }) == [1024, 256, 1024]
 }
+
+test "a piece fits the buffer and the block" (_seed: u32) {
+  array = model.any_array()
+  block = model.any_shape_in(array)
+  room = Room { window: volume(block), buffer: 1 + Sim.below(volume(array)) }
+  shape = piece(model.any_layout(array), model.any_layout(array), block, room, 1 + Sim.below(16))
+  expect volume(shape) <= room.buffer
+  for axis, extent in shape { expect extent <= block[axis] }
+}
+
+test "a piece takes whole cache lines from the window, unless its requests would be small" {
+  by_time = Layout { array: [1 << 20, 100], order: [0, 1], chunk: [1, 100] }
+  by_station = Layout { ..by_time, order: [1, 0], chunk: [1 << 20, 1] }
+  block: Shape = [1 << 20, 100]
+  room = Room { window: 100 << 20, buffer: 1 << 20 }
+  expect piece(by_time, by_station, block, room, 4) == [1 << 16, 16]
+  expect piece(by_time, by_station, block, Room { ..room, buffer: 1 << 10 }, 4) == [1 << 10, 1]
+}

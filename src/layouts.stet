@@ -27,6 +27,26 @@ inline fn Layout.offset_of(self, point: fn(Size) -> Size) -> Size {
 // The position in the file of the region's first value.
 pub fn Layout.offset(self, region: Region) -> Size { @offset_of(axis => region.start[axis]) }
 
+// The coordinates along one axis that a region shares with the chunks at this coordinate.
+fn Layout.chunk_range(self, region: Region, axis: Size, at: Size) -> (Size, Size) {
+  start = at - at % @chunk[axis]
+  (max(start, region.start[axis]), min(start + @chunk[axis], region.end(axis)))
+}
+
+// How many of a region's values the file has before the first value of `part`, which is inside it.
+pub fn Layout.offset_within(self, region: Region, part: Region) -> Size {
+  var before_chunk = 0, in_chunk = 0, chunk_section = 1
+  for axis in @order {
+    at = part.start[axis]
+    (start, end) = @chunk_range(region, axis, at)
+    before_chunk = before_chunk * region.shape[axis] + (start - region.start[axis]) * chunk_section
+    in_chunk = in_chunk * (end - start) + at - start
+    chunk_section *= end - start
+  }
+
+  before_chunk + in_chunk
+}
+
 // Whether the region's values are side by side in the file. Offsets rise along every axis, so the
 // others all lie between its first corner and its last.
 fn Layout.is_run(self, region: Region) -> Bool {
@@ -49,17 +69,6 @@ pub fn Layout.each_run<E>(self, region: Region, limit: Extent, visit: fn(Region)
   }
 }
 
-// The first run that `each_run` would visit.
-pub fn Layout.first_run(self, region: Region, limit: Extent) -> Region {
-  var part = copy region
-  while volume(part.shape) > limit or not @is_run(part) {
-    (axis, unit) = @slowest_step(part)
-    @shorten(edit part, axis, unit, limit)
-  }
-
-  part
-}
-
 // Keeps as much of the region as fits the limit if that's a run, or else its whole units if they
 // are, or else one unit, which has to be cut again along another axis.
 fn Layout.shorten(self, edit region: Region, axis: Size, unit: Extent, limit: Extent) {
@@ -76,16 +85,23 @@ fn Layout.shorten(self, edit region: Region, axis: Size, unit: Extent, limit: Ex
 // Returns the axis along which the region's offsets change most slowly, and the length of a step
 // along it. That's a chunk, or one value if the region is inside a single chunk.
 fn Layout.slowest_step(self, region: Region) -> (Size, Extent) {
-  for axis in @order {
-    unit = @chunk[axis]
-    if region.start[axis] / unit != (region.end(axis) - 1) / unit { return (axis, unit) }
-  }
+  if @axis_across_chunks(region) is some(axis) { return (axis, @chunk[axis]) }
 
   for axis in @order {
     if region.shape[axis] > 1 { return (axis, 1) }
   }
 
   panic("a single value is always a run")
+}
+
+// The slowest axis along which the region reaches into several chunks, if there is one.
+pub fn Layout.axis_across_chunks(self, region: Region) -> Size? {
+  for axis in @order {
+    unit = @chunk[axis]
+    if region.start[axis] / unit != (region.end(axis) - 1) / unit { return axis }
+  }
+
+  none
 }
 
 // Cuts a region into patches, and visits each. Along each axis, a patch either lies inside one
@@ -111,17 +127,20 @@ pub fn Layout.each_patch(self, region: Region, visit: fn(Region)) {
 // How far the offset moves along one axis, from one value or one chunk to the next.
 pub data Step { value: Size, chunk: Size }
 
-// The steps along each axis of a patch.
-pub fn Layout.steps(self, patch: Region) -> List<Step> {
+// The steps of `offset_within` along each axis of a patch that's inside the region.
+pub fn Layout.steps(self, region: Region, patch: Region) -> List<Step> {
+  extents: Shape = List.filled_by(@order.size, axis => {
+    (start, end) = @chunk_range(region, axis, patch.start[axis])
+    end - start
+  })
+
   var steps = List.filled(@order.size, Step { value: 0, chunk: 0 })
-  var in_chunk = volume(List.filled_by(@order.size, axis => @chunk_extent(axis, patch.start[axis])))
-  var in_array = volume(@array), chunk_section = 1
+  var in_chunk = volume(extents), in_region = volume(region.shape), chunk_section = 1
   for axis in @order {
-    extent = @chunk_extent(axis, patch.start[axis])
-    in_chunk /= extent
-    in_array /= @array[axis]
-    chunk_section *= extent
-    steps[axis] = Step { value: in_chunk, chunk: chunk_section * in_array }
+    in_chunk /= extents[axis]
+    in_region /= region.shape[axis]
+    chunk_section *= extents[axis]
+    steps[axis] = Step { value: in_chunk, chunk: chunk_section * in_region }
   }
 
   steps

@@ -30,7 +30,6 @@ test "runs hold each of a region's values once, side by side and in order" (_see
   layout.each_run(region, limit, run => {
     stored = file[layout.offset(run)..][..volume(run.shape)]
     expect stored.size <= limit and stored.sorted() == model.points(run)
-    if seen.is_empty() { expect run == layout.first_run(region, limit) }
     seen.extend(stored)
   })
 
@@ -47,4 +46,14 @@ test "runs go on across chunks, and across the partial ones at an edge" {
 
   snapshots = Layout { array: [3, 4, 5], order: [0, 1, 2], chunk: [1, 4, 5] }
   expect snapshots.run_sizes(Region { start: [0, 1, 0], shape: [3, 2, 5] }, 60) == [10, 10, 10]
+}
+
+test "a region's own offsets are its values' places in the file's order" (_seed: u32) {
+  layout = model.any_layout(model.any_array())
+  region = model.any_region(layout.array)
+  wanted = Set.of(model.points(region))
+  for offset, point in model.file_order(layout).filter(point => wanted.has(point)) {
+    part = Region { start: point.map(at => Size(at)), shape: point.map(_ => 1) }
+    expect layout.offset_within(region, part) == offset
+  }
 }

@@ -34,13 +34,13 @@ test "the preview of three passes" with scenarios {
       Array: time=1000,lat=720,lon=1440, 4,147,200,000 bytes (3.9 GiB)
       Pass 1 of 3, in blocks of time=14,lat=45,lon=1440
         reads the input as time=1,lat,lon, in about 16,000 requests of 253.1 KiB
-        writes the unfinished output as time=14,lon,lat=5, in about 7,911 requests of 511.9 KiB
+        writes the unfinished output as time=14,lon,lat=5, in about 10,368 requests of 390.6 KiB
       Pass 2 of 3, in blocks of time=112,lat=5,lon=1440
         reads the unfinished output as time=14,lon,lat=5, in about 10,368 requests of 390.6 KiB
-        writes the temporary file as time=112,lat=5,lon=90, in about 7,911 requests of 511.9 KiB
+        writes the temporary file as time=112,lat=5,lon=90, in about 10,368 requests of 390.6 KiB
       Pass 3 of 3, in blocks of time=1000,lat=10,lon=90
         reads the temporary file as time=112,lat=5,lon=90, in about 20,736 requests of 195.3 KiB
-        writes the output as lat=10,lon=10,time, in about 7,911 requests of 511.9 KiB
+        writes the output as lat=10,lon=10,time, in about 10,368 requests of 390.6 KiB
       Memory: 4,153,088 bytes (4.0 MiB)
       Temporary space: 4,147,200,000 bytes (3.9 GiB)
       To read: 12,441,600,000 bytes (11.6 GiB)

@@ -1,6 +1,7 @@
 // A pass copies the whole array from one file to another, a block at a time. It reads a block into
 // a window in memory, and then writes it out. Blocks don't overlap, so a pass reads and writes each
 // byte once.
+import ./blocks { Room }
 import ./layouts { Layout }
 import ./shapes { Extent, Region, Shape, each_block, volume }
 import ./tiles { Loop }
@@ -11,7 +12,7 @@ pub data Pass { from: Layout, to: Layout, block: Shape }
 pub type Memory {
   value_size: Extent,
   window: List<u8>,  // one block
-  buffer: List<u8>,  // one request's bytes, as the file has them
+  buffer: List<u8>,  // some requests' bytes, as the file has them
 }
 
 pub fn Memory.new(value_size: Extent, window_values: Extent, buffer_values: Extent) -> Memory {
@@ -42,6 +43,13 @@ fn Placement.offset(self, region: Region) -> Size {
   offset
 }
 
+// Whether the window has the region's values side by side.
+fn Placement.is_unbroken(self, region: Region, value_size: Extent) -> Bool {
+  var span = value_size
+  for axis, step in @steps { span += (region.shape[axis] - 1) * step }
+  span == volume(region.shape) * value_size
+}
+
 // `load` and `store` take an offset in bytes, and have to move all the bytes that they're given.
 pub fn Pass.run<E>(
   self,
@@ -51,64 +59,59 @@ pub fn Pass.run<E>(
 ) {
   size = memory.value_size
   limit = memory.buffer.size / size
-  window_order = @window_order(limit)
-  each_block(@from.array, @block, @from.stored_order(), block => {
+  from = @from.simplest()
+  to = @to.simplest()
+  window_order = from.stored_order()
+  room = Room { window: volume(@block), buffer: limit }
+  piece_shape = blocks.piece(from, to, @block, room, size)
+  each_block(from.array, @block, window_order, block => {
     placement = Placement(block, window_order, size)
-    @from.each_run(block, limit, run => {
-      edit bytes = memory.buffer[..volume(run.shape) * size]
-      load(@from.offset(run) * size, edit bytes)
-      each_copy(@from, run, placement, size, (in_run, in_window, loops) => {
+    from.each_run(block, limit, run => {
+      at = from.offset(run) * size
+      run_bytes = volume(run.shape) * size
+
+      // Inside a chunk, the file's order is the window's, so the buffer isn't always needed.
+      if from.axis_across_chunks(run) is none and placement.is_unbroken(run, size) {
+        return load(at, edit memory.window[placement.offset(run)..][..run_bytes])
+      }
+
+      edit bytes = memory.buffer[..run_bytes]
+      load(at, edit bytes)
+      each_copy(from, run, run, placement, size, (in_run, in_window, loops) => {
         tiles.copy_box(bytes[in_run..], edit memory.window[in_window..], size, loops)
       })
     })
 
-    @to.each_run(block, limit, run => {
-      edit bytes = memory.buffer[..volume(run.shape) * size]
-      each_copy(@to, run, placement, size, (in_run, in_window, loops) => {
+    for piece in block.cells(piece_shape, to.stored_order()) {
+      each_copy(to, piece, piece, placement, size, (in_piece, in_window, loops) => {
         back = loops.map(each => Loop { ..each, from: each.to, to: each.from })
-        tiles.copy_box(memory.window[in_window..], edit bytes[in_run..], size, back)
+        tiles.copy_box(memory.window[in_window..], edit memory.buffer[in_piece..], size, back)
       })
 
-      store(@to.offset(run) * size, bytes)
-    })
+      var written = 0
+      to.each_run(piece, limit, run => {
+        run_bytes = volume(run.shape) * size
+        store(to.offset(run) * size, memory.buffer[written..][..run_bytes])
+        written += run_bytes
+      })
+    }
   })
 }
 
-// The window can store its axes as either file does. Tiles only help within one request, so this
-// picks the order in which the requests of both sides cover long stretches of the window. A request
-// that holds one long history would take a single value from each cache line of a snapshot.
-fn Pass.window_order(self, limit: Extent) -> List<Size> {
-  block = Region.whole(@block)
-  runs = [@from.first_run(block, limit), @to.first_run(block, limit)]
-  [@from.stored_order(), @to.stored_order()].max_by(
-    order => min(@stretch(runs[0], order), @stretch(runs[1], order))
-  ) else panic("there are two orders")
-}
-
-// How many of a run's values would be side by side in a window with this order.
-fn Pass.stretch(self, run: Region, order: [Size]) -> Extent {
-  var values: Extent = 1
-  for axis in reverse order {
-    values *= run.shape[axis]
-    if run.shape[axis] < @block[axis] { break }
-  }
-
-  values
-}
-
-// Visits the copies that take a run's bytes to their places in the window. Each has an offset in
-// the run, one in the window, and its loops.
+// Visits the copies that take a part of a region from a buffer to the window. The buffer has the
+// region's runs one after another. Each copy has an offset in the buffer, one in the window, and
+// its loops.
 fn each_copy(
   layout: Layout,
-  run: Region,
+  region: Region,
+  part: Region,
   placement: Placement,
   value_size: Extent,
   visit: fn(Size, Size, [Loop]),
 ) {
-  run_offset = layout.offset(run)
-  layout.each_patch(run, patch => {
+  layout.each_patch(part, patch => {
     var loops = List<Loop>()
-    for axis, step in layout.steps(patch) {
+    for axis, step in layout.steps(region, patch) {
       count = min(patch.shape[axis], layout.chunk[axis])
       to = placement.steps[axis]
       loops.push(Loop { count, from: step.value * value_size, to })
@@ -119,6 +122,6 @@ fn each_copy(
       })
     }
 
-    visit((layout.offset(patch) - run_offset) * value_size, placement.offset(patch), loops)
+    visit(layout.offset_within(region, patch) * value_size, placement.offset(patch), loops)
   })
 }

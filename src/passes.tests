@@ -55,11 +55,3 @@ test "snapshots become histories, with partial chunks and blocks on every axis" 
   to = Layout { array: [37, 11, 23], order: [1, 2, 0], chunk: [20, 4, 5] }
   expect_copy(Pass { from, to, block: [30, 8, 21] }, 4, 1000)
 }
-
-test "the window has the order of the file whose requests are narrow" {
-  by_time = Layout { array: [1 << 20, 100], order: [0, 1], chunk: [1, 100] }
-  by_station = Layout { ..by_time, order: [1, 0], chunk: [1 << 20, 1] }
-  block: Shape = [1 << 20, 100]
-  expect Pass { from: by_time, to: by_station, block }.window_order(1 << 20) == [1, 0]
-  expect Pass { from: by_station, to: by_time, block }.window_order(1 << 20) == [1, 0]
-}

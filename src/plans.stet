@@ -121,10 +121,21 @@ pub proof fn passes_change_files(plan: Plan, done: Size) {
   claim plan.place_after(done) != plan.place_after(done + 1)
 }
 
+// Estimates how many requests a pass reads.
+pub fn Plan.reads(self, pass: Pass) -> Size {
+  blocks.requests(pass.from.simplest(), pass.block, @room)
+}
+
+// Estimates how many requests a pass writes.
+pub fn Plan.writes(self, pass: Pass) -> Size {
+  target = pass.to.simplest()
+  piece = blocks.piece(pass.from.simplest(), target, pass.block, @room, @value_size)
+  max(blocks.requests(target, pass.block, @room), blocks.requests(target, piece, @room))
+}
+
 // Whether a pass's file should go to the disk as it's written. An intermediate one never has to.
 pub fn Plan.syncs_early(self, passes_done: Size) -> Bool {
-  pass = @passes[passes_done]
-  writes = blocks.requests(pass.to.simplest(), pass.block, @room)
+  writes = @writes(@passes[passes_done])
   passes_done == @passes.size - 1 and @array_bytes / writes >= min_synced_request_bytes
 }
 

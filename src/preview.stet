@@ -1,10 +1,7 @@
 // Describes a plan to the user.
 import printf
-import ./blocks
-import ./layouts { Layout }
 import ./notation { Array }
 import ./plans { Plan }
-import ./shapes { Extent }
 
 pub fn describe(array: Array, plan: Plan) -> Text {
   var text = "Array: {array.shape_text(array.shape)}, {size_text(plan.array_bytes)}\n"
@@ -12,9 +9,9 @@ pub fn describe(array: Array, plan: Plan) -> Text {
     block = array.shape_text(pass.block)
     text.add("Pass {done + 1} of {plan.passes.size}, in blocks of {block}\n")
     text.add("  reads {file_name(plan, done)} as {array.layout_text(pass.from)}")
-    text.add(", in about {requests_text(plan, pass.from, pass.block)}\n")
+    text.add(", in about {requests_text(plan, plan.reads(pass))}\n")
     text.add("  writes {file_name(plan, done + 1)} as {array.layout_text(pass.to)}")
-    text.add(", in about {requests_text(plan, pass.to, pass.block)}\n")
+    text.add(", in about {requests_text(plan, plan.writes(pass))}\n")
   }
 
   text.add("Memory: {size_text(plan.memory_bytes())}\n")
@@ -32,8 +29,7 @@ fn file_name(plan: Plan, passes_done: Size) -> Str {
   }
 }
 
-fn requests_text(plan: Plan, layout: Layout, block: [Extent]) -> Text {
-  count = blocks.requests(layout.simplest(), block, plan.room)
+fn requests_text(plan: Plan, count: Size) -> Text {
   size = printf.format_size(plan.array_bytes / count, :binary)
   "{count.with_commas()} {if count == 1 { "request" } else { "requests" }} of {size}"
 }

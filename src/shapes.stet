@@ -102,3 +102,26 @@ fn advance(edit region: Region, array: [Extent], block: [Extent], order: [Size])
 
   false
 }
+
+// Cuts a region wherever a coordinate is a multiple of the cell's extent, except along the axes on
+// which it's no longer than a cell. `order` lists the axes from the slowest to the fastest.
+pub fn Region.cells(self, cell: [Extent], order: [Size]) -> List<Region> {
+  var cells: List<Region> = [self]
+  for axis in order {
+    if @shape[axis] <= cell[axis] { continue }
+
+    var cut = List<Region>()
+    for edit part in cells {
+      var start = @start[axis]
+      while start < @end(axis) {
+        part.set_range(axis, start, min((start + 1).round_up(cell[axis]), @end(axis)))
+        cut.push(part)
+        start = part.end(axis)
+      }
+    }
+
+    cells = cut
+  }
+
+  cells
+}

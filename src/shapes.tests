@@ -17,3 +17,14 @@ test "every value is in exactly one block" (_seed: u32) {
   each_block(layout.array, layout.chunk, layout.order, block => seen.append(model.points(block)))
   expect seen.sorted() == model.points(Region.whole(layout.array))
 }
+
+test "cells hold each of a region's values once, and none is larger than asked" (_seed: u32) {
+  array = model.any_array()
+  region = model.any_region(array)
+  cell = model.any_shape_in(array)
+  cells = region.cells(cell, model.any_layout(array).order)
+  expect cells.flat_map(part => model.points(part)).sorted() == model.points(region)
+  for part in cells {
+    for axis, extent in part.shape { expect extent <= cell[axis] }
+  }
+}
