@@ -6,11 +6,13 @@ import tasks
 const batch_bytes = 32 << 20
 const changed = tasks.Notify.new()
 
-type Unsynced { bytes: Int = 0, is_closed: Bool = false }
+pub type Unsynced { bytes: Int = 0, is_closed: Bool = false }
 
-locked port Backlog = Unsynced { add, close, next_step }
+pub locked port Backlog = Unsynced { add, close, next_step }
 
-fn Unsynced.add(edit self, bytes: Size) {
+pub fn Unsynced.new() -> Unsynced { Unsynced {} }
+
+pub fn Unsynced.add(edit self, bytes: Size) {
   if @bytes < batch_bytes <= @bytes + bytes { changed.wake_all() }
   @bytes += bytes
 }
@@ -29,16 +31,17 @@ fn Unsynced.next_step(edit self) -> Step? {
   :sync
 }
 
-// Runs `write`, which reports the bytes that it writes, and calls `sync` beside it as they add up.
-// If either fails, so does this. The caller still has to sync the file at the end.
-pub fn sync_during<E>(write: fn(concurrent fn(Size)) fails E, sync: concurrent fn() fails E) {
-  with Backlog = Unsynced {} {
-    _ = tasks.all(
-      () => {
-        write(bytes => Backlog.add(bytes))
-        Backlog.close()
-      },
-      () => while changed.wait_for_item(() => Backlog.next_step()) is :ok(:sync) { sync() },
-    )
-  }
+// Runs `write`, which adds the bytes that it writes to the Backlog, and calls `sync` beside it as
+// they add up. If either fails, so does this. The caller still has to sync the file at the end.
+pub fn sync_during<T: Owned, E>(write: fn() -> T fails E, sync: concurrent fn() fails E) -> T {
+  (written, _) = tasks.all(
+    () => {
+      outcome = write()
+      Backlog.close()
+      outcome
+    },
+    () => while changed.wait_for_item(() => Backlog.next_step()) is :ok(:sync) { sync() },
+  )
+
+  written
 }

@@ -8,12 +8,12 @@ fn Syncs.begin(edit self) { @begun += 1 }
 fn Syncs.end(edit self) { @ended += 1 }
 fn Syncs.counts(self) -> (Int, Int) { (@begun, @ended) }
 
-with Drive = Syncs {}
+with Drive = Syncs {}, Backlog = Unsynced()
 
 // Writes a quarter of a batch each second.
-fn write_for(seconds: Int, wrote: fn(Size)) {
+fn write_for(seconds: Int) {
   for _ in 0..seconds {
-    wrote(batch_bytes / 4)
+    Backlog.add(batch_bytes / 4)
     _ = tasks.sleep(1s)
   }
 }
@@ -26,8 +26,8 @@ fn sync_for(time: Duration) {
 
 test "there's a sync for each batch, and none for a small file" {
   for (seconds, syncs) in [(3, 0), (4, 1), (14, 3)] {
-    with Drive = Syncs {} {
-      sync_during(wrote => write_for(seconds, wrote), () => sync_for(1ms))
+    with Drive = Syncs {}, Backlog = Unsynced() {
+      sync_during(() => write_for(seconds), () => sync_for(1ms))
       expect Drive.counts() == (syncs, syncs)
     }
   }
@@ -35,8 +35,8 @@ test "there's a sync for each batch, and none for a small file" {
 
 test "a slow sync doesn't hold up the writes, and ends before the call does" {
   sync_during(
-    wrote => {
-      write_for(20, wrote)
+    () => {
+      write_for(20)
       expect Drive.counts() == (1, 0)
     },
     () => sync_for(1h),
@@ -48,7 +48,7 @@ test "a slow sync doesn't hold up the writes, and ends before the call does" {
 test "a failed sync isn't lost, even if it ends after the last write" {
   time = each(1ms, 1h)
   expect sync_during(
-    wrote => write_for(8, wrote),
+    () => write_for(8),
     () => {
       sync_for(time)
       fail SyncFailed {}

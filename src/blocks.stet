@@ -2,8 +2,9 @@
 import ./layouts { Layout }
 import ./shapes { Extent, Shape, longest_within, product, single, volume }
 
-// The most values that a block and a request may have.
-pub data Room { window: Extent, buffer: Extent }
+// The most values that a block and a request may have, and the number of cores that share a block.
+// Each of those has its own buffer.
+pub data Room { window: Extent, buffer: Extent, cores: Extent = 1 }
 
 // Estimates how many requests it takes to read or write the whole array in blocks of this shape.
 // It takes no longer for a large array. Give it a layout's `simplest` form.
@@ -88,6 +89,24 @@ pub fn candidates(a: Layout, b: Layout, limit: Extent) -> List<Shape> {
   }
 
   found.keys()
+}
+
+// The shape of the slabs in which a block is read, one by each core. The block is cut across the
+// axis that leaves the busiest core the fewest requests. Thin slabs count for more, since they can
+// be too thin to transpose in vectors.
+pub fn slab(from: Layout, block: Shape, room: Room) -> Shape {
+  source = from.simplest()
+  options = source.stored_order().map(axis => {
+    var shape = copy block
+    share = block[axis].ceil_div(room.cores)
+    unit = if source.chunk[axis] <= share { source.chunk[axis] } else { 1 }
+    shape[axis] = min(share.round_up(unit), block[axis])
+    thinness = 1.0 + 1.0 / F64(shape[axis])
+    cost = F64(requests(source, shape, room)) * F64(volume(shape)) * thinness
+    (shape, cost)
+  })
+
+  (options.min_by(option => option.1) else panic("an array has an axis")).0
 }
 
 // A piece should take this many bytes side by side from the window, so that it uses whole cache

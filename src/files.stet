@@ -3,12 +3,9 @@ import file_changes { SaveOptions }
 import io
 import system { FileId, FsError }
 import tasks
-import ./backlog
-import ./passes { Memory, Pass }
+import ./backlog { Backlog, Unsynced }
+import ./passes { Memory, Pass, Traffic }
 import ./plans { Plan }
-
-// The bytes that were really moved, counted as each request returns.
-pub data Traffic { bytes_read: Int = 0, bytes_written: Int = 0 }
 
 pub data WrongSize { name: Text, found: Int, expected: Size }
 
@@ -44,7 +41,7 @@ pub fn rewrite(plan: Plan, input: io.File, folder: Path, name: Str, temp_folder:
   if parent.exists(name) { fail parent.error(name, :exists) }
 
   // Running out of memory ends the program at once, so this comes before there's a file to remove.
-  var memory = Memory(plan.value_size, plan.room.window, plan.room.buffer)
+  var memory = Memory(plan.value_size, plan.room)
 
   options = SaveOptions { mode: 0o666, overwrite: :nothing }
   file_changes.with_uncommitted_file_in(parent, name, options, draft => {
@@ -80,15 +77,9 @@ fn run_passes(
       output
     }
 
-    if plan.syncs_early(done) {
-      backlog.sync_during(
-        wrote => run_pass(pass, source, target, edit memory, edit traffic, wrote),
-        () => target.sync(),
-      )
-    } else {
-      run_pass(pass, source, target, edit memory, edit traffic, _ => {})
-    }
-
+    moved = run_pass(pass, source, target, edit memory, plan.syncs_early(done))
+    traffic.bytes_read += moved.bytes_read
+    traffic.bytes_written += moved.bytes_written
     source = target
   }
 
@@ -100,21 +91,21 @@ fn run_pass(
   source: Handle,
   target: Handle,
   edit memory: Memory,
-  edit traffic: Traffic,
-  wrote: concurrent fn(Size),
-) {
-  pass.run(
-    edit memory,
-    (at, edit bytes) => {
-      source.load(at, edit bytes)
-      traffic.bytes_read += bytes.size
-    },
-    (at, bytes) => {
-      target.store(at, bytes)
-      traffic.bytes_written += bytes.size
-      wrote(bytes.size)
-    },
-  )
+  syncs_early: Bool,
+) -> Traffic {
+  with Backlog = Unsynced() {
+    backlog.sync_during(
+      () => pass.run(
+        edit memory,
+        (at, edit bytes) => source.load(at, edit bytes),
+        (at, bytes) => {
+          target.store(at, bytes)
+          if syncs_early { Backlog.add(bytes.size) }
+        },
+      ),
+      () => target.sync(),
+    )
+  }
 }
 
 // An open file, and its name for messages. An unfinished output can only be reached by the port

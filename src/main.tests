@@ -14,10 +14,10 @@ test "the preview of one pass" with scenarios {
   with_tool(() => {
     stdout = """
       Array: time=1000,lat=720,lon=1440, 4,147,200,000 bytes (3.9 GiB)
-      Pass 1 of 1, in blocks of time=1000,lat=45,lon=1440
-        reads the input as time=1,lat,lon, in about 16,000 requests of 253.1 KiB
-        writes the output as lat=10,lon=10,time, in about 2,320 requests of 1.7 MiB
-      Memory: 263,394,304 bytes (251.2 MiB)
+      Pass 1 of 1, in blocks of time=1000,lat=40,lon=1440
+        reads the input as time=1,lat,lon, in about 18,000 requests of 225.0 KiB
+        writes the output as lat=10,lon=10,time, in about 1,080 requests of 3.7 MiB
+      Memory: 247,177,216 bytes (235.7 MiB)
       Temporary space: 0 bytes
       To read: 4,147,200,000 bytes (3.9 GiB)
       To write: 4,147,200,000 bytes (3.9 GiB)

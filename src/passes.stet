@@ -1,6 +1,10 @@
 // A pass copies the whole array from one file to another, a block at a time. It reads a block into
 // a window in memory, and then writes it out. Blocks don't overlap, so a pass reads and writes each
 // byte once.
+//
+// Cores share both halves of that. Each reads one slab of the window. Then they all gather pieces
+// of the new file from the slabs, and write them.
+import cores
 import ./blocks { Room }
 import ./layouts { Layout }
 import ./shapes { Extent, Region, Shape, each_block, volume }
@@ -8,33 +12,63 @@ import ./tiles { Loop }
 
 pub data Pass { from: Layout, to: Layout, block: Shape }
 
-// All the memory that holds values.
-pub type Memory {
-  value_size: Extent,
-  window: List<u8>,  // one block
-  buffer: List<u8>,  // some requests' bytes, as the file has them
+// The bytes that were really moved, counted as each request returns.
+pub data Traffic { bytes_read: Int = 0, bytes_written: Int = 0 }
+
+// The memory that holds values. It's claimed in one piece, so that a machine that hasn't enough
+// says so at once. Each pass then trades that for lists of the sizes that it needs.
+pub type Memory { value_size: Extent, room: Room, claimed: List<u8> }
+
+pub fn Memory.new(value_size: Extent, room: Room) -> Memory {
+  values = room.window + room.cores * room.buffer
+  Memory { value_size, room, claimed: List.filled(values * value_size, 0) }
 }
 
-pub fn Memory.new(value_size: Extent, window_values: Extent, buffer_values: Extent) -> Memory {
-  Memory {
-    value_size,
-    window: List.filled(window_values * value_size, 0),
-    buffer: List.filled(buffer_values * value_size, 0),
+fn Memory.shelf_for(edit self, slabs: [Region]) -> Shelf {
+  @claimed = []
+  Shelf {
+    slabs: slabs.map(slab => List.filled(volume(slab.shape) * @value_size, u8(0))),
+    buffers: List.filled_by(@room.cores, _ => List.filled(@room.buffer * @value_size, u8(0))),
   }
 }
 
-// Where the window has each value of a block: the block's first coordinates, and the number of
+// What the cores share during a pass. Each takes its own lists out while it fills them.
+type Shelf { slabs: List<List<u8>>, buffers: List<List<u8>>, pieces_taken: Size = 0 }
+
+locked port Shared = Shelf { take_slab, take_buffer, put_buffer, take_piece, end_block }
+
+fn Shelf.take_slab(edit self, core: Size) -> List<u8> { replace(edit @slabs[core], []) }
+
+fn Shelf.take_buffer(edit self, core: Size) -> List<u8> { replace(edit @buffers[core], []) }
+
+fn Shelf.put_buffer(edit self, core: Size, take bytes: List<u8>) { @buffers[core] = bytes }
+
+// Returns the number of a piece that no core has had yet.
+fn Shelf.take_piece(edit self) -> Size {
+  @pieces_taken += 1
+  @pieces_taken - 1
+}
+
+fn Shelf.end_block(edit self, take slabs: List<Slab>) {
+  for core, slab in take slabs { @slabs[core] = take slab.bytes }
+  @pieces_taken = 0
+}
+
+// A part of a block, in memory.
+data Slab { region: Region, placement: Placement, bytes: List<u8> }
+
+// Where a slab has each of its values: its first coordinates, and the number of
 // bytes from one value to the next along each axis.
 data Placement { start: List<Size>, steps: List<Size> }
 
-fn Placement.new(block: Region, order: [Size], value_size: Extent) -> Placement {
+fn Placement.new(slab: Region, order: [Size], value_size: Extent) -> Placement {
   var steps = List<Size>.filled(order.size, 0), step = value_size
   for axis in reverse order {
     steps[axis] = step
-    step *= block.shape[axis]
+    step *= slab.shape[axis]
   }
 
-  Placement { start: block.start, steps }
+  Placement { start: slab.start, steps }
 }
 
 fn Placement.offset(self, region: Region) -> Size {
@@ -43,7 +77,7 @@ fn Placement.offset(self, region: Region) -> Size {
   offset
 }
 
-// Whether the window has the region's values side by side.
+// Whether the slab has the region's values side by side.
 fn Placement.is_unbroken(self, region: Region, value_size: Extent) -> Bool {
   var span = value_size
   for axis, step in @steps { span += (region.shape[axis] - 1) * step }
@@ -51,55 +85,119 @@ fn Placement.is_unbroken(self, region: Region, value_size: Extent) -> Bool {
 }
 
 // `load` and `store` take an offset in bytes, and have to move all the bytes that they're given.
-pub fn Pass.run<E>(
+// Several cores call them at once.
+pub fn Pass.run<E: Copy>(
   self,
   edit memory: Memory,
-  load: fn(Size, edit [u8]) fails E,
-  store: fn(Size, [u8]) fails E,
-) {
+  load: concurrent fn(Size, edit [u8]) fails E,
+  store: concurrent fn(Size, [u8]) fails E,
+) -> Traffic {
   size = memory.value_size
-  limit = memory.buffer.size / size
+  room = memory.room
   from = @from.simplest()
   to = @to.simplest()
-  window_order = from.stored_order()
-  room = Room { window: volume(@block), buffer: limit }
+  slab_shape = blocks.slab(from, @block, room)
   piece_shape = blocks.piece(from, to, @block, room, size)
-  each_block(from.array, @block, window_order, block => {
-    placement = Placement(block, window_order, size)
-    from.each_run(block, limit, run => {
-      at = from.offset(run) * size
-      run_bytes = volume(run.shape) * size
 
-      // Inside a chunk, the file's order is the window's, so the buffer isn't always needed.
-      if from.axis_across_chunks(run) is none and placement.is_unbroken(run, size) {
-        return load(at, edit memory.window[placement.offset(run)..][..run_bytes])
+  var traffic = Traffic {}
+  with Shared = memory.shelf_for(Region.whole(@block).parts(slab_shape)) {
+    each_block(from.array, @block, from.stored_order(), block => {
+      regions = block.parts(slab_shape)
+      loaded = cores.map(first_cores(regions.size), core => {
+        read_slab(core, from, regions[core], size, load)
+      })
+
+      var slabs = List<Slab>()
+      for (slab, bytes_read) in take loaded {
+        slabs.push(slab)
+        traffic.bytes_read += bytes_read
       }
 
-      edit bytes = memory.buffer[..run_bytes]
-      load(at, edit bytes)
-      each_copy(from, run, run, placement, size, (in_run, in_window, loops) => {
-        tiles.copy_box(bytes[in_run..], edit memory.window[in_window..], size, loops)
-      })
+      pieces = block.cells(piece_shape, to.stored_order())
+      traffic.bytes_written += cores
+        .map(first_cores(min(room.cores, pieces.size)), core => {
+          write_pieces(core, to, pieces, slabs, size, store)
+        })
+        .sum()
+
+      Shared.end_block(slabs)
     })
+  }
 
-    for piece in block.cells(piece_shape, to.stored_order()) {
-      each_copy(to, piece, piece, placement, size, (in_piece, in_window, loops) => {
-        back = loops.map(each => Loop { ..each, from: each.to, to: each.from })
-        tiles.copy_box(memory.window[in_window..], edit memory.buffer[in_piece..], size, back)
-      })
+  traffic
+}
 
-      var written = 0
-      to.each_run(piece, limit, run => {
-        run_bytes = volume(run.shape) * size
-        store(to.offset(run) * size, memory.buffer[written..][..run_bytes])
-        written += run_bytes
+fn first_cores(count: Size) -> List<Size> { List.filled_by(count, core => core) }
+
+// Returns the slab, and the number of bytes that were read.
+fn read_slab<E>(
+  core: Size,
+  from: Layout,
+  region: Region,
+  size: Extent,
+  load: fn(Size, edit [u8]) fails E,
+) -> (Slab, Int) {
+  placement = Placement(region, from.stored_order(), size)
+  var bytes = Shared.take_slab(core), buffer = Shared.take_buffer(core), bytes_read = 0
+  from.each_run(region, buffer.size / size, run => {
+    at = from.offset(run) * size
+    run_bytes = volume(run.shape) * size
+
+    // Inside a chunk, the file's order is the slab's, so the buffer isn't always needed.
+    if from.axis_across_chunks(run) is none and placement.is_unbroken(run, size) {
+      load(at, edit bytes[placement.offset(run)..][..run_bytes])
+    } else {
+      load(at, edit buffer[..run_bytes])
+      each_copy(from, run, run, placement, size, (in_run, in_slab, loops) => {
+        tiles.copy_box(buffer[in_run..], edit bytes[in_slab..], size, loops)
       })
     }
+
+    bytes_read += run_bytes
+  })
+
+  Shared.put_buffer(core, buffer)
+  (Slab { region, placement, bytes }, bytes_read)
+}
+
+// Writes the pieces that no other core has taken, and returns the number of bytes in them.
+fn write_pieces<E>(
+  core: Size,
+  to: Layout,
+  pieces: [Region],
+  slabs: [Slab],
+  size: Extent,
+  store: fn(Size, [u8]) fails E,
+) -> Int {
+  var buffer = Shared.take_buffer(core), bytes_written = 0
+  while pieces.get(Shared.take_piece()) is some(piece) {
+    for slab in slabs { slab.gather(to, piece, size, edit buffer) }
+
+    var at = 0
+    to.each_run(piece, buffer.size / size, run => {
+      run_bytes = volume(run.shape) * size
+      store(to.offset(run) * size, buffer[at..][..run_bytes])
+      at += run_bytes
+    })
+
+    bytes_written += at
+  }
+
+  Shared.put_buffer(core, buffer)
+  bytes_written
+}
+
+// Copies the values that the slab has of a piece to their places in the piece's runs.
+fn Slab.gather(self, to: Layout, piece: Region, size: Extent, edit runs: [u8]) {
+  part = piece.overlap(@region) else return
+  each_copy(to, piece, part, @placement, size, (in_runs, in_slab, loops) => {
+    back = loops.map(each => Loop { ..each, from: each.to, to: each.from })
+    tiles.copy_box(@bytes[in_slab..], edit runs[in_runs..], size, back)
   })
 }
 
-// Visits the copies that take a part of a region from a buffer to the window. The buffer has the
-// region's runs one after another. Each copy has an offset in the buffer, one in the window, and
+// Visits the copies that take a part of a region from a buffer to a slab. The buffer has the
+// region's runs one after another. Each copy has an offset in the buffer, one in the slab, and
 // its loops.
 fn each_copy(
   layout: Layout,

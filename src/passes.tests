@@ -1,26 +1,12 @@
 import sim
+import ./in_memory
 import ./model
 
 // Runs the pass, and checks the new file, and that each byte was read once and written once.
-fn expect_copy(pass: Pass, value_size: Extent, buffer_values: Extent) {
-  input = model.file_bytes(pass.from, value_size)
-  var output = List.filled(input.size, u8(0))
-  var reads = List.filled(input.size, 0), writes = List.filled(input.size, 0)
-  var memory = Memory(value_size, volume(pass.block), buffer_values)
-  pass.run(
-    edit memory,
-    (at, edit bytes) => {
-      bytes.copy_from(input[at..at + bytes.size])
-      for edit count in reads[at..at + bytes.size] { count += 1 }
-    },
-    (at, bytes) => {
-      output[at..at + bytes.size].copy_from(bytes)
-      for edit count in writes[at..at + bytes.size] { count += 1 }
-    },
-  )
-
-  expect output == model.file_bytes(pass.to, value_size)
-  expect reads.all(count => count == 1) and writes.all(count => count == 1)
+fn expect_copy(pass: Pass, value_size: Extent, buffer: Extent, core_count: Extent) {
+  var memory = Memory(value_size, Room { window: volume(pass.block), buffer, cores: core_count })
+  expect in_memory.run_pass(pass, edit memory, model.file_bytes(pass.from, value_size))
+    == model.file_bytes(pass.to, value_size)
 }
 
 test "any pass keeps every value's coordinates, and moves each byte once" (_seed: u32) {
@@ -31,7 +17,7 @@ test "any pass keeps every value's coordinates, and moves each byte once" (_seed
     block: model.any_shape_in(array),
   }
 
-  expect_copy(pass, sim.one_of([1, 2, 3, 4, 8, 16]), 1 + Sim.below(volume(array)))
+  expect_copy(pass, sim.one_of([1, 2, 3, 4, 8, 16]), 1 + Sim.below(volume(array)), 1 + Sim.below(4))
 }
 
 test "every pair of layouts of a small array" {
@@ -44,8 +30,9 @@ test "every pair of layouts of a small array" {
 
   for from in all {
     for to in all {
-      expect_copy(Pass { from, to, block: [3, 4] }, 2, 12)
-      expect_copy(Pass { from, to, block: [2, 3] }, 2, 5)
+      expect_copy(Pass { from, to, block: [3, 4] }, 2, 12, 1)
+      expect_copy(Pass { from, to, block: [2, 3] }, 2, 5, 1)
+      expect_copy(Pass { from, to, block: [3, 3] }, 2, 4, 2)
     }
   }
 }
@@ -53,5 +40,11 @@ test "every pair of layouts of a small array" {
 test "snapshots become histories, with partial chunks and blocks on every axis" {
   from = Layout { array: [37, 11, 23], order: [0, 1, 2], chunk: [1, 11, 23] }
   to = Layout { array: [37, 11, 23], order: [1, 2, 0], chunk: [20, 4, 5] }
-  expect_copy(Pass { from, to, block: [30, 8, 21] }, 4, 1000)
+  expect_copy(Pass { from, to, block: [30, 8, 21] }, 4, 1000, each(1, 4))
+}
+
+test "the copy is the same in whatever order the cores take their turns" {
+  from = Layout { array: [9, 5, 7], order: [0, 1, 2], chunk: [1, 3, 4] }
+  to = Layout { array: [9, 5, 7], order: [1, 2, 0], chunk: [9, 2, 2] }
+  simulate(() => expect_copy(Pass { from, to, block: [9, 4, 7] }, 2, 40, 4))
 }

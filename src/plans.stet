@@ -8,6 +8,11 @@ import ./shapes { Extent, Shape, product, single, volume }
 // Requests gain little from being larger, and a buffer of this size still stays in a cache.
 const max_request_bytes = 4 << 20
 
+// A smaller buffer isn't worth handing to another core. More cores would only wait to write, since
+// most file systems let one write to a file at a time.
+const min_share_bytes = 128 << 10
+const max_cores = 4
+
 // A disk takes whole pages, so syncing between smaller requests would write many of them twice.
 const min_synced_request_bytes = 16 << 10
 
@@ -22,13 +27,22 @@ pub data Job {
 
 pub fn Job.array_bytes(self) -> Size { volume(@from.array) * @value_size }
 
-// Divides the budget between the window and the buffer.
+// Divides the budget between the window and the buffers.
 fn Job.room(self) -> Room {
-  claim (result.window + result.buffer) * @value_size <= @budget
+  tested claim (result.window + result.cores * result.buffer) * @value_size <= @budget
 
   values = @budget / @value_size
-  buffer = max(min(values / 8, max_request_bytes / @value_size), 1)
-  Room { window: values - buffer, buffer }
+  spare = max(values / 8, 1)
+  cores = @cores_for(spare)
+  buffer = max(min(spare / cores, max_request_bytes / @value_size), 1)
+  Room { window: values - cores * buffer, buffer, cores }
+}
+
+// How many cores should share this many values. A share limits the size of a request, so it has to
+// be worth several times the cost of starting one.
+fn Job.cores_for(self, values: Extent) -> Extent {
+  share_bytes = max(min_share_bytes, 4 * @request_cost)
+  min(values, (values * @value_size / share_bytes).clamp(1, max_cores))
 }
 
 // No pass that reads each old chunk once and writes each new one whole can hold less than a box
@@ -70,7 +84,8 @@ pub fn Plan.new(job: Job) -> Plan {
 
   // The buffers fit the budget, and every pass's block fits the buffers.
   claim result.value_size == job.value_size
-  claim (result.room.window + result.room.buffer) * job.value_size <= job.budget
+  tested claim (result.room.window + result.room.cores * result.room.buffer) * job.value_size
+    <= job.budget
   claim every pass in result.passes { product(pass.block) <= result.room.window }
 
   // If the budget holds any box that has room for an old chunk and for a new one, there's no
@@ -95,7 +110,8 @@ pub fn Plan.new(job: Job) -> Plan {
     window = max(window, volume(pass.block))
   }
 
-  used = Room { window, buffer: min(room.buffer, window) }
+  cores = min(room.cores, job.cores_for(window))
+  used = Room { window, buffer: min(room.buffer, window.ceil_div(cores)), cores }
   Plan { passes, room: used, value_size: job.value_size, array_bytes: job.array_bytes() }
 }
 
@@ -123,7 +139,8 @@ pub proof fn passes_change_files(plan: Plan, done: Size) {
 
 // Estimates how many requests a pass reads.
 pub fn Plan.reads(self, pass: Pass) -> Size {
-  blocks.requests(pass.from.simplest(), pass.block, @room)
+  source = pass.from.simplest()
+  blocks.requests(source, blocks.slab(source, pass.block, @room), @room)
 }
 
 // Estimates how many requests a pass writes.
@@ -139,7 +156,7 @@ pub fn Plan.syncs_early(self, passes_done: Size) -> Bool {
   passes_done == @passes.size - 1 and @array_bytes / writes >= min_synced_request_bytes
 }
 
-pub fn Plan.memory_bytes(self) -> Size { (@room.window + @room.buffer) * @value_size }
+pub fn Plan.memory_bytes(self) -> Size { (@room.window + @room.cores * @room.buffer) * @value_size }
 
 pub fn Plan.temporary_bytes(self) -> Size {
   if @passes.size > 1 { @array_bytes } else { 0 }

@@ -1,4 +1,5 @@
 import sim
+import ./in_memory
 import ./model
 import ./passes { Memory }
 import ./shapes { Region }
@@ -27,27 +28,15 @@ fn expect_good_plan(job: Job) -> Plan {
   plan = Plan(job)
   expect plan.memory_bytes() <= job.budget
 
-  var memory = Memory(job.value_size, plan.room.window, plan.room.buffer)
-  var file = model.file_bytes(job.from, job.value_size), bytes_read = 0, bytes_written = 0
+  var memory = Memory(job.value_size, plan.room)
+  var file = model.file_bytes(job.from, job.value_size), bytes_each_way = 0
   for pass in plan.passes {
-    var next = List.filled(file.size, u8(0))
-    pass.run(
-      edit memory,
-      (at, edit bytes) => {
-        bytes.copy_from(file[at..at + bytes.size])
-        bytes_read += bytes.size
-      },
-      (at, bytes) => {
-        next[at..at + bytes.size].copy_from(bytes)
-        bytes_written += bytes.size
-      },
-    )
-
-    file = next
+    file = in_memory.run_pass(pass, edit memory, file)
+    bytes_each_way += file.size
   }
 
   expect file == model.file_bytes(job.to, job.value_size)
-  expect bytes_read == plan.bytes_each_way() and bytes_written == plan.bytes_each_way()
+  expect bytes_each_way == plan.bytes_each_way()
   plan
 }
 

@@ -82,6 +82,31 @@ pub fn Region.set_range(edit self, axis: Size, start: Size, end: Size) {
   @shape[axis] = end - start
 }
 
+// The values that two regions share, if there are any.
+pub fn Region.overlap(self, other: Region) -> Region? {
+  var common = copy self
+  for axis in 0..@shape.size {
+    start = max(@start[axis], other.start[axis])
+    end = min(@end(axis), other.end(axis))
+    if start >= end { return none }
+    common.set_range(axis, start, end)
+  }
+
+  common
+}
+
+// Cuts a region into parts of this shape, which are smaller at its far edges.
+pub fn Region.parts(self, shape: [Extent]) -> List<Region> {
+  var parts = List<Region>()
+  first: Shape = List.filled_by(shape.size, axis => min(shape[axis], @shape[axis]))
+  each_block(@shape, first, List<Size>.filled_by(shape.size, axis => axis), part => {
+    start = List<Size>.filled_by(shape.size, axis => @start[axis] + part.start[axis])
+    parts.push(Region { start, shape: part.shape })
+  })
+
+  parts
+}
+
 // Cuts the array into blocks, which are smaller at its far edges, and visits each one. `order`
 // lists the axes from the slowest to the fastest.
 pub fn each_block<E>(array: [Extent], block: [Extent], order: [Size], visit: fn(Region) fails E) {

@@ -6,10 +6,6 @@ import ./shapes { Extent, volume }
 const tile_bytes = 16 * 1024
 const vector_bytes = 16
 
-// A smaller share isn't worth handing to another core, and more shares would cut the rows short.
-const share_bytes = 128 * 1024
-const max_shares = 4
-
 // One loop of a copy: how many steps it takes, and how many bytes each moves on either side.
 pub data Loop { count: Extent, from: Size, to: Size }
 
@@ -17,23 +13,6 @@ pub data Loop { count: Extent, from: Size, to: Size }
 // In the destination, each loop's step has to pass over all that the shorter steps write.
 pub fn copy_box(from: [u8], edit to: [u8], width: Extent, take loops: List<Loop>) {
   item_bytes = simplify(edit loops, width)
-  last = loops.size - 1
-  outer = loops[last]
-  bytes = item_bytes * volume(loops.map(each => each.count))
-  shares = min(min(bytes / share_bytes, outer.count), max_shares)
-  if shares < 2 { return copy_share(from, edit to, item_bytes, loops) }
-
-  // One core spends most of its time waiting for memory, so several each fill a stretch of `to`.
-  steps = outer.count.ceil_div(shares)
-  to[..min(outer.count * outer.to, to.size)].parallel_chunks(steps * outer.to, (at, edit share) => {
-    first = at / outer.to
-    var own = copy loops
-    own[last].count = min(steps, outer.count - first)
-    copy_share(from[first * outer.from..], edit share, item_bytes, own)
-  })
-}
-
-fn copy_share(from: [u8], edit to: [u8], item_bytes: Extent, loops: [Loop]) {
   whole_tile = tile_of(loops, item_bytes)
   order = loop_order(whole_tile, item_bytes)
   var tile = order.map(index => whole_tile[index])

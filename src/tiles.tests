@@ -76,7 +76,7 @@ test "a tile fits the cache, and is long on both sides" {
   expect tile_of(square, 4).map(each => each.count) == [64, 64]
 }
 
-test "a large box is shared among cores, even if its steps don't divide evenly" {
+test "a large box, whose steps don't divide evenly" {
   expect_plain_result(4, [
     Loop { count: 301, from: 2000, to: 4 },
     Loop { count: 499, from: 4, to: 1300 },

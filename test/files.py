@@ -6,6 +6,7 @@ PROGRAM = os.environ["PROGRAM"]
 TIME, LAT, LON = 1003, 181, 367  # 254 MiB of 4-byte values, which no chunk divides
 SNAPSHOTS, HISTORIES = "time=1,lat,lon", "lat=10,lon=16,time=400"
 MIB = 1 << 20
+SYNC_BYTES = 32 * MIB  # the least that's written between two syncs
 
 
 def command(source, target, old, new, memory):
@@ -17,10 +18,11 @@ def figure(text, label):
     return int(re.search(rf"^{label}: ([\d,]+) ", text, re.M)[1].replace(",", ""))
 
 
-def convert(source, target, old, new, memory):
+def convert(source, target, old, new, memory, cores):
     """Returns the number of passes, after checking the bytes moved and the memory used."""
     with open("report", "w") as report:
-        child = subprocess.Popen(command(source, target, old, new, memory), stdout=report)
+        child = subprocess.Popen(command(source, target, old, new, memory), stdout=report,
+                                 env={**os.environ, "STET_CORES": str(cores)})
     os.waitid(os.P_PID, child.pid, os.WEXITED | os.WNOWAIT)
     with open(f"/proc/{child.pid}/io") as counters:
         moved = {name: int(count) for name, count in (line.split(": ") for line in counters)}
@@ -34,7 +36,10 @@ def convert(source, target, old, new, memory):
     assert figure(text, "To write") == figure(text, "Wrote"), text
     # The system also counts the report, and the little that the program reads as it starts.
     assert 0 <= moved["rchar"] - figure(text, "To read") < 16384, (moved, text)
-    assert 0 <= moved["wchar"] - figure(text, "To write") - len(text) < 64, (moved, text)
+    # One thread wakes another by writing 8 bytes. On one core, that's only done around a sync.
+    wakes, rest = divmod(moved["wchar"] - figure(text, "To write") - len(text), 8)
+    most_wakes = 8 + 2 * (os.path.getsize(target) // SYNC_BYTES) if cores == 1 else moved["syscw"]
+    assert rest == 0 and 0 <= wakes < most_wakes, (moved, text)
     assert figure(text, "Memory") <= memory, text
     assert usage.ru_maxrss * 1024 < memory + 24 * MIB, (usage.ru_maxrss, text)
     return text.count("Pass ")
@@ -87,10 +92,10 @@ assert os.listdir() == ["in"], os.listdir()
 stop_partway(signal.SIGKILL)
 assert not os.path.exists("out")
 
-for memory, passes in [(128 * MIB, 1), (8 * MIB, 2), (MIB // 4, 3)]:
-    assert convert("in", "out", SNAPSHOTS, HISTORIES, memory) == passes
+for memory, passes, cores in [(128 * MIB, 1, 1), (128 * MIB, 1, 4), (8 * MIB, 2, 1), (MIB // 4, 3, 1)]:
+    assert convert("in", "out", SNAPSHOTS, HISTORIES, memory, cores) == passes
     check_histories("out")
-    convert("out", "back", HISTORIES, SNAPSHOTS, memory)
+    convert("out", "back", HISTORIES, SNAPSHOTS, memory, cores)
     subprocess.run(["cmp", "in", "back"], check=True)
     assert sorted(os.listdir()) == ["back", "in", "out", "report"], os.listdir()
     os.remove("out")

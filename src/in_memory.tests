@@ -1,0 +1,39 @@
+// Runs a pass between two files in memory, which several cores may use at once.
+import ./passes { Memory, Pass }
+
+// The new file, and how many times each byte was read and written.
+data Copied { output: List<u8>, reads: List<Int>, writes: List<Int> }
+
+locked port Record = Copied { count_read, write, finish }
+
+fn Copied.count_read(edit self, at: Size, bytes: Size) {
+  for edit count in @reads[at..at + bytes] { count += 1 }
+}
+
+fn Copied.write(edit self, at: Size, bytes: [u8]) {
+  @output[at..at + bytes.size].copy_from(bytes)
+  for edit count in @writes[at..at + bytes.size] { count += 1 }
+}
+
+fn Copied.finish(self) -> Copied { self }
+
+// Returns the new file, after checking that each byte was read once and written once, and that the
+// pass counted them all.
+pub fn run_pass(pass: Pass, edit memory: Memory, input: [u8]) -> List<u8> {
+  zeros = List.filled(input.size, 0)
+  with Record = Copied { output: List.filled(input.size, 0), reads: zeros, writes: zeros } {
+    traffic = pass.run(
+      edit memory,
+      (at, edit bytes) => {
+        bytes.copy_from(input[at..at + bytes.size])
+        Record.count_read(at, bytes.size)
+      },
+      (at, bytes) => Record.write(at, bytes),
+    )
+
+    copied = Record.finish()
+    expect copied.reads.all(count => count == 1) and copied.writes.all(count => count == 1)
+    expect traffic.bytes_read == input.size and traffic.bytes_written == input.size
+    copied.output
+  }
+}
