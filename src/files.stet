@@ -4,7 +4,7 @@ import io
 import system { FileId, FsError }
 import tasks
 import ./backlog { Backlog, Unsynced }
-import ./passes { Memory, Pass, Traffic }
+import ./passes { Memory, Pass, Traffic, Write }
 import ./plans { Plan }
 
 pub data WrongSize { name: Text, found: Int, expected: Size }
@@ -98,10 +98,7 @@ fn run_pass(
       () => pass.run(
         edit memory,
         (at, edit bytes) => source.load(at, edit bytes),
-        (at, bytes) => {
-          target.store(at, bytes)
-          if syncs_early { Backlog.add(bytes.size) }
-        },
+        batch => target.store(batch, syncs_early),
       ),
       () => target.sync(),
     )
@@ -132,9 +129,16 @@ fn Handle.load(self, at: Size, edit bytes: [u8]) {
   }
 }
 
-fn Handle.store(self, at: Size, bytes: [u8]) {
+// Most file systems let one thread write to a file at a time. Cores take turns for a whole batch
+// here, which costs far less than competing in the kernel for each request.
+fn Handle.store(self, batch: [Write], syncs_early: Bool) {
   if not tasks.yield_now() { fail @error(:canceled) }
-  if Disk.write_at(@id, at, bytes) is :failed(reason) { fail @error(reason) }
+  atomic Backlog {
+    for write in batch {
+      if Disk.write_at(@id, write.at, write.bytes) is :failed(reason) { fail @error(reason) }
+      if syncs_early { Backlog.add(write.bytes.size) }
+    }
+  }
 }
 
 fn Handle.sync(self) {

@@ -28,7 +28,7 @@ pub fn run_pass(pass: Pass, edit memory: Memory, input: [u8]) -> List<u8> {
         bytes.copy_from(input[at..at + bytes.size])
         Record.count_read(at, bytes.size)
       },
-      (at, bytes) => Record.write(at, bytes),
+      batch => for write in batch { Record.write(write.at, write.bytes) },
     )
 
     copied = Record.finish()

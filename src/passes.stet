@@ -12,6 +12,12 @@ import ./tiles { Loop }
 
 pub data Pass { from: Layout, to: Layout, block: Shape }
 
+// One request's bytes, and their offset in the file.
+pub data Write { at: Size, bytes: [u8] }
+
+// Keeps a list of writes small, even if each is a single value.
+const max_batch = 256
+
 // The bytes that were really moved, counted as each request returns.
 pub data Traffic { bytes_read: Int = 0, bytes_written: Int = 0 }
 
@@ -84,13 +90,13 @@ fn Placement.is_unbroken(self, region: Region, value_size: Extent) -> Bool {
   span == volume(region.shape) * value_size
 }
 
-// `load` and `store` take an offset in bytes, and have to move all the bytes that they're given.
+// `load` takes an offset in bytes. It and `store` have to move all the bytes that they're given.
 // Several cores call them at once.
 pub fn Pass.run<E: Copy>(
   self,
   edit memory: Memory,
   load: concurrent fn(Size, edit [u8]) fails E,
-  store: concurrent fn(Size, [u8]) fails E,
+  store: concurrent fn([Write]) fails E,
 ) -> Traffic {
   size = memory.value_size
   room = memory.room
@@ -167,19 +173,25 @@ fn write_pieces<E>(
   pieces: [Region],
   slabs: [Slab],
   size: Extent,
-  store: fn(Size, [u8]) fails E,
+  store: fn([Write]) fails E,
 ) -> Int {
   var buffer = Shared.take_buffer(core), bytes_written = 0
   while pieces.get(Shared.take_piece()) is some(piece) {
     for slab in slabs { slab.gather(to, piece, size, edit buffer) }
 
-    var at = 0
+    var batch = List<Write>(), at = 0
     to.each_run(piece, buffer.size / size, run => {
+      if batch.size == max_batch {
+        store(batch)
+        batch.clear()
+      }
+
       run_bytes = volume(run.shape) * size
-      store(to.offset(run) * size, buffer[at..][..run_bytes])
+      batch.push(Write { at: to.offset(run) * size, bytes: buffer[at..][..run_bytes] })
       at += run_bytes
     })
 
+    store(batch)
     bytes_written += at
   }
 

@@ -48,3 +48,9 @@ test "the copy is the same in whatever order the cores take their turns" {
   to = Layout { array: [9, 5, 7], order: [1, 2, 0], chunk: [9, 2, 2] }
   simulate(() => expect_copy(Pass { from, to, block: [9, 4, 7] }, 2, 40, 4))
 }
+
+test "a piece with more runs than a batch holds" {
+  from = Layout { array: [3, 2 * max_batch + 1], order: [0, 1], chunk: [1, 2 * max_batch + 1] }
+  to = Layout { ..from, order: [1, 0], chunk: from.array }
+  expect_copy(Pass { from, to, block: [2, 2 * max_batch + 1] }, 1, 10_000, 1)
+}
