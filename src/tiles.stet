@@ -4,7 +4,7 @@ import ./shapes { Extent, volume }
 
 // A tile's source and its destination fit in a first-level cache together.
 const tile_bytes = 16 * 1024
-const vector_bytes = 16
+const vector_bytes = 16  // the narrowest that's used
 
 // One loop of a copy: how many steps it takes, and how many bytes each moves on either side.
 pub data Loop { count: Extent, from: Size, to: Size }
@@ -16,7 +16,7 @@ pub fn copy_box(from: [u8], edit to: [u8], width: Extent, take loops: List<Loop>
   whole_tile = tile_of(loops, item_bytes)
   order = loop_order(whole_tile, item_bytes)
   var tile = order.map(index => whole_tile[index])
-  copy_tiles(from, edit to, item_bytes, order.map(index => loops[index]), edit tile)
+  copy_tiles(from, edit to, item_bytes, order.map(index => loops[index]), edit tile, 0)
 }
 
 // Joins loops that continue one another on both sides, and returns the number of bytes that can be
@@ -80,8 +80,16 @@ fn is_transposition(column: Loop, row: Loop, item_bytes: Extent) -> Bool {
 }
 
 // Steps through `loops` a tile at a time. The tile's counts are lowered for the last of each.
-fn copy_tiles(from: [u8], edit to: [u8], item_bytes: Extent, loops: [Loop], edit tile: [Loop]) {
-  outer = loops.last() else return copy_tile(from, edit to, item_bytes, tile)
+// `ahead` is the distance from the start of `from` to the tile that comes after all these.
+fn copy_tiles(
+  from: [u8],
+  edit to: [u8],
+  item_bytes: Extent,
+  loops: [Loop],
+  edit tile: [Loop],
+  ahead: Int,
+) {
+  outer = loops.last() else return copy_tile(from, edit to, item_bytes, tile, ahead)
   index = loops.size - 1
   full = tile[index].count
   for at in 0..outer.count by full {
@@ -92,35 +100,46 @@ fn copy_tiles(from: [u8], edit to: [u8], item_bytes: Extent, loops: [Loop], edit
       item_bytes,
       loops[..index],
       edit tile,
+      if at + full < outer.count { full * outer.from } else { ahead - at * outer.from },
     )
   }
 
   tile[index].count = full
 }
 
-fn copy_tile(from: [u8], edit to: [u8], item_bytes: Extent, tile: [Loop]) {
+fn copy_tile(from: [u8], edit to: [u8], item_bytes: Extent, tile: [Loop], ahead: Int) {
   if tile.size == 2 {
-    return copy_plane(from, edit to, item_bytes, tile[0], tile[1])
+    return copy_plane(from, edit to, item_bytes, tile[0], tile[1], ahead)
   }
 
   outer = tile[tile.size - 1]
+  inner = tile[..tile.size - 1]
   for at in 0..outer.count {
-    copy_tile(from[at * outer.from..], edit to[at * outer.to..], item_bytes, tile[..tile.size - 1])
+    copy_tile(from[at * outer.from..], edit to[at * outer.to..], item_bytes, inner, ahead)
   }
 }
 
 // Each common size gets code of its own, in which the size is a constant.
-fn copy_plane(from: [u8], edit to: [u8], item_bytes: Extent, inner: Loop, outer: Loop) {
-  match (item_bytes, is_transposition(inner, outer, item_bytes)) {
-    (1, true) => transpose<16>(from, edit to, inner, outer)
-    (2, true) => transpose<8>(from, edit to, inner, outer)
-    (4, true) => transpose<4>(from, edit to, inner, outer)
-    (8, true) => transpose<2>(from, edit to, inner, outer)
-    (1, _) => copy_items(from, edit to, 1, inner, outer)
-    (2, _) => copy_items(from, edit to, 2, inner, outer)
-    (4, _) => copy_items(from, edit to, 4, inner, outer)
-    (8, _) => copy_items(from, edit to, 8, inner, outer)
-    (16, _) => copy_items(from, edit to, 16, inner, outer)
+fn copy_plane(from: [u8], edit to: [u8], item_bytes: Extent, inner: Loop, outer: Loop, ahead: Int) {
+  if is_transposition(inner, outer, item_bytes) {
+    is_wide = min(inner.count, outer.count) * item_bytes >= 2 * vector_bytes
+    return match (item_bytes, is_wide) {
+      (1, _) => transpose<16, 16>(from, edit to, inner, outer, ahead)
+      (2, false) => transpose<8, 16>(from, edit to, inner, outer, ahead)
+      (2, true) => transpose<16, 32>(from, edit to, inner, outer, ahead)
+      (4, false) => transpose<4, 16>(from, edit to, inner, outer, ahead)
+      (4, true) => transpose<8, 32>(from, edit to, inner, outer, ahead)
+      (_, false) => transpose<2, 16>(from, edit to, inner, outer, ahead)
+      (_, true) => transpose<4, 32>(from, edit to, inner, outer, ahead)
+    }
+  }
+
+  match item_bytes {
+    1 => copy_items(from, edit to, 1, inner, outer)
+    2 => copy_items(from, edit to, 2, inner, outer)
+    4 => copy_items(from, edit to, 4, inner, outer)
+    8 => copy_items(from, edit to, 8, inner, outer)
+    16 => copy_items(from, edit to, 16, inner, outer)
     else => copy_items(from, edit to, item_bytes, inner, outer)
   }
 }
@@ -136,52 +155,55 @@ inline fn copy_items(from: [u8], edit to: [u8], item_bytes: Extent, inner: Loop,
   }
 }
 
-// Transposes in squares of n by n items, where n items fill a vector. The last square on each side
-// overlaps the one before if it has to, since copying an item twice does no harm.
-simd fn transpose<n>(from: [u8], edit to: [u8], column: Loop, row: Loop) {
+// Transposes in squares of n by n items, where n items fill a vector of `width` bytes. The last
+// square on each side overlaps the one before if it has to, since copying an item twice does no
+// harm. The processor can't guess which lines the next tile needs, so this fetches them.
+simd fn transpose<n, width>(from: [u8], edit to: [u8], column: Loop, row: Loop, ahead: Int) {
   for left in 0..row.count by n {
     x = min(left, row.count - n)
     for top in 0..column.count by n {
       y = min(top, column.count - n)
-      from_at = y * column.from + x * (vector_bytes / n)
-      to_at = x * row.to + y * (vector_bytes / n)
-      transpose_square<n>(from, from_at, column.from, edit to, to_at, row.to)
+      from_at = y * column.from + x * (width / n)
+      to_at = x * row.to + y * (width / n)
+
+      var rows = [[u8(0); width]; n]
+      for r in 0..n {
+        at = from_at + r * column.from
+        line = from[at..at + width]
+        from.prefetch(at + ahead)
+        for k in 0..width { rows[r][k] = line[k] }
+      }
+
+      for round in 0..4 {
+        if (1 << round) < n { rows = mix<n, width>(rows, round) }
+      }
+
+      for r in 0..n {
+        at = to_at + r * row.to
+        edit line = to[at..at + width]
+        for k in 0..width { line[k] = rows[r][k] }
+      }
     }
   }
 }
 
-// Interleaving the top half of the rows with the bottom half, log2(n) times, transposes them.
-inline fn transpose_square<n>(
-  from: [u8],
-  from_at: Size,
-  from_step: Size,
-  edit to: [u8],
-  to_at: Size,
-  to_step: Size,
-) {
-  var rows = [[u8(0); vector_bytes]; n]
+// One of the log2(n) rounds that transpose a square. Within each 16 bytes they interleave pairs of
+// rows. A wider vector has a last round, which swaps two of the square's quarters.
+inline fn mix<n, width>(rows: [[u8; width]; n], round: Int) -> [[u8; width]; n] {
+  item = width / n
+  side = vector_bytes / item
+  var mixed = [[u8(0); width]; n]
   for r in 0..n {
-    line = from[from_at + r * from_step..][..vector_bytes]
-    for k in 0..vector_bytes { rows[r][k] = line[k] }
-  }
-
-  for round in 0..4 {
-    if (1 << round) < n { rows = interleave<n>(rows) }
-  }
-
-  for r in 0..n {
-    edit line = to[to_at + r * to_step..][..vector_bytes]
-    for k in 0..vector_bytes { line[k] = rows[r][k] }
-  }
-}
-
-inline fn interleave<n>(rows: [[u8; vector_bytes]; n]) -> [[u8; vector_bytes]; n] {
-  width = vector_bytes / n
-  var mixed = [[u8(0); vector_bytes]; n]
-  for r in 0..n {
-    for k in 0..vector_bytes {
-      lane = r % 2 * (vector_bytes / 2) + k / (2 * width) * width + k % width
-      mixed[r][k] = if k / width % 2 == 0 { rows[r / 2][lane] } else { rows[(r + n) / 2][lane] }
+    for k in 0..width {
+      mixed[r][k] = if (1 << round) < side {
+        first = r / side * side + r % side / 2
+        lane = k / 16 * 16 + r % 2 * 8 + k % 16 / (2 * item) * item + k % item
+        if k / item % 2 == 0 { rows[first][lane] } else { rows[first + side / 2][lane] }
+      } else if k < vector_bytes {
+        rows[r % side][(r / side * 16 + k) % width]
+      } else {
+        rows[(r % side + side) % n][(r / side * 16 + k - 16) % width]
+      }
     }
   }
 

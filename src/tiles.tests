@@ -53,8 +53,8 @@ test "any box is copied as the plain version copies it" (_seed: u32) {
 test "transpositions around the size of a vector and of a tile" {
   for width in [1, 2, 4, 8] {
     lanes = 16 / width
-    for rows in [lanes - 1, lanes, lanes + 1, 131] {
-      for columns in [lanes - 1, lanes, 2 * lanes + 1, 129] {
+    for rows in [lanes - 1, lanes, lanes + 1, 2 * lanes - 1, 2 * lanes, 131] {
+      for columns in [lanes - 1, lanes, 2 * lanes, 2 * lanes + 1, 129] {
         expect_plain_result(width, [
           Loop { count: rows, from: columns * width, to: width },
           Loop { count: columns, from: width, to: rows * width },
