@@ -37,20 +37,22 @@ fn common_multiple(a: Extent, b: Extent, length: Extent) -> Extent {
   if factor > length / b { length } else { factor * b }
 }
 
-// Returns the cheapest block that it finds, which may be `start`. A request costs as much as moving
-// `request_values` values. Memory has a cost too, since touching it for the first time takes about
-// as long as moving what it holds. So a budget that wouldn't make requests much larger isn't used.
-pub fn best(from: Layout, to: Layout, room: Room, request_values: F64, start: [Extent]) -> Shape {
+// What a request of each kind costs, as the number of values in the window that would cost as much.
+pub data Prices { read: F64, write: F64 }
+
+// Returns the cheapest block that it finds, which may be `start`. Memory has a cost too, so a
+// budget that wouldn't make requests much larger isn't used.
+pub fn best(from: Layout, to: Layout, room: Room, prices: Prices, start: [Extent]) -> Shape {
   claim if product(start) <= room.window { product(result) <= room.window }
 
   source = from.simplest()
   target = to.simplest()
   var chosen = copy start, limit = min(room.window, volume(from.array))
-  var lowest = F64(pass_requests(source, target, start, room)) * request_values + F64(volume(start))
+  var lowest = requests_cost(source, target, start, room, prices) + F64(volume(start))
   loop {
     var may_improve = false
     for block in candidates(source, target, limit) {
-      for_requests = F64(pass_requests(source, target, block, room)) * request_values
+      for_requests = requests_cost(source, target, block, room, prices)
       may_improve = may_improve or for_requests < lowest
       cost = for_requests + F64(volume(block))
       if cost < lowest { (chosen, lowest) = (block, cost) }
@@ -61,8 +63,8 @@ pub fn best(from: Layout, to: Layout, room: Room, request_values: F64, start: [E
   }
 }
 
-fn pass_requests(from: Layout, to: Layout, block: [Extent], room: Room) -> Int {
-  requests(from, block, room) + requests(to, block, room)
+fn requests_cost(from: Layout, to: Layout, block: [Extent], room: Room, prices: Prices) -> F64 {
+  F64(requests(from, block, room)) * prices.read + F64(requests(to, block, room)) * prices.write
 }
 
 // Blocks of at most `limit` values, ranging from those that are one run in the first layout to

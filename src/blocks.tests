@@ -12,7 +12,7 @@ fn counted_requests(layout: Layout, block: [Extent], room: Room) -> Int {
 }
 
 fn best_of(from: Layout, to: Layout, room: Room) -> Shape {
-  best(from, to, room, 65_536.0, List.filled(from.array.size, 1))
+  best(from, to, room, Prices { read: 65_536.0, write: 65_536.0 }, List.filled(from.array.size, 1))
 }
 
 test "a layout's simplest form has the same bytes" (_seed: u32) {

@@ -1,5 +1,5 @@
 // Decides the passes of a copy, and how they share the memory budget.
-import ./blocks { Room }
+import ./blocks { Prices, Room }
 import ./layouts { Layout }
 import ./passes { Pass }
 import ./routes
@@ -7,11 +7,15 @@ import ./shapes { Extent, Shape, product, single, volume }
 
 // Requests gain little from being larger, and a buffer of this size still stays in a cache.
 const max_request_bytes = 4 << 20
+const ample_buffer_bytes = 1 << 20
 
 // A smaller buffer isn't worth handing to another core. More cores would only wait to write, since
 // most file systems let one write to a file at a time.
 const min_share_bytes = 128 << 10
 const max_cores = 4
+
+// That of a solid-state disk.
+const quick_request_cost = 32 << 10
 
 // A disk takes whole pages, so syncing between smaller requests would write many of them twice.
 const min_synced_request_bytes = 16 << 10
@@ -43,6 +47,30 @@ fn Job.room(self) -> Room {
 fn Job.cores_for(self, values: Extent) -> Extent {
   share_bytes = max(min_share_bytes, 4 * @request_cost)
   min(values, (values * @value_size / share_bytes).clamp(1, max_cores))
+}
+
+fn Job.prices(self) -> Prices {
+  // Reading on several cores, and the system's reading ahead, hide most of the cost of a quick
+  // request. They do little for a slow one, or for writes.
+  hidden = min(@request_cost, quick_request_cost) * 7 / 8
+
+  // A byte of the window costs about as much as moving three. It has to be touched for the first
+  // time, and nothing overlaps the reading of the first block or the syncing of the last.
+  window_value = 3.0 * F64(@value_size)
+  Prices {
+    read: F64(@request_cost - hidden) / window_value,
+    write: F64(@request_cost) / window_value,
+  }
+}
+
+// The part of the room that a plan with this window needs.
+fn Job.room_used(self, room: Room, window: Extent) -> Room {
+  cores = min(room.cores, @cores_for(window))
+  ample = max(ample_buffer_bytes, 16 * @request_cost) / @value_size
+
+  // A large window needs larger pieces, if they're to use its cache lines in full.
+  wanted = min(max(window / (16 * cores), ample), window.ceil_div(cores))
+  Room { window, buffer: min(room.buffer, max(wanted, 1)), cores }
 }
 
 // No pass that reads each old chunk once and writes each new one whole can hold less than a box
@@ -106,12 +134,11 @@ pub fn Plan.new(job: Job) -> Plan {
 
   var window: Extent = 1
   for edit pass in passes {
-    pass.block = blocks.best(pass.from, pass.to, room, request_values, pass.block)
+    pass.block = blocks.best(pass.from, pass.to, room, job.prices(), pass.block)
     window = max(window, volume(pass.block))
   }
 
-  cores = min(room.cores, job.cores_for(window))
-  used = Room { window, buffer: min(room.buffer, window.ceil_div(cores)), cores }
+  used = job.room_used(room, window)
   Plan { passes, room: used, value_size: job.value_size, array_bytes: job.array_bytes() }
 }
 

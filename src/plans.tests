@@ -144,3 +144,11 @@ test "only the last pass is synced early, and only if its writes are large" {
   expect not two.syncs_early(0) and two.syncs_early(1)
   expect not Plan(snapshots_job(1 << 12)).syncs_early(Plan(snapshots_job(1 << 12)).passes.size - 1)
 }
+
+test "a large budget goes unused sooner for small reads than for small writes, or a slow disk" {
+  forth = Job { ..snapshots_job(1 << 32), request_cost: 32 << 10 }
+  back = Job { ..forth, from: forth.to, to: forth.from }
+  expect 32 << 20 < Plan(forth).memory_bytes() < 128 << 20
+  expect 128 << 20 < Plan(back).memory_bytes() < 512 << 20
+  expect Plan(Job { ..forth, request_cost: 1 << 20 }).memory_bytes() > 512 << 20
+}
