@@ -1,6 +1,6 @@
 import sim
 import ./model
-import ./shapes { each_block }
+import ./shapes { Region, each_block }
 
 fn counted_requests(layout: Layout, block: [Extent], room: Room) -> Int {
   var count = 0
@@ -74,6 +74,15 @@ test "a window isn't made four times as large to save a few requests" {
   from = Layout { array: [1024, 1024, 1024], order: [0, 1, 2], chunk: [1, 1024, 1024] }
   to = Layout { ..from, order: [1, 2, 0], chunk: [1024, 1, 1] }
   expect best_of(from, to, Room { window: 1 << 30, buffer: 1 << 20 }) == [1024, 256, 1024]
+}
+
+test "a block's slabs fill it exactly, and there's a core for each" (_seed: u32) {
+  array = model.any_array()
+  block = Region.whole(model.any_shape_in(array))
+  room = Room { window: volume(block.shape), buffer: 1 + Sim.below(50), cores: 1 + Sim.below(4) }
+  slabs = block.parts(slab(model.any_layout(array), block.shape, room))
+  expect slabs.size <= room.cores
+  expect slabs.flat_map(part => model.points(part)).sorted() == model.points(block)
 }
 
 test "a piece fits the buffer and the block" (_seed: u32) {

@@ -161,6 +161,23 @@ test "whatever fails, the output is whole or isn't there" with scenarios {
   with_square(() => check_all_or_nothing("run in out {square}"))
 }
 
+test "whatever fails while cores share the copy, the output is whole or isn't there"
+    with scenarios {
+  set_time_limit(120s)
+  array = Array.parse("y=64,x=16")
+  from = array.parse_layout("y,x")
+  to = array.parse_layout("x,y")
+  job = Job { from, to, value_size: 1 << 10, budget: 8 << 20, request_cost: 32 << 10 }
+  expect Plan(job).room.cores > 1
+
+  with_tool(() => {
+    write_file("in", List.filled_by(job.array_bytes(), i => u8(i % 251)))
+    check_all_or_nothing(
+      "run in out --shape y=64,x=16 --value-size 1K --from y,x --to x,y --memory 8M"
+    )
+  })
+}
+
 test "of two runs that make the same file, only one succeeds" with scenarios {
   with_square(() => {
     other = "--shape y=64,x=64 --value-size 1 --from y=1,x --to x=2,y --memory 1M"

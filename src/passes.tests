@@ -1,4 +1,5 @@
 import sim
+import tasks
 import ./in_memory
 import ./model
 
@@ -53,4 +54,23 @@ test "a piece with more runs than a batch holds" {
   from = Layout { array: [3, 2 * max_batch + 1], order: [0, 1], chunk: [1, 2 * max_batch + 1] }
   to = Layout { ..from, order: [1, 0], chunk: from.array }
   expect_copy(Pass { from, to, block: [2, 2 * max_batch + 1] }, 1, 10_000, 1)
+}
+
+type Broken = bad_byte | canceled
+
+test "one core's failure is the pass's, though it cancels the others" {
+  from = Layout { array: [8, 8], order: [0, 1], chunk: [8, 8] }
+  pass = Pass { from, to: Layout { ..from, order: [1, 0] }, block: [8, 8] }
+  bad = each(0, 30, 63)
+  simulate(() => {
+    var memory = Memory(1, Room { window: 64, buffer: 8, cores: 4 })
+    expect pass.run(
+      edit memory,
+      (at, edit bytes) => {
+        if not tasks.yield_now() { fail Broken.canceled }
+        if at <= bad < at + bytes.size { fail Broken.bad_byte }
+      },
+      _ => {},
+    ) fails Broken.bad_byte
+  })
 }

@@ -9,19 +9,19 @@ MIB = 1 << 20
 SYNC_BYTES = 32 * MIB  # the least that's written between two syncs
 
 
-def command(source, target, old, new, memory):
+def command(source, target, old, new, memory, request_cost="256K"):
     return [PROGRAM, "run", source, target, "--shape", f"time={TIME},lat={LAT},lon={LON}",
-            "--value-size", "4", "--from", old, "--to", new, "--memory", str(memory), "--request-cost", "256K"]
+            "--value-size", "4", "--from", old, "--to", new, "--memory", str(memory), "--request-cost", request_cost]
 
 
 def figure(text, label):
     return int(re.search(rf"^{label}: ([\d,]+) ", text, re.M)[1].replace(",", ""))
 
 
-def convert(source, target, old, new, memory, cores):
+def convert(source, target, old, new, memory, request_cost, cores):
     """Returns the number of passes, after checking the bytes moved and the memory used."""
     with open("report", "w") as report:
-        child = subprocess.Popen(command(source, target, old, new, memory), stdout=report,
+        child = subprocess.Popen(command(source, target, old, new, memory, request_cost), stdout=report,
                                  env={**os.environ, "STET_CORES": str(cores)})
     os.waitid(os.P_PID, child.pid, os.WEXITED | os.WNOWAIT)
     with open(f"/proc/{child.pid}/io") as counters:
@@ -92,10 +92,11 @@ assert os.listdir() == ["in"], os.listdir()
 stop_partway(signal.SIGKILL)
 assert not os.path.exists("out")
 
-for memory, passes, cores in [(128 * MIB, 1, 1), (128 * MIB, 1, 4), (8 * MIB, 2, 1), (MIB // 4, 3, 1)]:
-    assert convert("in", "out", SNAPSHOTS, HISTORIES, memory, cores) == passes
+for memory, request_cost, cores, passes in [(128 * MIB, "256K", 1, 1), (8 * MIB, "256K", 1, 2), (MIB // 4, "256K", 1, 3),
+                                            (128 * MIB, "256K", 4, 1), (4 * MIB, "32K", 4, 2)]:
+    assert convert("in", "out", SNAPSHOTS, HISTORIES, memory, request_cost, cores) == passes
     check_histories("out")
-    convert("out", "back", HISTORIES, SNAPSHOTS, memory, cores)
+    convert("out", "back", HISTORIES, SNAPSHOTS, memory, request_cost, cores)
     subprocess.run(["cmp", "in", "back"], check=True)
     assert sorted(os.listdir()) == ["back", "in", "out", "report"], os.listdir()
     os.remove("out")
