@@ -33,7 +33,7 @@ pub fn Job.array_bytes(self) -> Size { volume(@from.array) * @value_size }
 
 // Divides the budget between the window and the buffers.
 fn Job.room(self) -> Room {
-  tested claim (result.window + result.cores * result.buffer) * @value_size <= @budget
+  claim (result.window + result.cores * result.buffer) * @value_size <= @budget
 
   values = @budget / @value_size
   spare = max(values / 8, 1)
@@ -65,6 +65,8 @@ fn Job.prices(self) -> Prices {
 
 // The part of the room that a plan with this window needs.
 fn Job.room_used(self, room: Room, window: Extent) -> Room {
+  claim result.window == window, result.cores * result.buffer <= room.cores * room.buffer
+
   cores = min(room.cores, @cores_for(window))
   ample = max(ample_buffer_bytes, 16 * @request_cost) / @value_size
 
@@ -112,8 +114,7 @@ pub fn Plan.new(job: Job) -> Plan {
 
   // The buffers fit the budget, and every pass's block fits the buffers.
   claim result.value_size == job.value_size
-  tested claim (result.room.window + result.room.cores * result.room.buffer) * job.value_size
-    <= job.budget
+  claim (result.room.window + result.room.cores * result.room.buffer) * job.value_size <= job.budget
   claim every pass in result.passes { product(pass.block) <= result.room.window }
 
   // If the budget holds any box that has room for an old chunk and for a new one, there's no
@@ -139,7 +140,17 @@ pub fn Plan.new(job: Job) -> Plan {
   }
 
   used = job.room_used(room, window)
+  proof fewer_values_fit(
+    used.window + used.cores * used.buffer,
+    room.window + room.cores * room.buffer,
+    job.value_size,
+  )
   Plan { passes, room: used, value_size: job.value_size, array_bytes: job.array_bytes() }
+}
+
+proof fn fewer_values_fit(fewer: Int, more: Int, value_size: Extent) {
+  require fewer <= more
+  claim fewer * value_size <= more * value_size
 }
 
 // The file that holds the array after this many passes. They take turns between the unfinished
