@@ -63,8 +63,8 @@ fn Shelf.end_block(edit self, take slabs: List<Slab>) {
 // A part of a block, in memory.
 data Slab { region: Region, placement: Placement, bytes: List<u8> }
 
-// Where a slab has each of its values: its first coordinates, and the number of
-// bytes from one value to the next along each axis.
+// Where a slab has each of its values: its first coordinates, and the number of bytes from one
+// value to the next along each axis.
 data Placement { start: List<Size>, steps: List<Size> }
 
 fn Placement.new(slab: Region, order: [Size], value_size: Extent) -> Placement {
@@ -120,12 +120,11 @@ pub fn Pass.run<E: Copy>(
       }
 
       pieces = block.cells(piece_shape, to.stored_order())
-      traffic.bytes_written += cores
-        .map(first_cores(min(room.cores, pieces.size)), core => {
-          write_pieces(core, to, pieces, slabs, size, store)
-        })
-        .sum()
+      written = cores.map(first_cores(min(room.cores, pieces.size)), core => {
+        write_pieces(core, to, pieces, slabs, size, store)
+      })
 
+      traffic.bytes_written += written.sum()
       Shared.end_block(slabs)
     })
   }

@@ -5,8 +5,10 @@ import ./passes { Pass }
 import ./routes
 import ./shapes { Extent, Shape, product, single, volume }
 
-// Requests gain little from being larger, and a buffer of this size still stays in a cache.
+// Requests gain little from being larger.
 const max_request_bytes = 4 << 20
+
+// Enough for a quick disk's requests, and small enough to stay in a core's cache.
 const ample_buffer_bytes = 1 << 20
 
 // A smaller buffer isn't worth handing to another core. More cores would only wait to write, since
@@ -14,7 +16,7 @@ const ample_buffer_bytes = 1 << 20
 const min_share_bytes = 128 << 10
 const max_cores = 4
 
-// That of a solid-state disk.
+// What starting a request costs on a solid-state disk, in bytes that it could have moved.
 const quick_request_cost = 32 << 10
 
 // A disk takes whole pages, so syncing between smaller requests would write many of them twice.
