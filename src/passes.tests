@@ -44,6 +44,30 @@ test "snapshots become histories, with partial chunks and blocks on every axis" 
   expect_copy(Pass { from, to, block: [30, 8, 21] }, 4, 1000, each(1, 4))
 }
 
+// A job has to be large for its plan to use several cores, so these passes are planned by hand.
+test "several cores share three passes, with unequal slabs and odd sizes of value" {
+  snapshots = Layout { array: [23, 7, 11], order: [0, 1, 2], chunk: [2, 7, 10] }
+  first = Layout { ..snapshots, order: [2, 0, 1], chunk: [5, 3, 4] }
+  second = Layout { ..snapshots, order: [1, 0, 2], chunk: [13, 2, 3] }
+  histories = Layout { ..snapshots, order: [1, 2, 0], chunk: [20, 2, 2] }
+  chain = [
+    Pass { from: snapshots, to: first, block: [5, 7, 11] },
+    Pass { from: first, to: second, block: [13, 5, 5] },
+    Pass { from: second, to: histories, block: [23, 5, 3] },
+  ]
+
+  value_size = each(1, 3, 4, 7)
+  room = Room { window: 385, buffer: 29, cores: each(2, 3, 4) }
+  var memory = Memory(value_size, room), file = model.file_bytes(snapshots, value_size)
+  for pass in chain {
+    slabs = Region.whole(pass.block).parts(blocks.slab(pass.from, pass.block, room))
+    expect slabs.any(slab => slab.shape != slabs[0].shape)
+
+    file = in_memory.run_pass(pass, edit memory, file)
+    expect file == model.file_bytes(pass.to, value_size)
+  }
+}
+
 test "the copy is the same in whatever order the cores take their turns" {
   from = Layout { array: [9, 5, 7], order: [0, 1, 2], chunk: [1, 3, 4] }
   to = Layout { array: [9, 5, 7], order: [1, 2, 0], chunk: [9, 2, 2] }

@@ -1,0 +1,76 @@
+"""What the scripts share: conversions that several cores take part in, and a model of the format."""
+import itertools, os, random, re, subprocess
+from typing import NamedTuple
+
+PROGRAM = os.environ["PROGRAM"]
+
+
+def figure(report, label):
+    return int(re.search(rf"^{label}: ([\d,]+) ", report, re.M)[1].replace(",", ""))
+
+
+def axes(text):
+    return {name: int(length or 0) for name, _, length in (axis.partition("=") for axis in text.split(","))}
+
+
+class Conversion(NamedTuple):
+    shape: str
+    value_size: int
+    old: str
+    new: str
+    memory: str
+    request_cost: str
+    passes: int
+
+    def run(self, cores, wrapper=()):
+        """Converts the file `in` to `out`."""
+        command = [*wrapper, PROGRAM, "run", "in", "out", "--shape", self.shape,
+                   "--value-size", str(self.value_size), "--from", self.old, "--to", self.new,
+                   "--memory", self.memory, "--request-cost", self.request_cost]
+        return subprocess.run(command, capture_output=True, text=True, env={**os.environ, "STET_CORES": str(cores)})
+
+    def array_bytes(self):
+        size = self.value_size
+        for length in axes(self.shape).values():
+            size *= length
+        return size
+
+    def random_values(self):
+        """A plain array, with its axes in the order of `shape`."""
+        return random.Random(1).randbytes(self.array_bytes())
+
+    def stored(self, values, layout):
+        """The file that holds these values in a layout, made a row of a chunk at a time."""
+        shape, size = axes(self.shape), self.value_size
+        steps, step = {}, size
+        for name in reversed(shape):
+            steps[name], step = step, step * shape[name]
+
+        # For each axis, the ranges of offsets in `values` that its chunks cover.
+        cuts = []
+        for name, chunk in axes(layout).items():
+            offsets, chunk = range(0, shape[name] * steps[name], steps[name]), chunk or shape[name]
+            cuts.append([offsets[at:at + chunk] for at in range(0, shape[name], chunk)])
+
+        file = bytearray()
+        for *outer, row in itertools.product(*cuts):
+            for start in map(sum, itertools.product(*outer)):
+                copied = bytearray(len(row) * size)
+                for byte in range(size):
+                    copied[byte::size] = values[start + byte + row.start:start + byte + row.stop:row.step]
+                file += copied
+        return file
+
+
+# Every length is prime, so each chunk that cuts an axis leaves a partial one, and no axis divides
+# evenly among the cores. Each budget is enough for several cores, and far less than its array.
+SHARED = [
+    Conversion("t=251,y=131,x=173", 3, "t=1,y,x", "y=10,x=16,t=100", "4M", "32K", 1),
+    Conversion("y=2003,x=2999", 3, "y,x", "x,y", "4M", "32K", 2),
+    Conversion("t=307,y=101,x=107", 5, "y=3,x=2,t=300", "t=2,y=90,x=100", "3M", "32K", 2),
+    Conversion("t=211,z=7,y=37,x=41", 7, "t=3,z=2,y,x", "x=3,z=4,y=2,t", "2M", "32K", 2),
+    Conversion("y=1021,x=1031", 12, "y=7,x=500", "x=9,y=400", "4M", "4K", 1),
+    Conversion("y=4099,x=4111", 1, "y=1,x", "x=3,y", "4M", "32K", 2),
+    Conversion("y=3001,x=3011", 2, "y=2,x=2000", "x=1,y", "5M", "32K", 2),
+    Conversion("y=1499,x=1511", 8, "y,x", "x=100,y=700", "6M", "32K", 2),
+]
