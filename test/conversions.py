@@ -68,7 +68,7 @@ SHARED = [
     Conversion("t=251,y=131,x=173", 3, "t=1,y,x", "y=10,x=16,t=100", "4M", "32K", 1),
     Conversion("y=2003,x=2999", 3, "y,x", "x,y", "4M", "32K", 2),
     Conversion("t=307,y=101,x=107", 5, "y=3,x=2,t=300", "t=2,y=90,x=100", "3M", "32K", 2),
-    Conversion("t=211,z=7,y=37,x=41", 7, "t=3,z=2,y,x", "x=3,z=4,y=2,t", "2M", "32K", 2),
+    Conversion("t=211,z=7,y=37,x=41", 7, "t=3,z=2,y,x", "x=3,z=4,y=2,t", "2100K", "32K", 2),
     Conversion("y=1021,x=1031", 12, "y=7,x=500", "x=9,y=400", "4M", "4K", 1),
     Conversion("y=4099,x=4111", 1, "y=1,x", "x=3,y", "4M", "32K", 2),
     Conversion("y=3001,x=3011", 2, "y=2,x=2000", "x=1,y", "5M", "32K", 2),

@@ -1,8 +1,8 @@
 #!/usr/bin/env python3
 """Runs the built program on real files, and checks it against what the system reports."""
-import array, os, random, re, signal, subprocess, time
+import array, os, random, signal, subprocess, time
+from conversions import PROGRAM, figure
 
-PROGRAM = os.environ["PROGRAM"]
 TIME, LAT, LON = 1003, 181, 367  # 254 MiB of 4-byte values, which no chunk divides
 SNAPSHOTS, HISTORIES = "time=1,lat,lon", "lat=10,lon=16,time=400"
 MIB = 1 << 20
@@ -12,10 +12,6 @@ SYNC_BYTES = 32 * MIB  # the least that's written between two syncs
 def command(source, target, old, new, memory, request_cost="256K"):
     return [PROGRAM, "run", source, target, "--shape", f"time={TIME},lat={LAT},lon={LON}",
             "--value-size", "4", "--from", old, "--to", new, "--memory", str(memory), "--request-cost", request_cost]
-
-
-def figure(text, label):
-    return int(re.search(rf"^{label}: ([\d,]+) ", text, re.M)[1].replace(",", ""))
 
 
 def convert(source, target, old, new, memory, request_cost, cores):
@@ -37,6 +33,7 @@ def convert(source, target, old, new, memory, request_cost, cores):
     # The system also counts the report, and the little that the program reads as it starts.
     assert 0 <= moved["rchar"] - figure(text, "To read") < 16384, (moved, text)
     # One thread wakes another by writing 8 bytes. On one core, that's only done around a sync.
+    # system_calls.py tells those from the array's bytes, and counts the array's exactly.
     wakes, rest = divmod(moved["wchar"] - figure(text, "To write") - len(text), 8)
     most_wakes = 8 + 2 * (os.path.getsize(target) // SYNC_BYTES) if cores == 1 else moved["syscw"]
     assert rest == 0 and 0 <= wakes < most_wakes, (moved, text)

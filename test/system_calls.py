@@ -1,0 +1,81 @@
+#!/usr/bin/env python3
+"""Watches the built program's system calls with strace, which can tell the array's files from the
+writes with which one thread wakes another."""
+import collections, os, pathlib, re, shutil, subprocess, sys, tempfile
+from conversions import SHARED, Conversion, figure
+
+# Every call that could move a file's bytes.
+TRANSFERS = "/^(p?(read|write)v?(2|64)?|copy_file_range|sendfile|splice|mmap|io_uring_enter)$"
+POSITIONED = re.compile(r"(?:(pread64|pwrite64)\(\d+<(.*)>.*, (\d+)|(preadv2)\(\d+<(.*)>.*, (\d+), \w+)\) += (-?\d+)")
+
+if not shutil.which("strace") or subprocess.run(["strace", "true"], capture_output=True).returncode != 0:
+    pathlib.Path(os.environ["SKIP_FILE"]).write_text("strace is missing, or isn't allowed to trace")
+    sys.exit()
+
+
+def traced(conversion, cores, *options):
+    """Returns the run's result, and for each thread its calls that name a file in this folder."""
+    with tempfile.TemporaryDirectory(dir=".") as logs:
+        result = conversion.run(cores, ["strace", "-ff", "-y", "-s0", "-o", f"{logs}/log", *options])
+        threads = [log.read_text().splitlines() for log in pathlib.Path(logs).iterdir()]
+    return result, [[call for call in calls if f"<{os.getcwd()}/" in call] for calls in threads]
+
+
+def role(path):
+    name = os.path.basename(path)
+    return "input" if name == "in" else "output" if name.startswith(".out") else "temporary"
+
+
+def times_covered(ranges, size):
+    """The number of ranges that hold each byte of a file, which has to be the same for them all."""
+    changes = collections.Counter()
+    for start, count in ranges:
+        changes[start] += 1
+        changes[start + count] -= 1
+    assert {at for at, change in changes.items() if change} == {0, size}
+    return changes[0]
+
+
+# How many times a plan of so many passes reads and writes each file.
+EXPECTED = {
+    1: {("read", "input"): 1, ("write", "output"): 1},
+    2: {("read", "input"): 1, ("write", "temporary"): 1, ("read", "temporary"): 1, ("write", "output"): 1},
+    3: {("read", "input"): 1, ("write", "temporary"): 1, ("read", "temporary"): 1, ("write", "output"): 2,
+        ("read", "output"): 1},
+}
+
+
+def check_bytes_moved(conversion, cores):
+    """Returns the number of threads that read or wrote the array."""
+    result, threads = traced(conversion, cores, "-e", f"trace={TRANSFERS}")
+    assert result.returncode == 0, result
+    os.remove("out")
+
+    ranges, totals = collections.defaultdict(list), collections.Counter()
+    for call in (call for calls in threads for call in calls):
+        match = POSITIONED.match(call)
+        assert match, call
+        name, path, at, count = filter(None, match.groups())
+        direction = "read" if "read" in name else "write"
+        if int(count) > 0:
+            ranges[direction, role(path)].append((int(at), int(count)))
+            totals[direction] += int(count)
+
+    assert totals == {"read": figure(result.stdout, "To read"), "write": figure(result.stdout, "To write")}, totals
+    covered = {use: times_covered(each, conversion.array_bytes()) for use, each in ranges.items()}
+    assert covered == EXPECTED[conversion.passes], (conversion, covered)
+    return sum(1 for calls in threads if calls)
+
+
+def write_input(conversion):
+    pathlib.Path("in").write_bytes(conversion.random_values())
+
+
+for conversion in SHARED:
+    write_input(conversion)
+    assert check_bytes_moved(conversion, 1) == 1
+    assert check_bytes_moved(conversion, 4) > 1, conversion
+
+three_passes = Conversion("y=1021,x=1031", 3, "y,x", "x,y", "32K", "256K", 3)
+write_input(three_passes)
+check_bytes_moved(three_passes, 4)
