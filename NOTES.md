@@ -24,6 +24,6 @@
 - A copy uses up to four cores, and fewer if the budget or the array is small. The plan doesn't depend on how many the machine has.
 - The output is synced as it's written, unless its requests average under 16 KiB. It's always synced once more before it gets its name.
 - The temporary space is one file the size of the array, however many passes there are, since the unfinished output holds every other intermediate layout. The output's own space is on top of that. Both are reserved before the copy starts, where the file system can do so.
-- A failure or a signal leaves no file behind. A kill or a power loss can leave the unfinished output under a hidden name, which the next run for that output removes.
+- A failure or a signal leaves no file behind. The one exception is a failure to sync the folder once the whole output has its name, which is reported and leaves the output there. A kill or a power loss can leave the unfinished output under a hidden name, which the next run for that output removes.
 - `run` ends by printing the bytes that it read and wrote.
 - The exit code is 2 for a mistake in the command line, 1 for a problem with a file, and 102 if the machine can't give the planned memory.

@@ -29,8 +29,16 @@ pub fn open_input(path: Path, array_bytes: Size) -> io.File {
 }
 
 // Makes the file `name` in `folder`. It's written under a hidden name until it's whole, and the
-// temporary file has no name at all, so a failure leaves nothing behind.
-pub fn rewrite(plan: Plan, input: io.File, folder: Path, name: Str, temp_folder: Path) -> Traffic {
+// temporary file has no name at all, so a failure leaves nothing behind. If the plan syncs early,
+// a sync is due each time that `sync_bytes` more have been written.
+pub fn rewrite(
+  plan: Plan,
+  input: io.File,
+  folder: Path,
+  name: Str,
+  temp_folder: Path,
+  sync_bytes: Size = backlog.usual_batch_bytes,
+) -> Traffic {
   // The output only gets its name once every pass has succeeded, and success means that it has.
   claim before file_changes.PendingFile.commit(_) { run_passes returned _ }
   claim if succeeds { file_changes.PendingFile.commit returned _ }
@@ -47,7 +55,7 @@ pub fn rewrite(plan: Plan, input: io.File, folder: Path, name: Str, temp_folder:
   file_changes.with_uncommitted_file_in(parent, name, options, draft => {
     output = Handle { id: draft.file, name: parent.name_of(name) }
     traffic = input.fail_if_changed(
-      () => run_passes(plan, Handle.of(input), output, temp_folder, edit memory)
+      () => run_passes(plan, Handle.of(input), output, temp_folder, sync_bytes, edit memory)
     )
     draft.commit()
     traffic
@@ -59,8 +67,12 @@ fn run_passes(
   input: Handle,
   output: Handle,
   temp_folder: Path,
+  sync_bytes: Size,
   edit memory: Memory,
 ) -> Traffic {
+  // A failed sync is never lost, though another task makes it, and it may outlast the writes.
+  claim if succeeds { Handle.sync never failed }
+
   output.reserve(plan.array_bytes)
   var temporary: io.File? = none
   if plan.temporary_bytes() > 0 {
@@ -77,7 +89,7 @@ fn run_passes(
       output
     }
 
-    moved = run_pass(pass, source, target, edit memory, plan.syncs_early(done))
+    moved = run_pass(pass, source, target, edit memory, plan.syncs_early(done), sync_bytes)
     traffic.bytes_read += moved.bytes_read
     traffic.bytes_written += moved.bytes_written
     source = target
@@ -92,8 +104,11 @@ fn run_pass(
   target: Handle,
   edit memory: Memory,
   syncs_early: Bool,
+  sync_bytes: Size,
 ) -> Traffic {
-  with Backlog = Unsynced() {
+  claim if succeeds { Handle.sync never failed }
+
+  with Backlog = Unsynced(sync_bytes) {
     backlog.sync_during(
       () => pass.run(
         edit memory,
@@ -122,6 +137,8 @@ fn Handle.reserve(self, bytes: Size) {
 }
 
 fn Handle.load(self, at: Size, edit bytes: [u8]) {
+  claim if succeeds { Disk.read_at(@id, at) returned :ok(bytes.size) }
+
   if not tasks.yield_now() { fail @error(:canceled) }
   match Disk.read_at(@id, at, edit bytes) {
     :ok(count) => if count < bytes.size { fail @error(:changed) }
@@ -132,6 +149,12 @@ fn Handle.load(self, at: Size, edit bytes: [u8]) {
 // Most file systems let one thread write to a file at a time. Cores take turns for a whole batch
 // here, which costs far less than competing in the kernel for each request.
 fn Handle.store(self, batch: [Write], syncs_early: Bool) {
+  claim if succeeds {
+    every Disk.write_at(_, _, _) returned outcome { outcome is :done }
+  }
+
+  claim if succeeds { Disk.write_at.calls.size == batch.size }
+
   if not tasks.yield_now() { fail @error(:canceled) }
   atomic Backlog {
     for write in batch {
@@ -142,6 +165,8 @@ fn Handle.store(self, batch: [Write], syncs_early: Bool) {
 }
 
 fn Handle.sync(self) {
+  claim succeeds == (Disk.sync_yielding returned :done)
+
   match Disk.sync_yielding(@id, false) {
     :done => {}
     :failed(reason) => fail @error(reason)
