@@ -156,24 +156,30 @@ fn with_square(scene: fn()) {
   })
 }
 
+// This job and the next make few requests, so that the gate has time for a fault at each of them.
 test "whatever fails, the output is whole or isn't there" with scenarios {
   set_time_limit(120s)
-  with_square(() => check_all_or_nothing("run in out {square}"))
+  options = "--shape y=20,x=20 --value-size 1 --from y=1,x --to x=1,y --memory 256"
+  with_tool(() => {
+    write_file("in", List.filled_by(400, i => u8(i % 251)))
+    expect run_command("plan {options}").stdout.contains("the temporary file")
+    check_all_or_nothing("run in out {options}")
+  })
 }
 
 test "whatever fails while cores share the copy, the output is whole or isn't there"
     with scenarios {
   set_time_limit(120s)
-  array = Array.parse("y=64,x=16")
+  array = Array.parse("y=16,x=16")
   from = array.parse_layout("y,x")
   to = array.parse_layout("x,y")
-  job = Job { from, to, value_size: 1 << 10, budget: 8 << 20, request_cost: 32 << 10 }
+  job = Job { from, to, value_size: 4 << 10, budget: 8 << 20, request_cost: 32 << 10 }
   expect Plan(job).room.cores > 1
 
   with_tool(() => {
-    write_file("in", List.filled_by(job.array_bytes(), i => u8(i % 251)))
+    write_file("in", List.filled_by(256, i => List.filled(job.value_size, u8(i))).flatten())
     check_all_or_nothing(
-      "run in out --shape y=64,x=16 --value-size 1K --from y,x --to x,y --memory 8M"
+      "run in out --shape y=16,x=16 --value-size 4K --from y,x --to x,y --memory 8M"
     )
   })
 }
