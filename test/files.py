@@ -1,12 +1,17 @@
 #!/usr/bin/env python3
 """Runs the built program on real files, and checks it against what the system reports."""
-import array, os, random, signal, subprocess, time
+import array, ctypes, os, random, signal, subprocess, time
 from conversions import PROGRAM, figure
 
 TIME, LAT, LON = 1003, 181, 367  # 254 MiB of 4-byte values, which no chunk divides
 SNAPSHOTS, HISTORIES = "time=1,lat,lon", "lat=10,lon=16,time=400"
 MIB = 1 << 20
 SYNC_BYTES = 32 * MIB  # the least that's written between two syncs
+
+# Adopt orphaned children, and keep huge pages from rounding their memory up.
+PR_SET_CHILD_SUBREAPER, PR_SET_THP_DISABLE = 36, 41
+for option in [PR_SET_CHILD_SUBREAPER, PR_SET_THP_DISABLE]:
+    assert ctypes.CDLL(None).prctl(option, 1, 0, 0, 0) == 0
 
 
 def command(source, target, old, new, memory, request_cost="256K"):
@@ -16,14 +21,14 @@ def command(source, target, old, new, memory, request_cost="256K"):
 
 def convert(source, target, old, new, memory, request_cost, cores):
     """Returns the number of passes, after checking the bytes moved and the memory used."""
-    with open("report", "w") as report:
-        child = subprocess.Popen(command(source, target, old, new, memory, request_cost), stdout=report,
-                                 env={**os.environ, "STET_CORES": str(cores)})
-    os.waitid(os.P_PID, child.pid, os.WEXITED | os.WNOWAIT)
-    with open(f"/proc/{child.pid}/io") as counters:
+    # A child's peak memory starts at its parent's, so a small shell starts it, and leaves it to us.
+    pid = int(subprocess.check_output(
+        ["sh", "-c", '"$@" > report & echo $!', "sh", *command(source, target, old, new, memory, request_cost)],
+        env={**os.environ, "STET_CORES": str(cores)}))
+    os.waitid(os.P_PID, pid, os.WEXITED | os.WNOWAIT)
+    with open(f"/proc/{pid}/io") as counters:
         moved = {name: int(count) for name, count in (line.split(": ") for line in counters)}
-    _, status, usage = os.wait4(child.pid, 0)
-    child.returncode = status
+    _, status, usage = os.wait4(pid, 0)
     with open("report") as report:
         text = report.read()
     assert status == 0, text
@@ -38,7 +43,10 @@ def convert(source, target, old, new, memory, request_cost, cores):
     most_wakes = 8 + 2 * (os.path.getsize(target) // SYNC_BYTES) if cores == 1 else moved["syscw"]
     assert rest == 0 and 0 <= wakes < most_wakes, (moved, text)
     assert figure(text, "Memory") <= memory, text
-    assert usage.ru_maxrss * 1024 < memory + 24 * MIB, (usage.ru_maxrss, text)
+    # The program itself takes about 2.5 MiB. With small slabs for several cores, the allocator may
+    # also hold on to one pass's, after they're freed for the next.
+    allowance = 7 * MIB if cores > 1 and text.count("Pass ") > 1 else 4 * MIB
+    assert usage.ru_maxrss * 1024 < figure(text, "Memory") + allowance, (usage.ru_maxrss, text)
     return text.count("Pass ")
 
 
