@@ -73,6 +73,20 @@ fn run_passes(
   // A failed sync is never lost, though another task makes it, and it may outlast the writes.
   claim if succeeds { Handle.sync never failed }
 
+  // The plan's passes run in order. Each reads the file that the one before wrote, from the input
+  // to the output.
+  claim if succeeds { run_pass.calls.size == plan.passes.size }
+  claim before run_pass(pass, source, target, _, _, _) {
+    done = run_pass.calls.size
+    plan.passes.get(done) == pass
+      and (done < plan.passes.size - 1 or target == output)
+      and if done == 0 {
+        source == input
+      } else {
+        last run_pass(_, _, written, _, _, _) returned _ and source == written
+      }
+  }
+
   output.reserve(plan.array_bytes)
   var temporary: io.File? = none
   if plan.temporary_bytes() > 0 {
@@ -83,6 +97,13 @@ fn run_passes(
 
   var traffic = Traffic {}, source = copy input
   for done, pass in plan.passes {
+    invariant run_pass.calls.size == done
+    invariant if done == 0 {
+      source == input
+    } else {
+      last run_pass(_, _, written, _, _, _) returned _ and source == written
+    }
+
     target = if plan.place_after(done + 1) is :temporary {
       Handle.of(temporary else panic("a plan with several passes has temporary space"))
     } else {

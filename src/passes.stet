@@ -12,6 +12,15 @@ import ./tiles { Loop }
 
 pub data Pass { from: Layout, to: Layout, block: Shape }
 
+// Whether the first pass reads one layout, the last one writes the other, and each pass between
+// them reads the layout that the one before wrote.
+pub spec fn leads(passes: [Pass], from: Layout, to: Layout) -> Bool {
+  passes.size >= 1
+    and passes[0].from == from
+    and passes[passes.size - 1].to == to
+    and every i in 1..passes.size { passes[i].from == passes[i - 1].to }
+}
+
 // One request's bytes, and their offset in the file.
 pub data Write { at: Size, bytes: [u8] }
 

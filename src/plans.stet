@@ -1,7 +1,7 @@
 // Decides the passes of a copy, and how they share the memory budget.
 import ./blocks { Prices, Room }
 import ./layouts { Layout }
-import ./passes { Pass }
+import ./passes { Pass, leads }
 import ./routes
 import ./shapes { Extent, Shape, product, single, volume }
 
@@ -29,7 +29,7 @@ pub data Job {
   budget: Size,  // in bytes
   // how many bytes the disk could move in the time that starting a request takes
   request_cost: Extent,
-} where budget >= 2 * value_size
+} where budget >= 2 * value_size, from.array == to.array
 
 pub fn Job.array_bytes(self) -> Size { volume(@from.array) * @value_size }
 
@@ -112,7 +112,9 @@ pub type Plan {
 }
 
 pub fn Plan.new(job: Job) -> Plan {
-  claim result.passes.size >= 1
+  // The passes lead from the old layout to the new, through layouts of the same array.
+  claim leads(result.passes, job.from, job.to)
+  claim every pass in result.passes { pass.from.array == job.from.array }
 
   // The buffers fit the budget, and every pass's block fits the buffers.
   claim result.value_size == job.value_size
@@ -137,6 +139,9 @@ pub fn Plan.new(job: Job) -> Plan {
 
   var window: Extent = 1
   for edit pass in passes {
+    invariant leads(passes, job.from, job.to)
+    invariant every each in passes { each.from.array == job.from.array }
+
     pass.block = blocks.best(pass.from, pass.to, room, job.prices(), pass.block)
     window = max(window, volume(pass.block))
   }

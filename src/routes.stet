@@ -5,7 +5,7 @@
 // them is the best layout for a file that one writes and the other reads.
 import ./blocks { Room, requests }
 import ./layouts { Layout }
-import ./passes { Pass }
+import ./passes { Pass, leads }
 import ./shapes { Extent, Shape, product }
 
 // The cheapest known way to have read the array in blocks of one shape.
@@ -16,10 +16,15 @@ data Arrival {
   is_settled: Bool = false,
 }
 
+spec fn Arrival.is_reached_from(self, from: Layout) -> Bool {
+  @layout.array == from.array and (@previous is not none or @layout == from)
+}
+
 // Returns the cheapest passes that it finds. `pass_cost` is the number of requests that take as
 // long as moving one pass's bytes.
 pub fn cheapest(from: Layout, to: Layout, room: Room, pass_cost: F64) -> List<Pass> {
-  claim result.size >= 1
+  claim leads(result, from, to)
+  claim every pass in result { pass.from.array == from.array }
   claim every pass in result { product(pass.block) <= room.window }
 
   source = from.simplest()
@@ -31,12 +36,16 @@ pub fn cheapest(from: Layout, to: Layout, room: Room, pass_cost: F64) -> List<Pa
 
   var last = 0, lowest = F64.infinity()
   while nearest_unsettled(arrivals) is some(at) and arrivals[at].cost < lowest {
+    invariant every arrival in arrivals { arrival.is_reached_from(from) }
+
     arrivals[at].is_settled = true
     cost = arrivals[at].cost
     total = cost + F64(requests(target, nodes[at], room))
     if total < lowest { (last, lowest) = (at, total) }
 
     for next, edit arrival in arrivals {
+      invariant every each in arrivals { each.is_reached_from(from) }
+
       if cost + pass_cost >= min(arrival.cost, lowest) { continue }
       (layout, count) = best_between(source, nodes[at], nodes[next], room)
       through = cost + pass_cost + F64(count)
@@ -46,6 +55,11 @@ pub fn cheapest(from: Layout, to: Layout, room: Room, pass_cost: F64) -> List<Pa
 
   var route: List<Pass> = [Pass { from: arrivals[last].layout, to, block: nodes[last] }]
   while arrivals[last].previous is some(previous) {
+    invariant route.size >= 1 and route[0].to == to
+    invariant route[route.size - 1].from == arrivals[last].layout
+    invariant every i in 1..route.size { route[i].to == route[i - 1].from }
+    invariant every pass in route { pass.from.array == from.array }
+
     route.push(Pass {
       from: arrivals[previous].layout,
       to: arrivals[last].layout,
@@ -66,6 +80,8 @@ fn nearest_unsettled(arrivals: [Arrival]) -> Size? {
 // Returns the layout that takes the fewest requests to write in one shape of block and read in
 // another, and that number.
 fn best_between(source: Layout, written: Shape, reread: Shape, room: Room) -> (Layout, Int) {
+  claim result.0.array == source.array
+
   rank = written.size
   overlap: Shape = List.filled_by(rank, axis => min(written[axis], reread[axis]))
   divisor: Shape = List.filled_by(rank, axis => {
