@@ -1,11 +1,29 @@
 // Shapes and boxes in an array's own coordinates. Every list here has one item for each axis, in
 // the order in which the user named the axes, whatever order a file stores them in.
+part proofs/shapes
 
 pub type Extent = Size where it >= 1
 pub type Shape = List<Extent>
 
 // A box of values.
-pub data Region { start: List<Size>, shape: Shape }
+pub data Region { start: List<Size>, shape: Shape } where start.size == shape.size
+
+// The coordinates of one value, for claims.
+pub spec data Point { at: List<Int> }
+
+pub spec fn Region.holds(self, point: Point) -> Bool {
+  point.at.size == @shape.size and every axis in 0..@shape.size {
+    @start[axis] <= point.at[axis] < @start[axis] + @shape[axis]
+  }
+}
+
+// Whether each of the region's values is in exactly one of the parts, and no other value is in any.
+pub spec fn Region.is_covered_by(self, parts: [Region]) -> Bool {
+  every point: Point { parts.count(part => part.holds(point)) == Int(@holds(point)) }
+}
+
+// The number of values in all of these.
+pub spec fn total_volume(parts: [Region]) -> Int { parts.sum(part => product(part.shape)) }
 
 // What `volume` works out, for claims.
 pub spec fn product(shape: [Extent]) -> Int {
@@ -84,8 +102,20 @@ pub fn Region.set_range(edit self, axis: Size, start: Size, end: Size) {
 
 // The values that two regions share, if there are any.
 pub fn Region.overlap(self, other: Region) -> Region? {
+  require other.shape.size == @shape.size
+  claim every point: Point {
+    (result is some(common) and common.holds(point)) == (@holds(point) and other.holds(point))
+  }
+
   var common = copy self
   for axis in 0..@shape.size {
+    invariant common.shape.size == @shape.size
+    invariant every i in 0..axis {
+      common.start[i] == max(@start[i], other.start[i])
+        and common.start[i] + common.shape[i]
+          == min(@start[i] + @shape[i], other.start[i] + other.shape[i])
+    }
+
     start = max(@start[axis], other.start[axis])
     end = min(@end(axis), other.end(axis))
     if start >= end { return none }
@@ -93,18 +123,6 @@ pub fn Region.overlap(self, other: Region) -> Region? {
   }
 
   common
-}
-
-// Cuts a region into parts of this shape, which are smaller at its far edges.
-pub fn Region.parts(self, shape: [Extent]) -> List<Region> {
-  var parts = List<Region>()
-  first: Shape = List.filled_by(shape.size, axis => min(shape[axis], @shape[axis]))
-  each_block(@shape, first, List<Size>.filled_by(shape.size, axis => axis), part => {
-    start = List<Size>.filled_by(shape.size, axis => @start[axis] + part.start[axis])
-    parts.push(Region { start, shape: part.shape })
-  })
-
-  parts
 }
 
 // Cuts the array into blocks, which are smaller at its far edges, and visits each one. `order`
@@ -128,25 +146,92 @@ fn advance(edit region: Region, array: [Extent], block: [Extent], order: [Size])
   false
 }
 
+// Cuts a region into parts of this shape, which are smaller at its far edges.
+pub fn Region.parts(self, shape: [Extent]) -> List<Region> {
+  claim @is_covered_by(result), total_volume(result) == product(@shape)
+
+  @cut(List<Size>.filled_by(shape.size, axis => axis), shape, :from_its_start)
+}
+
 // Cuts a region wherever a coordinate is a multiple of the cell's extent, except along the axes on
 // which it's no longer than a cell. `order` lists the axes from the slowest to the fastest.
 pub fn Region.cells(self, cell: [Extent], order: [Size]) -> List<Region> {
-  var cells: List<Region> = [self]
-  for axis in order {
-    if @shape[axis] <= cell[axis] { continue }
+  claim @is_covered_by(result), total_volume(result) == product(@shape)
 
-    var cut = List<Region>()
-    for edit part in cells {
-      var start = @start[axis]
-      while start < @end(axis) {
-        part.set_range(axis, start, min((start + 1).round_up(cell[axis]), @end(axis)))
-        cut.push(part)
-        start = part.end(axis)
+  @cut(order, cell, :from_the_origin)
+}
+
+// Where the lengths between a region's cuts are measured from.
+type Grid = from_its_start | from_the_origin
+
+fn Region.cut(self, order: [Size], shape: [Extent], grid: Grid) -> List<Region> {
+  claim @is_covered_by(result), total_volume(result) == product(@shape)
+
+  var parts: List<Region> = [self]
+  for axis in order {
+    invariant @is_covered_by(parts), total_volume(parts) == product(@shape)
+
+    if @shape[axis] <= shape[axis] { continue }
+
+    var finer = List<Region>()
+    for done, part in parts {
+      invariant total_volume(finer) == total_volume(parts[..done])
+      invariant every point: Point {
+        finer.count(each => each.holds(point)) == parts[..done].count(each => each.holds(point))
       }
+
+      finer.append(part.slices(axis, shape[axis], grid))
     }
 
-    cells = cut
+    parts = finer
   }
 
-  cells
+  parts
+}
+
+// Cuts a region along one axis.
+fn Region.slices(self, axis: Size, length: Extent, grid: Grid) -> List<Region> {
+  claim @is_covered_by(result), total_volume(result) == product(@shape)
+
+  var slices = List<Region>(), rest = copy self
+  loop {
+    invariant @is_covered_by(slices + [rest])
+    invariant total_volume(slices) + product(rest.shape) == product(@shape)
+
+    start = rest.start[axis]
+    cut = if grid is :from_its_start { start + length } else { (start + 1).round_up(length) }
+    if cut >= rest.end(axis) { break }
+    spec whole = rest
+    slices.push(rest.split_off_front(axis, cut))
+    proof split_loses_nothing(whole, slices[slices.size - 1], rest, axis)
+  }
+
+  slices.push(rest)
+  slices
+}
+
+// Returns the part that's before the cut, and keeps the rest.
+pub fn Region.split_off_front(edit self, axis: Size, cut: Size) -> Region {
+  claim (old self).is_split_into(result, self, axis)
+
+  var front = copy self
+  front.set_range(axis, @start[axis], cut)
+  @set_range(axis, cut, @end(axis))
+  front
+}
+
+// Whether one cut across this axis makes these two of the region.
+pub spec fn Region.is_split_into(self, front: Region, back: Region, axis: Int) -> Bool {
+  0 <= axis < @shape.size
+    and front.shape.size == @shape.size
+    and back.shape.size == @shape.size
+    and front.start == @start
+    and back.start[axis] == @start[axis] + front.shape[axis]
+    and front.shape[axis] + back.shape[axis] == @shape[axis]
+    and every i in 0..@shape.size {
+      i == axis
+        or (back.start[i] == @start[i]
+          and front.shape[i] == @shape[i]
+          and back.shape[i] == @shape[i])
+    }
 }
