@@ -116,7 +116,7 @@ pub fn Pass.run<E: Copy>(
 
   var traffic = Traffic {}
   with Shared = memory.shelf_for(Region.whole(@block).parts(slab_shape)) {
-    each_block(from.array, @block, from.stored_order(), block => {
+    _ = each_block(from.array, @block, from.stored_order(), block => {
       regions = block.parts(slab_shape)
       loaded = cores.map(first_cores(regions.size), core => {
         read_slab(core, from, regions[core], size, load)

@@ -82,6 +82,11 @@ pub fn longest_within(shape: [Extent], axis: Size, limit: Extent) -> Size {
   limit / (volume(shape) / extent)
 }
 
+// Whether one box is no longer than another on any axis.
+pub fn fits_in(shape: [Extent], outer: [Extent]) -> Bool {
+  shape.size == outer.size and every axis in 0..shape.size { shape[axis] <= outer[axis] }
+}
+
 // A box of one value.
 pub fn single(rank: Size) -> Shape {
   claim product(result) == 1
@@ -125,22 +130,83 @@ pub fn Region.overlap(self, other: Region) -> Region? {
   common
 }
 
+// Whether the list has each of an array's axes once.
+pub fn is_order(order: [Size], rank: Size) -> Bool {
+  order.size == rank
+    and (order.all(axis => axis < rank))
+    and (every axis in 0..rank { order.has(axis) })
+    and every i in 0..rank {
+      every j in 0..i { order[i] != order[j] }
+    }
+}
+
+// The regions that a walk has visited, in order. Only claims can read it, so it costs nothing.
+pub type Visited = ProofOnly<List<Region>>
+
+// Every walk visits through this, so that it lists just what its caller was given.
+pub inline fn visit_one<E>(region: Region, visit: fn(Region) fails E) -> Visited {
+  claim if succeeds { result == [region] }
+
+  visit(region)
+  proof_only([region])
+}
+
 // Cuts the array into blocks, which are smaller at its far edges, and visits each one. `order`
 // lists the axes from the slowest to the fastest.
-pub fn each_block<E>(array: [Extent], block: [Extent], order: [Size], visit: fn(Region) fails E) {
-  var region = Region.whole(block)
+pub fn each_block<E>(
+  array: [Extent],
+  block: [Extent],
+  order: [Size],
+  visit: fn(Region) fails E,
+) -> Visited {
+  require is_order(order, array.size), fits_in(block, array)
+  claim if succeeds { Region.whole(array).is_covered_by(result) }
+  claim if succeeds {
+    every each in result { fits_in(each.shape, block) }
+  }
+
+  var region = Region.whole(block), visited: Visited = proof_only([])
   loop {
-    visit(region)
-    if not advance(edit region, array, block, order) { return }
+    invariant is_block(region, array, block)
+    invariant every each in visited { fits_in(each.shape, block) }
+    invariant every point: Point {
+      visited.count(each => each.holds(point))
+        == Int(is_in_array(point, array) and side(point, region, order) < 0)
+    }
+
+    one = visit_one(region, visit)
+    visited = proof_only(visited + one)
+    proof side_of_block(region, array, block, order)
+    if not advance(edit region, array, block, order) { return visited }
   }
 }
 
 // Moves to the next block as an odometer would, and returns false after the last one.
 fn advance(edit region: Region, array: [Extent], block: [Extent], order: [Size]) -> Bool {
-  for axis in reverse order {
+  proved require is_order(order, array.size), is_block(region, array, block)
+  claim is_block(region, array, block)
+  claim every point: Point {
+    if is_in_array(point, array) {
+      (side(point, old region, order) <= 0) == (not result or side(point, region, order) < 0)
+    }
+  }
+
+  for place, axis in reverse order {
+    invariant has_wrapped(old region, region, array, block, order, place)
+
     start = region.end(axis) % array[axis]
     region.set_range(axis, start, min(start + block[axis], array[axis]))
-    if start > 0 { return true }
+    if start > 0 {
+      prove every point: Point {
+        if is_in_array(point, array) {
+          (side(point, old region, order) <= 0) == (side(point, region, order) < 0)
+        }
+      } by {
+        side_after_step(point, old region, region, array, order, place, order.size)
+      }
+
+      return true
+    }
   }
 
   false

@@ -2,7 +2,7 @@ import ./model
 
 test "blocks come in the given order, and are cut short at the edges" {
   var blocks = List<Region>()
-  each_block([3, 5], [2, 4], [1, 0], block => blocks.push(block))
+  _ = each_block([3, 5], [2, 4], [1, 0], block => blocks.push(block))
   expect blocks == [
     Region { start: [0, 0], shape: [2, 4] },
     Region { start: [2, 0], shape: [1, 4] },
@@ -14,7 +14,12 @@ test "blocks come in the given order, and are cut short at the edges" {
 test "every value is in exactly one block" (_seed: u32) {
   layout = model.any_layout(model.any_array())
   var seen = List<List<Int>>()
-  each_block(layout.array, layout.chunk, layout.order, block => seen.append(model.points(block)))
+  _ = each_block(
+    layout.array,
+    layout.chunk,
+    layout.order,
+    block => seen.append(model.points(block)),
+  )
   expect seen.sorted() == model.points(Region.whole(layout.array))
 }
 

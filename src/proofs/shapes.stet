@@ -14,3 +14,103 @@ pub proof fn split_loses_nothing(whole: Region, front: Region, back: Region, axi
   volume_by_section(front.shape, axis)
   volume_by_section(back.shape, axis)
 }
+
+spec fn is_in_array(point: Point, array: [Extent]) -> Bool {
+  point.at.size == array.size and every axis in 0..array.size { 0 <= point.at[axis] < array[axis] }
+}
+
+// Whether the region is as long as a block on each axis, or else stops at the array's edge.
+spec fn is_block(region: Region, array: [Extent], block: [Extent]) -> Bool {
+  region.shape.size == array.size and block.size == array.size and every axis in 0..array.size {
+    region.shape[axis] == min(block[axis], array[axis] - region.start[axis])
+  }
+}
+
+// Where a point is in a walk of blocks, going by these axes: negative if it's in an earlier block
+// than the region, positive if it's in a later one, and otherwise 0.
+spec fn side(point: Point, region: Region, order: [Size]) -> Int {
+  axis = order.last() else return 0
+  slower = side(point, region, order[..order.size - 1])
+  if slower != 0 or axis >= min(point.at.size, region.shape.size) { return slower }
+  if point.at[axis] < region.start[axis] { return -1 }
+  Int(point.at[axis] >= region.start[axis] + region.shape[axis])
+}
+
+// The axes from `place` on have gone from the array's far edge to 0, and the others haven't moved.
+spec fn has_wrapped(
+  was: Region,
+  now: Region,
+  array: [Extent],
+  block: [Extent],
+  order: [Size],
+  place: Int,
+) -> Bool {
+  is_order(order, array.size)
+    and is_block(was, array, block)
+    and is_block(now, array, block)
+    and every i, axis in order {
+      if i < place {
+        now.start[axis] == was.start[axis]
+      } else {
+        now.start[axis] == 0 and was.start[axis] + was.shape[axis] == array[axis]
+      }
+    }
+}
+
+proof fn side_after_step(
+  point: Point,
+  was: Region,
+  now: Region,
+  array: [Extent],
+  order: [Size],
+  place: Int,
+  count: Int,
+) {
+  require is_in_array(point, array), was.shape.size == array.size, now.shape.size == array.size
+  require 0 <= place < order.size,
+    0 <= count <= order.size,
+    every axis in order { axis < array.size }
+  require every i, axis in order {
+    end = was.start[axis] + was.shape[axis]
+    if i < place {
+      now.start[axis] == was.start[axis] and now.shape[axis] == was.shape[axis]
+    } else if i == place {
+      now.start[axis] == end
+    } else {
+      now.start[axis] == 0 and end == array[axis]
+    }
+  }
+
+  claim if count <= place {
+    side(point, was, order[..count]) == side(point, now, order[..count])
+  } else {
+    (side(point, was, order[..count]) <= 0) == (side(point, now, order[..count]) < 0)
+  }
+
+  if count > 0 {
+    side_after_step(point, was, now, array, order, place, count - 1)
+  }
+}
+
+// What the side of a point says, for one that's in the array.
+proof fn side_by_axes(point: Point, region: Region, order: [Size]) {
+  require point.at.size == region.shape.size, every axis in order { axis < region.shape.size }
+  claim (side(point, region, order) == 0) == every axis in order {
+    region.start[axis] <= point.at[axis] < region.start[axis] + region.shape[axis]
+  }
+
+  claim side(point, region, order) >= 0 or any axis in order { point.at[axis] < region.start[axis] }
+  claim side(point, region, order) <= 0
+    or any axis in order { point.at[axis] >= region.start[axis] + region.shape[axis] }
+
+  if order.size > 0 { side_by_axes(point, region, order[..order.size - 1]) }
+}
+
+proof fn side_of_block(region: Region, array: [Extent], block: [Extent], order: [Size]) {
+  require is_order(order, array.size), is_block(region, array, block)
+  claim every point: Point {
+    region.holds(point) == (is_in_array(point, array) and side(point, region, order) == 0)
+  } by {
+    if point.at.size == array.size { side_by_axes(point, region, order) }
+  }
+}
