@@ -1,9 +1,51 @@
 // How a file stores an array. The file is a series of chunks with no header and no padding, so a
 // chunk at an edge is smaller than the others. One order of the axes, from the slowest to the
 // fastest, applies both to the chunks and to the values inside each. Offsets here count values.
-import ./shapes { Extent, Region, Shape, longest_within, volume }
+part proofs/positions
+
+import ./shapes { Extent, Point, Region, Shape, fits_in, is_order, longest_within, product, volume }
 
 pub data Layout { array: Shape, order: List<Size>, chunk: Shape }
+  where is_order(order, array.size), fits_in(chunk, array)
+
+// The format: one value comes before another if its chunk does, or if they're in the same chunk and
+// its coordinates do.
+pub spec fn Layout.precedes(self, a: Point, b: Point) -> Bool {
+  by_chunk = @difference(a, b, true, @order.size)
+  by_chunk < 0 or (by_chunk == 0 and @difference(a, b, false, @order.size) < 0)
+}
+
+// Compares two points or their chunks on the slowest `count` axes. The first that differs decides.
+spec fn Layout.difference(self, a: Point, b: Point, of_chunks: Bool, count: Int) -> Int {
+  if not (0 < count <= @order.size and a.at.size == @order.size == b.at.size) { return 0 }
+  slower = @difference(a, b, of_chunks, count - 1)
+  axis = @order[count - 1]
+  if slower != 0 { return slower }
+  if of_chunks {
+    a.at[axis] / @chunk[axis] - b.at[axis] / @chunk[axis]
+  } else {
+    a.at[axis] - b.at[axis]
+  }
+}
+
+pub spec fn Layout.whole(self) -> Region { Region { start: @array.map(_ => 0), shape: @array } }
+
+// A value's `position` is the number of a region's values that precede it in the format. Positions
+// go from 0 up to the region's volume in that order, and no two values share one.
+pub proof fn positions_follow_the_format(layout: Layout, region: Region, a: Point, b: Point) {
+  require region.shape.size == layout.array.size, region.holds(a), region.holds(b)
+  claim 0 <= layout.position(region, a) < product(region.shape)
+  claim (layout.position(region, a) < layout.position(region, b)) == layout.precedes(a, b)
+  claim (layout.position(region, a) == layout.position(region, b)) == (a == b)
+
+  rank = layout.order.size
+  shapes.product_in_any_order(region.shape, layout.order)
+  tally_is_bounded(layout, region, a, rank)
+  tally_is_bounded(layout, region, b, rank)
+  tallies_compare(layout, region, a, b, rank)
+  tallies_compare(layout, region, b, a, rank)
+  differences_are_opposite(layout, a, b, rank)
+}
 
 // The real length, along one axis, of the chunks that hold this coordinate.
 fn Layout.chunk_extent(self, axis: Size, at: Size) -> Extent {
@@ -12,8 +54,21 @@ fn Layout.chunk_extent(self, axis: Size, at: Size) -> Extent {
 
 // Returns the position in the file of the value whose coordinates `point` gives for each axis.
 inline fn Layout.offset_of(self, point: fn(Size) -> Size) -> Size {
+  claim every value: Point {
+    if value.at.size == @array.size
+        and (every axis in 0..@array.size { value.at[axis] == point(axis) }) {
+      result == @position(@whole(), value)
+    }
+  }
+
   var before_chunk = 0, in_chunk = 0, chunk_section = 1
-  for axis in @order {
+  for done, axis in @order {
+    invariant every value: Point {
+      if value.at.size == @array.size and (every i in 0..@array.size { value.at[i] == point(i) }) {
+        @tally(@whole(), value, done) == Tally { before_chunk, in_chunk, chunk_section }
+      }
+    }
+
     at = point(axis)
     extent = @chunk_extent(axis, at)
     before_chunk = before_chunk * @array[axis] + (at - at % @chunk[axis]) * chunk_section
@@ -25,7 +80,11 @@ inline fn Layout.offset_of(self, point: fn(Size) -> Size) -> Size {
 }
 
 // The position in the file of the region's first value.
-pub fn Layout.offset(self, region: Region) -> Size { @offset_of(axis => region.start[axis]) }
+pub fn Layout.offset(self, region: Region) -> Size {
+  claim if region.shape.size == @array.size { result == @position(@whole(), region.first()) }
+
+  @offset_of(axis => region.start[axis])
+}
 
 // The coordinates along one axis that a region shares with the chunks at this coordinate.
 fn Layout.chunk_range(self, region: Region, axis: Size, at: Size) -> (Size, Size) {
@@ -35,8 +94,13 @@ fn Layout.chunk_range(self, region: Region, axis: Size, at: Size) -> (Size, Size
 
 // How many of a region's values the file has before the first value of `part`, which is inside it.
 pub fn Layout.offset_within(self, region: Region, part: Region) -> Size {
+  require region.shape.size == @array.size, part.shape.size == @array.size
+  claim result == @position(region, part.first())
+
   var before_chunk = 0, in_chunk = 0, chunk_section = 1
-  for axis in @order {
+  for done, axis in @order {
+    invariant @tally(region, part.first(), done) == Tally { before_chunk, in_chunk, chunk_section }
+
     at = part.start[axis]
     (start, end) = @chunk_range(region, axis, at)
     before_chunk = before_chunk * region.shape[axis] + (start - region.start[axis]) * chunk_section

@@ -17,6 +17,13 @@ pub spec fn Region.holds(self, point: Point) -> Bool {
   }
 }
 
+// The region's nearest corner and its farthest one.
+pub spec fn Region.first(self) -> Point { Point { at: @start } }
+
+pub spec fn Region.last(self) -> Point {
+  Point { at: range_list(0, @shape.size).map(axis => @start[axis] + @shape[axis] - 1) }
+}
+
 // Whether each of the region's values is in exactly one of the parts, and no other value is in any.
 pub spec fn Region.is_covered_by(self, parts: [Region]) -> Bool {
   every point: Point { parts.count(part => part.holds(point)) == Int(@holds(point)) }

@@ -114,3 +114,33 @@ proof fn side_of_block(region: Region, array: [Extent], block: [Extent], order: 
     if point.at.size == array.size { side_by_axes(point, region, order) }
   }
 }
+
+// The product of the extents on these axes.
+pub spec fn product_on(shape: [Extent], axes: [Size]) -> Int {
+  claim result >= 1
+
+  axis = axes.last() else return 1
+  product_on(shape, axes[..axes.size - 1]) * (shape.get(axis) else 1)
+}
+
+pub proof fn product_in_any_order(shape: [Extent], axes: [Size]) {
+  require axes.all_distinct(axis => axis), every axis in axes { axis < shape.size }
+  require every axis in 0..shape.size { axes.has(axis) or shape[axis] == 1 }
+  claim product_on(shape, axes) == product(shape)
+  decreases axes.size
+
+  if axes.last() is some(axis) {
+    others = axes[..axes.size - 1]
+    flat = shape.with_item_at(axis, 1)
+    product_in_any_order(flat, others)
+    same_product_on(shape, flat, others)
+    same_section(shape, flat, axis)
+    volume_by_section(shape, axis)
+    volume_by_section(flat, axis)
+  }
+}
+
+proof fn same_product_on(a: [Extent], b: [Extent], axes: [Size]) {
+  require every axis in axes { a.get(axis) == b.get(axis) }
+  claim product_on(a, axes) == product_on(b, axes)
+}
