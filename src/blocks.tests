@@ -5,7 +5,7 @@ import ./shapes { Region, each_block }
 fn counted_requests(layout: Layout, block: [Extent], room: Room) -> Int {
   var count = 0
   _ = each_block(layout.array, block, layout.order, region => {
-    layout.each_run(region, room.buffer, _ => { count += 1 })
+    _ = layout.each_run(region, room.buffer, _ => { count += 1 })
   })
 
   count

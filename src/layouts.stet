@@ -1,9 +1,12 @@
 // How a file stores an array. The file is a series of chunks with no header and no padding, so a
 // chunk at an edge is smaller than the others. One order of the axes, from the slowest to the
 // fastest, applies both to the chunks and to the values inside each. Offsets here count values.
-part proofs/positions
+part proofs/positions, proofs/runs
 
-import ./shapes { Extent, Point, Region, Shape, fits_in, is_order, longest_within, product, volume }
+import ./shapes {
+  Extent, Point, Region, Shape, Visited, fits_in, is_order, longest_within, product, total_volume,
+  visit_one, volume,
+}
 
 pub data Layout { array: Shape, order: List<Size>, chunk: Shape }
   where is_order(order, array.size), fits_in(chunk, array)
@@ -114,32 +117,108 @@ pub fn Layout.offset_within(self, region: Region, part: Region) -> Size {
 // Whether the region's values are side by side in the file. Offsets rise along every axis, so the
 // others all lie between its first corner and its last.
 fn Layout.is_run(self, region: Region) -> Bool {
+  claim if region.is_inside(@whole()) { result == @spans_its_volume(region) }
+
   @offset_of(axis => region.end(axis) - 1) - @offset(region) + 1 == volume(region.shape)
+}
+
+// Whether `outer` has all of the part's values side by side, from this position on.
+pub spec fn Layout.is_unbroken_at(self, outer: Region, part: Region, at: Int) -> Bool {
+  every point: Point {
+    if part.holds(point) { @position(outer, point) == at + @position(part, point) }
+  }
+}
+
+// Whether each of these has at most `limit` values, which are side by side in the file.
+pub spec fn Layout.are_runs(self, runs: [Region], limit: Int) -> Bool {
+  every run in runs {
+    product(run.shape) <= limit and @is_unbroken_at(@whole(), run, @position(@whole(), run.first()))
+  }
+}
+
+// Whether laying these end to end puts each of their values at its position in the region.
+pub spec fn Layout.are_in_order(self, region: Region, runs: [Region]) -> Bool {
+  every i, run in runs { @is_unbroken_at(region, run, total_volume(runs[..i])) }
 }
 
 // Cuts a region into runs, and visits them in the file's order. A run is a box of at most `limit`
 // values that are side by side in the file, so that one request can read or write it.
-pub fn Layout.each_run<E>(self, region: Region, limit: Extent, visit: fn(Region) fails E) fails E {
-  if volume(region.shape) <= limit and @is_run(region) { return visit(region) }
+pub fn Layout.each_run<E>(self, region: Region, limit: Extent, visit: fn(Region) fails E) -> Visited
+    fails E {
+  claim if succeeds {
+    region.is_covered_by(result) and total_volume(result) == product(region.shape)
+  }
+
+  claim if succeeds and region.is_inside(@whole()) { @are_runs(result, limit) }
+  claim if succeeds and region.is_inside(@whole()) { @are_in_order(region, result) }
+
+  if volume(region.shape) <= limit and @is_run(region) {
+    proof {
+      if region.is_inside(@whole()) { run_is_unbroken(self, region) }
+    }
+
+    return visit_one(region, visit)
+  }
 
   (axis, unit) = @slowest_step(region)
   end = region.end(axis)
-  var part = copy region
+  var part = copy region, visited: Visited = proof_only([])
   loop {
+    invariant part.is_cut_from(region, axis) and part.start[axis] + part.shape[axis] == end
+    invariant region.is_covered_by(visited + [part])
+    invariant total_volume(visited) + product(part.shape) == product(region.shape)
+    invariant if region.is_inside(@whole()) {
+      @are_runs(visited, limit)
+        and @are_in_order(region, visited)
+        and @is_unbroken_at(region, part, total_volume(visited))
+    }
+
+    spec rest = part
+    spec earlier = visited
     @shorten(edit part, axis, unit, limit)
-    @each_run(part, limit, visit)
-    if part.end(axis) == end { return }
+    runs = @each_run(part, limit, visit)
+    visited = proof_only(visited + runs)
+    if part.end(axis) == end {
+      prove part == rest
+      proof {
+        if region.is_inside(@whole()) { refine_last(self, region, earlier, part, runs) }
+      }
+
+      return visited
+    }
+
+    spec front = part
     part.set_range(axis, part.end(axis), end)
+    proof shapes.split_loses_nothing(rest, front, part, axis)
+    proof {
+      if region.is_inside(@whole()) {
+        front_comes_first(self, region, rest, front, part, axis, unit)
+        split_keeps_order(self, rest, front, part, axis)
+        refine_last(self, region, earlier, front, runs)
+      }
+    }
   }
 }
 
 // Keeps as much of the region as fits the limit if that's a run, or else its whole units if they
 // are, or else one unit, which has to be cut again along another axis.
 fn Layout.shorten(self, edit region: Region, axis: Size, unit: Extent, limit: Extent) {
+  claim region.is_cut_from(old region, axis) and region.start[axis] == (old region).start[axis]
+  claim if (old region).is_inside(@whole()) {
+    @spans_its_volume(region)
+      or region.end(axis) % unit == 0
+      or region.end(axis) == (old region).end(axis)
+  }
+
   start = region.start[axis]
   end = region.end(axis)
   furthest = min(start + longest_within(region.shape, axis, limit), end)
-  for stop in [furthest, furthest / unit * unit, min((start / unit + 1) * unit, end)] {
+  one_unit = min((start / unit + 1) * unit, end)
+  prove start < one_unit and (one_unit % unit == 0 or one_unit == end)
+  for tried, stop in [furthest, furthest / unit * unit, one_unit] {
+    invariant region.is_cut_from(old region, axis) and region.start[axis] == start
+    invariant tried < 3 or start + region.shape[axis] == one_unit
+
     if stop <= start { continue }
     region.set_range(axis, start, stop)
     if @is_run(region) { return }
@@ -149,6 +228,8 @@ fn Layout.shorten(self, edit region: Region, axis: Size, unit: Extent, limit: Ex
 // Returns the axis along which the region's offsets change most slowly, and the length of a step
 // along it. That's a chunk, or one value if the region is inside a single chunk.
 fn Layout.slowest_step(self, region: Region) -> (Size, Extent) {
+  claim @is_slowest_step(region, result.0, result.1)
+
   if @axis_across_chunks(region) is some(axis) { return (axis, @chunk[axis]) }
 
   for axis in @order {
@@ -160,6 +241,11 @@ fn Layout.slowest_step(self, region: Region) -> (Size, Extent) {
 
 // The slowest axis along which the region reaches into several chunks, if there is one.
 pub fn Layout.axis_across_chunks(self, region: Region) -> Size? {
+  claim match result {
+    some(axis) => @is_slowest_step(region, axis, @chunk[axis])
+    none => every axis in @order { @is_in_one_chunk(region, axis) }
+  }
+
   for axis in @order {
     unit = @chunk[axis]
     if region.start[axis] / unit != (region.end(axis) - 1) / unit { return axis }
@@ -216,7 +302,25 @@ pub fn Layout.stored_order(self) -> List<Size> { @order.sorted_by(axis => @chunk
 
 // Chunks that are slices of a plain unchunked file don't change its bytes, so this drops them.
 pub fn Layout.simplest(self) -> Layout {
+  claim result.array == @array and result.order == @order
+  claim every a: Point {
+    every b: Point {
+      if @whole().holds(a) and @whole().holds(b) { result.precedes(a, b) == @precedes(a, b) }
+    }
+  }
+
   thick = @order.find_where(axis => @chunk[axis] > 1) else @order.size - 1
   is_plain = @order[thick + 1..].all(axis => @chunk[axis] == @array[axis])
-  Layout { ..self, chunk: if is_plain { @array } else { @chunk } }
+  simplest = Layout { ..self, chunk: if is_plain { @array } else { @chunk } }
+  prove every a: Point {
+    every b: Point {
+      if @whole().holds(a) and @whole().holds(b) { simplest.precedes(a, b) == @precedes(a, b) }
+    }
+  } by {
+    if is_plain and @whole().holds(a) and @whole().holds(b) {
+      slices_change_nothing(self, simplest, thick, a, b, @order.size)
+    }
+  }
+
+  simplest
 }

@@ -5,7 +5,7 @@ fn Layout.offset_at(self, point: [Int]) -> Size { @offset_of(axis => point[axis]
 
 fn Layout.run_sizes(self, region: Region, limit: Extent) -> List<Int> {
   var sizes = List<Int>()
-  @each_run(region, limit, run => sizes.push(volume(run.shape)))
+  _ = @each_run(region, limit, run => sizes.push(volume(run.shape)))
   sizes
 }
 
@@ -27,7 +27,7 @@ test "runs hold each of a region's values once, side by side and in order" (_see
   file = model.file_order(layout)
 
   var seen = List<List<Int>>()
-  layout.each_run(region, limit, run => {
+  _ = layout.each_run(region, limit, run => {
     stored = file[layout.offset(run)..][..volume(run.shape)]
     expect stored.size <= limit and stored.sorted() == model.points(run)
     seen.extend(stored)

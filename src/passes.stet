@@ -153,7 +153,7 @@ fn read_slab<E>(
 ) -> (Slab, Int) {
   placement = Placement(region, from.stored_order(), size)
   var bytes = Shared.take_slab(core), buffer = Shared.take_buffer(core), bytes_read = 0
-  from.each_run(region, buffer.size / size, run => {
+  _ = from.each_run(region, buffer.size / size, run => {
     at = from.offset(run) * size
     run_bytes = volume(run.shape) * size
 
@@ -188,7 +188,7 @@ fn write_pieces<E>(
     for slab in slabs { slab.gather(to, piece, size, edit buffer) }
 
     var batch = List<Write>(), at = 0
-    to.each_run(piece, buffer.size / size, run => {
+    _ = to.each_run(piece, buffer.size / size, run => {
       if batch.size == max_batch {
         store(batch)
         batch.clear()

@@ -17,6 +17,20 @@ pub spec fn Region.holds(self, point: Point) -> Bool {
   }
 }
 
+pub spec fn Region.is_inside(self, outer: Region) -> Bool {
+  @shape.size == outer.shape.size and every axis in 0..@shape.size {
+    outer.start[axis] <= @start[axis]
+      and @start[axis] + @shape[axis] <= outer.start[axis] + outer.shape[axis]
+  }
+}
+
+// Whether it's what is left of `outer` after cuts across one axis.
+pub spec fn Region.is_cut_from(self, outer: Region, axis: Int) -> Bool {
+  @is_inside(outer) and 0 <= axis < @shape.size and every i in 0..@shape.size {
+    i == axis or (@start[i] == outer.start[i] and @shape[i] == outer.shape[i])
+  }
+}
+
 // The region's nearest corner and its farthest one.
 pub spec fn Region.first(self) -> Point { Point { at: @start } }
 

@@ -167,3 +167,28 @@ proof fn differences_are_opposite(layout: Layout, a: Point, b: Point, count: Int
 
   if count > 0 { differences_are_opposite(layout, a, b, count - 1) }
 }
+
+proof fn slices_change_nothing(
+  sliced: Layout,
+  plain: Layout,
+  thick: Int,
+  a: Point,
+  b: Point,
+  count: Int,
+) {
+  require plain.array == sliced.array, plain.order == sliced.order, plain.chunk == sliced.array
+  require sliced.whole().holds(a), sliced.whole().holds(b), 0 <= count <= sliced.order.size
+  require every i, axis in sliced.order {
+    (i >= thick or sliced.chunk[axis] == 1)
+      and (i <= thick or sliced.chunk[axis] == sliced.array[axis])
+  }
+
+  spec by_chunk = sliced.difference(a, b, true, count)
+  spec by_value = sliced.difference(a, b, false, count)
+  claim plain.difference(a, b, true, count) == 0
+    and plain.difference(a, b, false, count) == by_value
+  claim count > thick or by_chunk == by_value
+  claim (by_chunk >= 0 or by_value < 0) and (by_chunk <= 0 or by_value > 0)
+
+  if count > 0 { slices_change_nothing(sliced, plain, thick, a, b, count - 1) }
+}

@@ -144,3 +144,34 @@ proof fn same_product_on(a: [Extent], b: [Extent], axes: [Size]) {
   require every axis in axes { a.get(axis) == b.get(axis) }
   claim product_on(a, axes) == product_on(b, axes)
 }
+
+// Numbers a region's points from 0, going by its first `rank` axes.
+pub spec fn nth_point(region: Region, n: Int, rank: Int) -> List<Int> {
+  claim if 0 <= rank <= region.shape.size { result.size == rank }
+  claim if n >= 0 and 0 <= rank <= region.shape.size {
+    every axis in 0..rank {
+      region.start[axis] <= result[axis] < region.start[axis] + region.shape[axis]
+    }
+  }
+
+  if not (0 < rank <= region.shape.size) { return [] }
+  length = region.shape[rank - 1]
+  nth_point(region, n / length, rank - 1) + [region.start[rank - 1] + n % length]
+}
+
+pub proof fn nth_points_differ(region: Region, m: Int, n: Int, rank: Int) {
+  require 0 <= rank <= region.shape.size, 0 <= m < n < product(region.shape[..rank])
+  claim nth_point(region, m, rank) != nth_point(region, n, rank)
+  decreases rank
+
+  if rank > 0 {
+    length = region.shape[rank - 1]
+    prove nth_point(region, m, rank)[..rank - 1] == nth_point(region, m / length, rank - 1)
+    prove nth_point(region, n, rank)[..rank - 1] == nth_point(region, n / length, rank - 1)
+    if m / length < n / length {
+      nth_points_differ(region, m / length, n / length, rank - 1)
+    } else {
+      prove nth_point(region, m, rank)[rank - 1] != nth_point(region, n, rank)[rank - 1]
+    }
+  }
+}
