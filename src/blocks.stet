@@ -6,6 +6,8 @@ import ./shapes { Extent, Shape, longest_within, product, single, volume }
 // Each of those has its own buffer.
 pub data Room { window: Extent, buffer: Extent, cores: Extent = 1 }
 
+pub fn Room.bytes(self, value_size: Extent) -> Size { (@window + @cores * @buffer) * value_size }
+
 // Estimates how many requests it takes to read or write the whole array in blocks of this shape.
 // It takes no longer for a large array. Give it a layout's `simplest` form.
 pub fn requests(layout: Layout, block: [Extent], room: Room) -> Size {

@@ -6,6 +6,7 @@ import tasks
 import ./backlog { Backlog, Unsynced }
 import ./passes { Memory, Pass, Traffic, Write }
 import ./plans { Plan }
+import ./shapes { product }
 
 pub data WrongSize { name: Text, found: Int, expected: Size }
 
@@ -43,6 +44,10 @@ pub fn rewrite(
   claim before file_changes.PendingFile.commit(_) { run_passes returned _ }
   claim if succeeds { file_changes.PendingFile.commit returned _ }
 
+  // The memory that it takes is the plan's.
+  claim Memory.new.calls.size <= 1
+  claim before Memory.new(value_size, room) { value_size == plan.value_size and room == plan.room }
+
   parent = io.Folder.open_to_edit(folder)
 
   // The commit refuses a name that's taken too, but that may be hours from now.
@@ -70,6 +75,8 @@ fn run_passes(
   sync_bytes: Size,
   edit memory: Memory,
 ) -> Traffic {
+  proved require memory.room == plan.room
+
   // A failed sync is never lost, though another task makes it, and it may outlast the writes.
   claim if succeeds { Handle.sync never failed }
 
@@ -97,7 +104,7 @@ fn run_passes(
 
   var traffic = Traffic {}, source = copy input
   for done, pass in plan.passes {
-    invariant run_pass.calls.size == done
+    invariant run_pass.calls.size == done and memory.room == plan.room
     invariant if done == 0 {
       source == input
     } else {
@@ -127,6 +134,8 @@ fn run_pass(
   syncs_early: Bool,
   sync_bytes: Size,
 ) -> Traffic {
+  proved require product(pass.block) <= memory.room.window
+  claim memory.room == (old memory).room
   claim if succeeds { Handle.sync never failed }
 
   with Backlog = Unsynced(sync_bytes) {

@@ -7,7 +7,7 @@
 import cores
 import ./blocks { Room }
 import ./layouts { Layout }
-import ./shapes { Extent, Region, Shape, each_block, volume }
+import ./shapes { Extent, Region, Shape, each_block, product, total_volume, volume }
 import ./tiles { Loop }
 
 pub data Pass { from: Layout, to: Layout, block: Shape }
@@ -32,23 +32,46 @@ pub data Traffic { bytes_read: Int = 0, bytes_written: Int = 0 }
 
 // The memory that holds values. It's claimed in one piece, so that a machine that hasn't enough
 // says so at once. Each pass then trades that for lists of the sizes that it needs.
-pub type Memory { value_size: Extent, room: Room, claimed: List<u8> }
+pub type Memory { pub readonly value_size: Extent, pub readonly room: Room, claimed: List<u8> }
 
 pub fn Memory.new(value_size: Extent, room: Room) -> Memory {
-  values = room.window + room.cores * room.buffer
-  Memory { value_size, room, claimed: List.filled(values * value_size, 0) }
+  claim result.value_size == value_size and result.room == room
+  claim result.claimed.size == (room.window + room.cores * room.buffer) * value_size
+
+  Memory { value_size, room, claimed: List.filled(room.bytes(value_size), 0) }
 }
 
 fn Memory.shelf_for(edit self, slabs: [Region]) -> Shelf {
+  proved require total_volume(slabs) <= @room.window
+  claim result.held_bytes() + @claimed.size
+    <= (@room.window + @room.cores * @room.buffer) * @value_size
+
   @claimed = []
-  Shelf {
+  shelf = Shelf {
     slabs: slabs.map(slab => List.filled(volume(slab.shape) * @value_size, u8(0))),
     buffers: List.filled_by(@room.cores, _ => List.filled(@room.buffer * @value_size, u8(0))),
+  }
+
+  proof sizes_add_up(shelf.slabs, slabs, @value_size)
+  proof sum_bounds(shelf.buffers, bytes => bytes.size, 0, @room.buffer * @value_size)
+  proof mul_monotonic(total_volume(slabs), @room.window, @value_size)
+  shelf
+}
+
+proof fn sizes_add_up(lists: [List<u8>], slabs: [Region], value_size: Int) {
+  require lists.size == slabs.size
+  require every i, slab in slabs { lists[i].size == product(slab.shape) * value_size }
+  claim lists.sum(bytes => bytes.size) == total_volume(slabs) * value_size
+
+  if slabs.size > 0 {
+    sizes_add_up(lists[..slabs.size - 1], slabs[..slabs.size - 1], value_size)
   }
 }
 
 // What the cores share during a pass. Each takes its own lists out while it fills them.
 type Shelf { slabs: List<List<u8>>, buffers: List<List<u8>>, pieces_taken: Size = 0 }
+
+spec fn Shelf.held_bytes(self) -> Int { (@slabs + @buffers).sum(bytes => bytes.size) }
 
 locked port Shared = Shelf { take_slab, take_buffer, put_buffer, take_piece, end_block }
 
@@ -107,6 +130,9 @@ pub fn Pass.run<E: Copy>(
   load: concurrent fn(Size, edit [u8]) fails E,
   store: concurrent fn([Write]) fails E,
 ) -> Traffic {
+  proved require product(@block) <= memory.room.window
+  claim memory.room == (old memory).room and memory.value_size == (old memory).value_size
+
   size = memory.value_size
   room = memory.room
   from = @from.simplest()

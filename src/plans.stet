@@ -110,16 +110,17 @@ pub type Plan {
   pub readonly value_size: Extent,
   pub readonly array_bytes: Size,
 }
+  claim @passes.size >= 1
+  claim every pass in @passes { product(pass.block) <= @room.window }
 
 pub fn Plan.new(job: Job) -> Plan {
   // The passes lead from the old layout to the new, through layouts of the same array.
   claim leads(result.passes, job.from, job.to)
   claim every pass in result.passes { pass.from.array == job.from.array }
 
-  // The buffers fit the budget, and every pass's block fits the buffers.
+  // The window and the buffers fit the budget.
   claim result.value_size == job.value_size
   claim (result.room.window + result.room.cores * result.room.buffer) * job.value_size <= job.budget
-  claim every pass in result.passes { product(pass.block) <= result.room.window }
 
   // If the budget holds any box that has room for an old chunk and for a new one, there's no
   // intermediate file.
@@ -139,6 +140,8 @@ pub fn Plan.new(job: Job) -> Plan {
 
   var window: Extent = 1
   for edit pass in passes {
+    invariant window <= room.window
+    invariant every each in passes { product(each.block) <= room.window }
     invariant leads(passes, job.from, job.to)
     invariant every each in passes { each.from.array == job.from.array }
 
@@ -201,7 +204,7 @@ pub fn Plan.syncs_early(self, passes_done: Size) -> Bool {
   passes_done == @passes.size - 1 and @array_bytes / writes >= min_synced_request_bytes
 }
 
-pub fn Plan.memory_bytes(self) -> Size { (@room.window + @room.cores * @room.buffer) * @value_size }
+pub fn Plan.memory_bytes(self) -> Size { @room.bytes(@value_size) }
 
 pub fn Plan.temporary_bytes(self) -> Size {
   if @passes.size > 1 { @array_bytes } else { 0 }
