@@ -44,6 +44,11 @@ pub fn rewrite(
   claim before file_changes.PendingFile.commit(_) { run_passes returned _ }
   claim if succeeds { file_changes.PendingFile.commit returned _ }
 
+  // The bytes moved are those in the preview.
+  claim if succeeds {
+    result.bytes_read == plan.bytes_each_way() and result.bytes_written == plan.bytes_each_way()
+  }
+
   // The memory that it takes is the plan's.
   claim Memory.new.calls.size <= 1
   claim before Memory.new(value_size, room) { value_size == plan.value_size and room == plan.room }
@@ -77,6 +82,11 @@ fn run_passes(
 ) -> Traffic {
   proved require memory.room == plan.room
 
+  claim if succeeds {
+    result.bytes_read == plan.passes.size * plan.array_bytes
+      and result.bytes_written == result.bytes_read
+  }
+
   // A failed sync is never lost, though another task makes it, and it may outlast the writes.
   claim if succeeds { Handle.sync never failed }
 
@@ -105,6 +115,8 @@ fn run_passes(
   var traffic = Traffic {}, source = copy input
   for done, pass in plan.passes {
     invariant run_pass.calls.size == done and memory.room == plan.room
+    invariant traffic.bytes_read == done * plan.array_bytes
+      and traffic.bytes_written == traffic.bytes_read
     invariant if done == 0 {
       source == input
     } else {
@@ -118,6 +130,10 @@ fn run_passes(
     }
 
     moved = run_pass(pass, source, target, edit memory, plan.syncs_early(done), sync_bytes)
+    if moved != Traffic { bytes_read: plan.array_bytes, bytes_written: plan.array_bytes } {
+      panic("a pass has to read and write each of the array's bytes once")
+    }
+
     traffic.bytes_read += moved.bytes_read
     traffic.bytes_written += moved.bytes_written
     source = target
@@ -184,6 +200,12 @@ fn Handle.store(self, batch: [Write], syncs_early: Bool) {
   }
 
   claim if succeeds { Disk.write_at.calls.size == batch.size }
+  claim before Disk.write_at(file, at, bytes) {
+    file == @id
+      and batch.get(Disk.write_at.calls.size) is some(write)
+      and write.at == at
+      and write.bytes == bytes
+  }
 
   if not tasks.yield_now() { fail @error(:canceled) }
   atomic Backlog {

@@ -216,7 +216,7 @@ fn write_pieces<E>(
     var batch = List<Write>(), at = 0
     _ = to.each_run(piece, buffer.size / size, run => {
       if batch.size == max_batch {
-        store(batch)
+        bytes_written += store_counted(batch, store)
         batch.clear()
       }
 
@@ -225,12 +225,16 @@ fn write_pieces<E>(
       at += run_bytes
     })
 
-    store(batch)
-    bytes_written += at
+    bytes_written += store_counted(batch, store)
   }
 
   Shared.put_buffer(core, buffer)
   bytes_written
+}
+
+fn store_counted<E>(batch: [Write], store: fn([Write]) fails E) -> Int {
+  store(batch)
+  batch.sum(write => write.bytes.size)
 }
 
 // Copies the values that the slab has of a piece to their places in the piece's runs.

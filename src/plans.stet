@@ -118,6 +118,8 @@ pub fn Plan.new(job: Job) -> Plan {
   claim leads(result.passes, job.from, job.to)
   claim every pass in result.passes { pass.from.array == job.from.array }
 
+  claim result.array_bytes == product(job.from.array) * job.value_size
+
   // The window and the buffers fit the budget.
   claim result.value_size == job.value_size
   claim (result.room.window + result.room.cores * result.room.buffer) * job.value_size <= job.budget
