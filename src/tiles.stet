@@ -1,5 +1,7 @@
 // Copies a box of values between two buffers that arrange them differently. It goes a tile at a
 // time, so that each cache line on either side is used in full before it's evicted.
+part proofs/tiles
+
 import ./shapes { Extent, volume }
 
 // A tile's source and its destination fit in a first-level cache together.
@@ -8,6 +10,43 @@ const vector_bytes = 16  // the narrowest that's used
 
 // One loop of a copy: how many steps it takes, and how many bytes each moves on either side.
 pub data Loop { count: Extent, from: Size, to: Size }
+
+// The offsets of one byte in the source and in the destination.
+pub spec data Move { from: Int, to: Int }
+
+// Whether some combination of the loops' steps, and one of `width` bytes, make this move.
+pub spec fn makes(loops: [Loop], width: Int, move: Move) -> Bool {
+  outer = loops.last() else return move.from == move.to and 0 <= move.to < width
+  any steps in 0..outer.count {
+    makes(loops[..loops.size - 1], width, move.less(outer, steps))
+  }
+}
+
+pub spec fn Move.less(self, each: Loop, steps: Int) -> Move {
+  Move { from: @from - steps * each.from, to: @to - steps * each.to }
+}
+
+// A copy that's asked for.
+pub spec data Transfer { from: List<u8>, loops: List<Loop>, width: Int }
+
+// Whether the destination has a byte here that one of the moves brings here.
+pub spec fn Transfer.has_reached(self, to: [u8], at: Int) -> Bool {
+  0 <= at < to.size and any source in 0..@from.size {
+    makes(@loops, @width, Move { from: source, to: at }) and to[at] == @from[source]
+  }
+}
+
+// Whether every byte that has changed is one that the copy was to write.
+pub spec fn Transfer.is_under_way(self, before: [u8], after: [u8]) -> Bool {
+  after.size == before.size
+    and every at in 0..after.size { after[at] == before[at] or @has_reached(after, at) }
+}
+
+pub spec fn Transfer.is_done(self, before: [u8], after: [u8]) -> Bool {
+  @is_under_way(before, after) and every move: Move {
+    if makes(@loops, @width, move) { @has_reached(after, move.to) }
+  }
+}
 
 // Copies `width` bytes for each combination of the loops' steps, which may be listed in any order.
 // In the destination, each loop's step has to pass over all that the shorter steps write.
@@ -121,6 +160,8 @@ fn copy_tile(from: [u8], edit to: [u8], item_bytes: Extent, tile: [Loop], ahead:
 
 // Each common size gets code of its own, in which the size is a constant.
 fn copy_plane(from: [u8], edit to: [u8], item_bytes: Extent, inner: Loop, outer: Loop, ahead: Int) {
+  claim plane(from, item_bytes, inner, outer).is_done(old to, to)
+
   if is_transposition(inner, outer, item_bytes) {
     is_wide = min(inner.count, outer.count) * item_bytes >= 2 * vector_bytes
     return match (item_bytes, is_wide) {
@@ -145,46 +186,127 @@ fn copy_plane(from: [u8], edit to: [u8], item_bytes: Extent, inner: Loop, outer:
 }
 
 inline fn copy_items(from: [u8], edit to: [u8], item_bytes: Extent, inner: Loop, outer: Loop) {
+  spec transfer = plane(from, item_bytes, inner, outer)
+  claim transfer.is_done(old to, to)
+
   for row in 0..outer.count {
+    invariant transfer.is_under_way(old to, to) and transfer.has_items(to, 0, row, inner.count)
+
     var from_at = row * outer.from, to_at = row * outer.to
-    for _ in 0..inner.count {
+    for column in 0..inner.count {
+      invariant from_at == row * outer.from + column * inner.from
+      invariant to_at == row * outer.to + column * inner.to
+      invariant transfer.is_under_way(old to, to) and transfer.has_items(to, 0, row, inner.count)
+      invariant transfer.has_items(to, row, row + 1, column)
+
+      spec before = to
       to[to_at..to_at + item_bytes].copy_from(from[from_at..from_at + item_bytes])
+      proof item_is_copied(transfer, before, to, row, column)
+      proof items_stay(transfer, old to, before, to)
       from_at += inner.from
       to_at += inner.to
     }
   }
+
+  proof plane_is_done(transfer, old to, to)
 }
 
 // Transposes in squares of n by n items, where n items fill a vector of `width` bytes. The last
 // square on each side overlaps the one before if it has to, since copying an item twice does no
 // harm. The processor can't guess which lines the next tile needs, so this fetches them.
 simd fn transpose<n, width>(from: [u8], edit to: [u8], column: Loop, row: Loop, ahead: Int) {
+  proved require column.to == width / n
+    and row.from == width / n
+    and min(column.count, row.count) >= n
+  spec transfer = plane(from, width / n, column, row)
+  claim transfer.is_done(old to, to)
+
   for left in 0..row.count by n {
+    invariant transfer.is_under_way(old to, to) and transfer.has_items(to, 0, left, column.count)
+
     x = min(left, row.count - n)
     for top in 0..column.count by n {
+      invariant transfer.is_under_way(old to, to) and transfer.has_items(to, 0, left, column.count)
+      invariant transfer.has_items(to, x, x + n, top)
+
       y = min(top, column.count - n)
-      from_at = y * column.from + x * (width / n)
-      to_at = x * row.to + y * (width / n)
-
-      var rows = [[u8(0); width]; n]
-      for r in 0..n {
-        at = from_at + r * column.from
-        line = from[at..at + width]
-        from.prefetch(at + ahead)
-        for k in 0..width { rows[r][k] = line[k] }
-      }
-
-      for round in 0..4 {
-        if (1 << round) < n { rows = mix<n, width>(rows, round) }
-      }
-
-      for r in 0..n {
-        at = to_at + r * row.to
-        edit line = to[at..at + width]
-        for k in 0..width { line[k] = rows[r][k] }
-      }
+      spec before = to
+      transpose_square<n, width>(from, edit to, column, row, x, y, ahead)
+      proof items_stay(transfer, old to, before, to)
     }
   }
+
+  proof plane_is_done(transfer, old to, to)
+}
+
+inline fn transpose_square<n, width>(
+  from: [u8],
+  edit to: [u8],
+  column: Loop,
+  row: Loop,
+  x: Int,
+  y: Int,
+  ahead: Int,
+) {
+  proved require column.to == width / n and row.from == width / n
+  proved require 0 <= x <= row.count - n and 0 <= y <= column.count - n
+  spec transfer = plane(from, width / n, column, row)
+  claim transfer.is_under_way(old to, to)
+  claim every r in x..x + n {
+    every c in y..y + n { transfer.has_item(to, r, c) }
+  }
+
+  from_at = y * column.from + x * (width / n)
+  to_at = x * row.to + y * (width / n)
+  rows = transposed<n, width>(load_square<n, width>(from, from_at, column.from, ahead))
+  for r in 0..n {
+    invariant transfer.is_under_way(old to, to)
+    invariant every done in x..x + r {
+      every c in y..y + n { transfer.has_item(to, done, c) }
+    }
+
+    spec before = to
+    at = to_at + r * row.to
+    edit line = to[at..at + width]
+    for k in 0..width { line[k] = rows[r][k] }
+    proof line_is_copied(transfer, before, to, x + r, y, n)
+    proof items_stay(transfer, old to, before, to)
+  }
+}
+
+inline fn load_square<n, width>(
+  from: [u8],
+  from_at: Int,
+  step: Size,
+  ahead: Int,
+) -> [[u8; width]; n] {
+  claim every r in 0..n {
+    every k in 0..width { from.get(from_at + r * step + k) == result[r][k] }
+  }
+
+  var rows = [[u8(0); width]; n]
+  for r in 0..n {
+    at = from_at + r * step
+    line = from[at..at + width]
+    from.prefetch(at + ahead)
+    for k in 0..width { rows[r][k] = line[k] }
+  }
+
+  rows
+}
+
+inline fn transposed<n, width>(square: [[u8; width]; n]) -> [[u8; width]; n] {
+  spec item = width / n
+  claim every r in 0..n {
+    every k in 0..width { result[r][k] == square[k / item][r * item + k % item] }
+  }
+
+  var rows = square
+  for round in 0..4 {
+    if (1 << round) < n { rows = mix<n, width>(rows, round) }
+  }
+
+  rows
 }
 
 // One of the log2(n) rounds that transpose a square. Within each 16 bytes they interleave pairs of
