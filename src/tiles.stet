@@ -1,6 +1,6 @@
 // Copies a box of values between two buffers that arrange them differently. It goes a tile at a
 // time, so that each cache line on either side is used in full before it's evicted.
-part proofs/tiles
+part proofs/loops, proofs/planes
 
 import ./shapes { Extent, volume }
 
@@ -51,38 +51,73 @@ pub spec fn Transfer.is_done(self, before: [u8], after: [u8]) -> Bool {
 // Copies `width` bytes for each combination of the loops' steps, which may be listed in any order.
 // In the destination, each loop's step has to pass over all that the shorter steps write.
 pub fn copy_box(from: [u8], edit to: [u8], width: Extent, take loops: List<Loop>) {
+  claim Transfer { from, loops: old loops, width }.is_done(old to, to)
+
   item_bytes = simplify(edit loops, width)
   whole_tile = tile_of(loops, item_bytes)
   order = loop_order(whole_tile, item_bytes)
   var tile = order.map(index => whole_tile[index])
-  copy_tiles(from, edit to, item_bytes, order.map(index => loops[index]), edit tile, 0)
+  ordered = order.map(index => loops[index])
+  proof reordering_keeps_moves(loops, order, item_bytes)
+  prove ordered + tile[ordered.size..] == ordered
+  copy_tiles(from, edit to, item_bytes, ordered, edit tile, 0)
+  proof alike_is_done(
+    Transfer { from, loops: ordered, width: item_bytes },
+    Transfer { from, loops: old loops, width },
+    old to,
+    to,
+  )
 }
 
 // Joins loops that continue one another on both sides, and returns the number of bytes that can be
 // copied as one item. It leaves at least two loops, sorted by their steps in the destination.
 fn simplify(edit loops: List<Loop>, width: Extent) -> Extent {
+  claim are_alike(loops, result, old loops, width)
+
   loops.retain(each => each.count > 1)
+  proof single_steps_add_nothing(old loops, width)
+  spec unsorted = loops
   loops.sort_by(each => each.to)
+  proof any_order_is_alike(loops, unsorted, width)
   var joined: List<Loop> = [Loop { count: width, from: 1, to: 1 }]
-  for next in loops {
+  proof bytes_are_a_loop(joined)
+  for done, next in loops {
+    invariant joined.size >= 1 and joined[0].from == 1 and joined[0].to == 1
+    invariant are_alike(joined, 1, loops[..done], width)
+
+    proof alike_with_one_more(joined, 1, loops[..done], width, next)
+    prove loops[..done + 1] == loops[..done] + [next]
+    spec unjoined = joined
     edit last = joined[joined.size - 1]
     if next.from == last.from * last.count and next.to == last.to * last.count {
       last.count *= next.count
+      proof joining_is_alike(unjoined, next, joined)
     } else {
       joined.push(next)
     }
   }
 
+  proof bytes_are_a_loop(joined)
   item = joined.remove(0)
-  while joined.size < 2 { joined.insert(0, Loop { count: 1, from: 0, to: 0 }) }
+  while joined.size < 2 {
+    invariant are_alike(joined, item.count, old loops, width)
+
+    proof any_loop_can_be_outermost([], Loop { count: 1, from: 0, to: 0 }, joined, item.count)
+    joined.insert(0, Loop { count: 1, from: 0, to: 0 })
+  }
+
   loops = joined
   item.count
 }
 
 // Shrinks the box to a tile, cutting first where that breaks up the fewest cache lines.
 fn tile_of(loops: [Loop], item_bytes: Extent) -> List<Loop> {
+  claim result.size == loops.size and has_steps_of(result, loops)
+
   var tile = copy loops, items = volume(loops.map(each => each.count))
   while items > 1 and items * item_bytes > tile_bytes {
+    invariant tile.size == loops.size and has_steps_of(tile, loops)
+
     index = tile.find_max_by(each => (each.count - 1) * min(each.from, each.to))
       else panic("a tile has loops")
     count = tile[index].count
@@ -97,7 +132,10 @@ fn tile_of(loops: [Loop], item_bytes: Extent) -> List<Loop> {
 
 // Orders the loops from the inside out: a transposition's two if there's one, and then the longest.
 fn loop_order(tile: [Loop], item_bytes: Extent) -> List<Int> {
+  claim is_permutation(result, range_list(0, tile.size))
+
   var order = List.filled_by(tile.size, index => index)
+  prove order == range_list(0, tile.size)
   if tile.find_where(each => each.from == item_bytes) is some(row)
       and row > 0
       and is_transposition(tile[0], tile[row], item_bytes) {
@@ -128,11 +166,24 @@ fn copy_tiles(
   edit tile: [Loop],
   ahead: Int,
 ) {
+  proved require has_steps_of(tile, loops)
+  spec transfer = Transfer { from, loops: loops + (old tile)[loops.size..], width: item_bytes }
+  claim tile == old tile
+  claim transfer.is_done(old to, to)
+
   outer = loops.last() else return copy_tile(from, edit to, item_bytes, tile, ahead)
   index = loops.size - 1
   full = tile[index].count
+  spec others = loops[..index] + tile[index + 1..]
+  prove transfer.loops == loops[..index] + [outer] + tile[index + 1..]
+  proof any_loop_can_be_outermost(loops[..index], outer, tile[index + 1..], item_bytes)
   for at in 0..outer.count by full {
+    invariant tile == (old tile).with_item_at(index, Loop { ..outer, count: tile[index].count })
+    invariant transfer.is_under_way(old to, to) and transfer.has_steps(to, others, outer, at)
+
+    spec before = to
     tile[index].count = min(full, outer.count - at)
+    prove loops[..index] + tile[index..] == loops[..index] + [tile[index]] + (old tile)[index + 1..]
     copy_tiles(
       from[at * outer.from..],
       edit to[at * outer.to..],
@@ -141,20 +192,40 @@ fn copy_tiles(
       edit tile,
       if at + full < outer.count { full * outer.from } else { ahead - at * outer.from },
     )
+    proof steps_are_done(
+      transfer,
+      loops[..index],
+      outer,
+      (old tile)[index + 1..],
+      at,
+      tile[index],
+      before,
+      to,
+    )
+    proof bytes_stay(transfer, old to, before, to)
   }
 
   tile[index].count = full
 }
 
 fn copy_tile(from: [u8], edit to: [u8], item_bytes: Extent, tile: [Loop], ahead: Int) {
+  spec transfer = Transfer { from, loops: tile, width: item_bytes }
+  claim transfer.is_done(old to, to)
+
   if tile.size == 2 {
+    prove tile == [tile[0], tile[1]]
     return copy_plane(from, edit to, item_bytes, tile[0], tile[1], ahead)
   }
 
   outer = tile[tile.size - 1]
   inner = tile[..tile.size - 1]
   for at in 0..outer.count {
+    invariant transfer.is_under_way(old to, to) and transfer.has_steps(to, inner, outer, at)
+
+    spec before = to
     copy_tile(from[at * outer.from..], edit to[at * outer.to..], item_bytes, inner, ahead)
+    proof part_is_done(transfer, inner, outer, at, before, to)
+    proof bytes_stay(transfer, old to, before, to)
   }
 }
 

@@ -1,4 +1,4 @@
-// Why a copy through tiles and vectors makes the moves that were asked for.
+// Why a copy of two loops, by items or in vectors, makes the moves that were asked for.
 part of tiles
 
 spec fn plane(from: [u8], item_bytes: Int, inner: Loop, outer: Loop) -> Transfer {
