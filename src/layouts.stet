@@ -1,11 +1,11 @@
 // How a file stores an array. The file is a series of chunks with no header and no padding, so a
 // chunk at an edge is smaller than the others. One order of the axes, from the slowest to the
 // fastest, applies both to the chunks and to the values inside each. Offsets here count values.
-part proofs/positions, proofs/runs
+part proofs/positions, proofs/runs, proofs/steps
 
 import ./shapes {
-  Extent, Point, Region, Shape, Visited, fits_in, is_order, longest_within, product, total_volume,
-  visit_one, volume,
+  Extent, Point, Region, Shape, Visited, fits_in, is_order, longest_within, product, product_on,
+  total_volume, visit_one, volume,
 }
 
 pub data Layout { array: Shape, order: List<Size>, chunk: Shape }
@@ -254,31 +254,63 @@ pub fn Layout.axis_across_chunks(self, region: Region) -> Size? {
   none
 }
 
-// Cuts a region into patches, and visits each. Along each axis, a patch either lies inside one
-// chunk or is made of full chunks, so its offsets change by the fixed steps that `steps` gives.
-pub fn Layout.each_patch(self, region: Region, visit: fn(Region)) {
+// Along each axis, a patch either lies inside one chunk or is made of full chunks, so its offsets
+// change by the fixed steps that `steps` gives.
+pub spec fn Layout.is_patch(self, region: Region) -> Bool {
+  every axis in 0..@chunk.size { @is_even_along(region, axis) }
+}
+
+// Cuts a region into patches, and visits each.
+pub fn Layout.each_patch(self, region: Region, visit: fn(Region)) -> Visited {
+  claim region.is_covered_by(result)
+  claim every patch in result { @is_patch(patch) and patch.is_inside(region) }
+
   for axis, unit in @chunk {
+    invariant every done in 0..axis { @is_even_along(region, done) }
+
     start = region.start[axis]
     end = region.end(axis)
     cut = if start % unit > 0 { start.round_up(unit) } else { end / unit * unit }
     if start < cut < end {
       var part = copy region
       part.set_range(axis, start, cut)
-      @each_patch(part, visit)
+      spec front = part
+      first = @each_patch(part, visit)
       part.set_range(axis, cut, end)
-      @each_patch(part, visit)
-      return
+      second = @each_patch(part, visit)
+      proof shapes.split_loses_nothing(region, front, part, axis)
+      return proof_only(first + second)
     }
   }
 
-  visit(region)
+  visit_one(region, visit)
 }
 
 // How far the offset moves along one axis, from one value or one chunk to the next.
 pub data Step { value: Size, chunk: Size }
 
+// How far these steps go along one axis, from a patch's first value to another.
+pub spec fn Layout.distance(self, steps: [Step], patch: Region, point: Point, axis: Int) -> Int {
+  if not (0 <= axis < min(min(steps.size, @chunk.size), min(patch.shape.size, point.at.size))) {
+    return 0
+  }
+
+  along = point.at[axis] - patch.start[axis]
+  along % @chunk[axis] * steps[axis].value + along / @chunk[axis] * steps[axis].chunk
+}
+
 // The steps of `offset_within` along each axis of a patch that's inside the region.
 pub fn Layout.steps(self, region: Region, patch: Region) -> List<Step> {
+  claim if region.shape.size == @array.size and patch.is_inside(region) and @is_patch(patch) {
+    every point: Point {
+      if patch.holds(point) {
+        @position(region, point)
+          == @position(region, patch.first())
+            + @order.sum(axis => @distance(result, patch, point, axis))
+      }
+    }
+  }
+
   extents: Shape = List.filled_by(@order.size, axis => {
     (start, end) = @chunk_range(region, axis, patch.start[axis])
     end - start
@@ -286,11 +318,50 @@ pub fn Layout.steps(self, region: Region, patch: Region) -> List<Step> {
 
   var steps = List.filled(@order.size, Step { value: 0, chunk: 0 })
   var in_chunk = volume(extents), in_region = volume(region.shape), chunk_section = 1
-  for axis in @order {
+  spec has_rank = region.shape.size == @array.size
+  proof shapes.product_in_any_order(extents, @order)
+  proof {
+    if has_rank { shapes.product_in_any_order(region.shape, @order) }
+  }
+
+  for done, axis in @order {
+    invariant steps.size == @order.size and chunk_section == product_on(extents, @order[..done])
+    invariant in_chunk == product_on(extents, @order[done..])
+    invariant if has_rank {
+      in_region == product_on(region.shape, @order[done..])
+        and every place in 0..done { @is_step(steps[@order[place]], region, extents, place) }
+    }
+
+    proof shapes.product_on_front(extents, @order[done..])
+    proof shapes.product_on_front(region.shape, @order[done..])
+    prove @order[done..][1..] == @order[done + 1..]
     in_chunk /= extents[axis]
     in_region /= region.shape[axis]
     chunk_section *= extents[axis]
     steps[axis] = Step { value: in_chunk, chunk: chunk_section * in_region }
+    prove in_chunk == product_on(extents, @order[done + 1..])
+    prove every place in 0..done { @order[place] != axis }
+    prove if has_rank { @is_step(steps[axis], region, extents, done) }
+  }
+
+  prove if has_rank and patch.is_inside(region) and @is_patch(patch) {
+    every point: Point {
+      if patch.holds(point) {
+        @position(region, point)
+          == @position(region, patch.first())
+            + @order.sum(axis => @distance(steps, patch, point, axis))
+      }
+    }
+  } by {
+    prove every point: Point {
+      if patch.holds(point) {
+        @position(region, point)
+          == @position(region, patch.first())
+            + @order.sum(axis => @distance(steps, patch, point, axis))
+      }
+    } by {
+      steps_add_up(self, region, patch, extents, steps, point, @order.size)
+    }
   }
 
   steps

@@ -257,7 +257,7 @@ fn each_copy(
   value_size: Extent,
   visit: fn(Size, Size, [Loop]),
 ) {
-  layout.each_patch(part, patch => {
+  _ = layout.each_patch(part, patch => {
     var loops = List<Loop>()
     for axis, step in layout.steps(region, patch) {
       count = min(patch.shape[axis], layout.chunk[axis])

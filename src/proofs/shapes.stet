@@ -123,6 +123,16 @@ pub spec fn product_on(shape: [Extent], axes: [Size]) -> Int {
   product_on(shape, axes[..axes.size - 1]) * (shape.get(axis) else 1)
 }
 
+pub proof fn product_on_front(shape: [Extent], axes: [Size]) {
+  require axes.size > 0
+  claim product_on(shape, axes) == (shape.get(axes[0]) else 1) * product_on(shape, axes[1..])
+
+  if axes.size > 1 {
+    product_on_front(shape, axes[..axes.size - 1])
+    prove axes[1..][..axes.size - 2] == axes[..axes.size - 1][1..]
+  }
+}
+
 pub proof fn product_in_any_order(shape: [Extent], axes: [Size]) {
   require axes.all_distinct(axis => axis), every axis in axes { axis < shape.size }
   require every axis in 0..shape.size { axes.has(axis) or shape[axis] == 1 }
