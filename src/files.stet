@@ -49,6 +49,13 @@ pub fn rewrite(
     result.bytes_read == plan.bytes_each_way() and result.bytes_written == plan.bytes_each_way()
   }
 
+  // It never asks to replace a file, and a plan of one pass makes no temporary one.
+  claim before file_changes.with_uncommitted_file_in(_, _, options, _) {
+    options.overwrite is :nothing
+  }
+
+  claim if plan.passes.size == 1 { file_changes.create_unnamed never called }
+
   // The memory that it takes is the plan's.
   claim Memory.new.calls.size <= 1
   claim before Memory.new(value_size, room) { value_size == plan.value_size and room == plan.room }
