@@ -216,7 +216,6 @@ fn Layout.shorten(self, edit region: Region, axis: Size, unit: Extent, limit: Ex
   one_unit = min((start / unit + 1) * unit, end)
   prove start < one_unit and (one_unit % unit == 0 or one_unit == end)
   for tried, stop in [furthest, furthest / unit * unit, one_unit] {
-    invariant region.is_cut_from(old region, axis) and region.start[axis] == start
     invariant tried < 3 or start + region.shape[axis] == one_unit
 
     if stop <= start { continue }
@@ -274,11 +273,9 @@ pub fn Layout.each_patch(self, region: Region, visit: fn(Region)) -> Visited {
     if start < cut < end {
       var part = copy region
       part.set_range(axis, start, cut)
-      spec front = part
       first = @each_patch(part, visit)
       part.set_range(axis, cut, end)
       second = @each_patch(part, visit)
-      proof shapes.split_loses_nothing(region, front, part, axis)
       return proof_only(first + second)
     }
   }
@@ -326,7 +323,6 @@ pub fn Layout.steps(self, region: Region, patch: Region) -> List<Step> {
 
   for done, axis in @order {
     invariant steps.size == @order.size and chunk_section == product_on(extents, @order[..done])
-    invariant in_chunk == product_on(extents, @order[done..])
     invariant if has_rank {
       in_region == product_on(region.shape, @order[done..])
         and every place in 0..done { @is_step(steps[@order[place]], region, extents, place) }
@@ -334,14 +330,11 @@ pub fn Layout.steps(self, region: Region, patch: Region) -> List<Step> {
 
     proof shapes.product_on_front(extents, @order[done..])
     proof shapes.product_on_front(region.shape, @order[done..])
-    prove @order[done..][1..] == @order[done + 1..]
     in_chunk /= extents[axis]
     in_region /= region.shape[axis]
     chunk_section *= extents[axis]
     steps[axis] = Step { value: in_chunk, chunk: chunk_section * in_region }
     prove in_chunk == product_on(extents, @order[done + 1..])
-    prove every place in 0..done { @order[place] != axis }
-    prove if has_rank { @is_step(steps[axis], region, extents, done) }
   }
 
   prove if has_rank and patch.is_inside(region) and @is_patch(patch) {

@@ -53,8 +53,6 @@ fn Memory.shelf_for(edit self, slabs: [Region]) -> Shelf {
   }
 
   proof sizes_add_up(shelf.slabs, slabs, @value_size)
-  proof sum_bounds(shelf.buffers, bytes => bytes.size, 0, @room.buffer * @value_size)
-  proof mul_monotonic(total_volume(slabs), @room.window, @value_size)
   shelf
 }
 

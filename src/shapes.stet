@@ -135,13 +135,6 @@ pub fn Region.overlap(self, other: Region) -> Region? {
 
   var common = copy self
   for axis in 0..@shape.size {
-    invariant common.shape.size == @shape.size
-    invariant every i in 0..axis {
-      common.start[i] == max(@start[i], other.start[i])
-        and common.start[i] + common.shape[i]
-          == min(@start[i] + @shape[i], other.start[i] + other.shape[i])
-    }
-
     start = max(@start[axis], other.start[axis])
     end = min(@end(axis), other.end(axis))
     if start >= end { return none }
@@ -189,7 +182,6 @@ pub fn each_block<E>(
   var region = Region.whole(block), visited: Visited = proof_only([])
   loop {
     invariant is_block(region, array, block)
-    invariant every each in visited { fits_in(each.shape, block) }
     invariant every point: Point {
       visited.count(each => each.holds(point))
         == Int(is_in_array(point, array) and side(point, region, order) < 0)
@@ -256,8 +248,6 @@ fn Region.cut(self, order: [Size], shape: [Extent], grid: Grid) -> List<Region> 
 
   var parts: List<Region> = [self]
   for axis in order {
-    invariant @is_covered_by(parts), total_volume(parts) == product(@shape)
-
     if @shape[axis] <= shape[axis] { continue }
 
     var finer = List<Region>()

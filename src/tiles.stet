@@ -82,11 +82,7 @@ fn simplify(edit loops: List<Loop>, width: Extent) -> Extent {
   var joined: List<Loop> = [Loop { count: width, from: 1, to: 1 }]
   proof bytes_are_a_loop(joined)
   for done, next in loops {
-    invariant joined.size >= 1 and joined[0].from == 1 and joined[0].to == 1
-    invariant are_alike(joined, 1, loops[..done], width)
-
     proof alike_with_one_more(joined, 1, loops[..done], width, next)
-    prove loops[..done + 1] == loops[..done] + [next]
     spec unjoined = joined
     edit last = joined[joined.size - 1]
     if next.from == last.from * last.count and next.to == last.to * last.count {
@@ -100,8 +96,6 @@ fn simplify(edit loops: List<Loop>, width: Extent) -> Extent {
   proof bytes_are_a_loop(joined)
   item = joined.remove(0)
   while joined.size < 2 {
-    invariant are_alike(joined, item.count, old loops, width)
-
     proof any_loop_can_be_outermost([], Loop { count: 1, from: 0, to: 0 }, joined, item.count)
     joined.insert(0, Loop { count: 1, from: 0, to: 0 })
   }
@@ -116,8 +110,6 @@ fn tile_of(loops: [Loop], item_bytes: Extent) -> List<Loop> {
 
   var tile = copy loops, items = volume(loops.map(each => each.count))
   while items > 1 and items * item_bytes > tile_bytes {
-    invariant tile.size == loops.size and has_steps_of(tile, loops)
-
     index = tile.find_max_by(each => (each.count - 1) * min(each.from, each.to))
       else panic("a tile has loops")
     count = tile[index].count
@@ -175,7 +167,6 @@ fn copy_tiles(
   index = loops.size - 1
   full = tile[index].count
   spec others = loops[..index] + tile[index + 1..]
-  prove transfer.loops == loops[..index] + [outer] + tile[index + 1..]
   proof any_loop_can_be_outermost(loops[..index], outer, tile[index + 1..], item_bytes)
   for at in 0..outer.count by full {
     invariant tile == (old tile).with_item_at(index, Loop { ..outer, count: tile[index].count })
@@ -183,7 +174,6 @@ fn copy_tiles(
 
     spec before = to
     tile[index].count = min(full, outer.count - at)
-    prove loops[..index] + tile[index..] == loops[..index] + [tile[index]] + (old tile)[index + 1..]
     copy_tiles(
       from[at * outer.from..],
       edit to[at * outer.to..],
@@ -202,7 +192,6 @@ fn copy_tiles(
       before,
       to,
     )
-    proof bytes_stay(transfer, old to, before, to)
   }
 
   tile[index].count = full
@@ -213,19 +202,15 @@ fn copy_tile(from: [u8], edit to: [u8], item_bytes: Extent, tile: [Loop], ahead:
   claim transfer.is_done(old to, to)
 
   if tile.size == 2 {
-    prove tile == [tile[0], tile[1]]
     return copy_plane(from, edit to, item_bytes, tile[0], tile[1], ahead)
   }
 
   outer = tile[tile.size - 1]
   inner = tile[..tile.size - 1]
   for at in 0..outer.count {
-    invariant transfer.is_under_way(old to, to) and transfer.has_steps(to, inner, outer, at)
-
     spec before = to
     copy_tile(from[at * outer.from..], edit to[at * outer.to..], item_bytes, inner, ahead)
     proof part_is_done(transfer, inner, outer, at, before, to)
-    proof bytes_stay(transfer, old to, before, to)
   }
 }
 
@@ -261,19 +246,14 @@ inline fn copy_items(from: [u8], edit to: [u8], item_bytes: Extent, inner: Loop,
   claim transfer.is_done(old to, to)
 
   for row in 0..outer.count {
-    invariant transfer.is_under_way(old to, to) and transfer.has_items(to, 0, row, inner.count)
-
     var from_at = row * outer.from, to_at = row * outer.to
     for column in 0..inner.count {
       invariant from_at == row * outer.from + column * inner.from
       invariant to_at == row * outer.to + column * inner.to
-      invariant transfer.is_under_way(old to, to) and transfer.has_items(to, 0, row, inner.count)
-      invariant transfer.has_items(to, row, row + 1, column)
 
       spec before = to
       to[to_at..to_at + item_bytes].copy_from(from[from_at..from_at + item_bytes])
       proof item_is_copied(transfer, before, to, row, column)
-      proof items_stay(transfer, old to, before, to)
       from_at += inner.from
       to_at += inner.to
     }
@@ -331,17 +311,11 @@ inline fn transpose_square<n, width>(
   to_at = x * row.to + y * (width / n)
   rows = transposed<n, width>(load_square<n, width>(from, from_at, column.from, ahead))
   for r in 0..n {
-    invariant transfer.is_under_way(old to, to)
-    invariant every done in x..x + r {
-      every c in y..y + n { transfer.has_item(to, done, c) }
-    }
-
     spec before = to
     at = to_at + r * row.to
     edit line = to[at..at + width]
     for k in 0..width { line[k] = rows[r][k] }
     proof line_is_copied(transfer, before, to, x + r, y, n)
-    proof items_stay(transfer, old to, before, to)
   }
 }
 

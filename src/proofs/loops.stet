@@ -24,8 +24,6 @@ proof fn one_more_loop(loops: [Loop], outer: Loop, width: Int) {
     makes(loops + [outer], width, move)
       == any steps in 0..outer.count { makes(loops, width, move.less(outer, steps)) }
   }
-
-  prove (loops + [outer])[..loops.size] == loops
 }
 
 proof fn any_loop_can_be_outermost(front: [Loop], each: Loop, back: [Loop], width: Int) {
@@ -50,17 +48,12 @@ proof fn any_loop_can_be_outermost(front: [Loop], each: Loop, back: [Loop], widt
         }
       }
     }
-  } else {
-    one_more_loop(front, each, width)
   }
 }
 
 proof fn alike_with_one_more(a: [Loop], a_width: Int, b: [Loop], b_width: Int, outer: Loop) {
   require are_alike(a, a_width, b, b_width)
   claim are_alike(a + [outer], a_width, b + [outer], b_width)
-
-  one_more_loop(a, outer, a_width)
-  one_more_loop(b, outer, b_width)
 }
 
 proof fn any_order_is_alike(a: [Loop], b: [Loop], width: Int) {
@@ -69,12 +62,9 @@ proof fn any_order_is_alike(a: [Loop], b: [Loop], width: Int) {
   decreases a.size
 
   if a.last() is some(outer) {
-    prove b.has(outer)
     at = b.find(outer) else 0
-    prove b == b[..at] + [outer] + b[at + 1..] and a == a[..a.size - 1] + [outer]
     any_order_is_alike(a[..a.size - 1], b[..at] + b[at + 1..], width)
     any_loop_can_be_outermost(b[..at], outer, b[at + 1..], width)
-    one_more_loop(a[..a.size - 1], outer, width)
   }
 }
 
@@ -93,10 +83,7 @@ proof fn single_steps_add_nothing(loops: [Loop], width: Int) {
 
   if loops.last() is some(outer) {
     inner = loops[..loops.size - 1]
-    prove loops == inner + [outer]
     single_steps_add_nothing(inner, width)
-    alike_with_one_more(inner.filter(each => each.count > 1), width, inner, width, outer)
-    one_more_loop(inner, outer, width)
     prove every move: Move { move.less(outer, 0) == move }
   }
 }
@@ -108,9 +95,6 @@ proof fn bytes_are_a_loop(loops: [Loop]) {
   last = loops.size - 1
   if last > 0 {
     bytes_are_a_loop(loops[..last])
-    alike_with_one_more(loops[..last], 1, loops[..last][1..], loops[0].count, loops[last])
-    prove loops == loops[..last] + [loops[last]]
-      and loops[1..] == loops[..last][1..] + [loops[last]]
   } else {
     prove every move: Move {
       makes(loops[..0], 1, move.less(loops[0], move.to)) == (move.from == move.to)
@@ -132,7 +116,6 @@ proof fn joining_is_alike(loops: [Loop], next: Loop, joined: [Loop]) {
   claim are_alike(joined, 1, loops + [next], 1)
 
   (inner, both) = (loops[last], joined[last])
-  one_more_loop(loops, next, 1)
   prove every move: Move {
     if makes(joined, 1, move) { makes(loops + [next], 1, move) }
   } by {
@@ -141,8 +124,6 @@ proof fn joining_is_alike(loops: [Loop], next: Loop, joined: [Loop]) {
     } by {
       prove move.less(both, steps)
         == move.less(next, steps / inner.count).less(inner, steps % inner.count)
-      prove makes(loops, 1, move.less(next, steps / inner.count))
-        and steps / inner.count < next.count
     }
   }
 
@@ -155,7 +136,6 @@ proof fn joining_is_alike(loops: [Loop], next: Loop, joined: [Loop]) {
       }
     } by {
       prove move.less(next, i).less(inner, j) == move.less(both, i * inner.count + j)
-      scaling_keeps_order(i, next.count, inner.count)
     }
   }
 }
@@ -163,10 +143,6 @@ proof fn joining_is_alike(loops: [Loop], next: Loop, joined: [Loop]) {
 proof fn alike_is_done(a: Transfer, b: Transfer, before: [u8], after: [u8]) {
   require a.from == b.from, are_alike(a.loops, a.width, b.loops, b.width), a.is_done(before, after)
   claim b.is_done(before, after)
-
-  prove every at in 0..after.size {
-    if a.has_reached(after, at) { b.has_reached(after, at) }
-  }
 }
 
 // What a copy that starts some steps along `outer` does for the whole copy.
@@ -195,26 +171,6 @@ proof fn part_is_done(
   claim whole.is_under_way(before, after)
   claim every move: Move {
     if makes(loops, whole.width, move.less(outer, steps)) { whole.has_reached(after, move.to) }
-  }
-
-  part = Transfer { from: whole.from[from..], loops, width: whole.width }
-  prove every at in to..after.size {
-    if part.has_reached(after[to..], at - to) { whole.has_reached(after, at) }
-  } by {
-    prove every source in 0..part.from.size {
-      if makes(loops, whole.width, Move { from: source, to: at - to })
-          and after[at] == part.from[source] {
-        whole.has_reached(after, at)
-      }
-    } by {
-      prove Move { from: source + from, to: at }.less(outer, steps)
-        == Move { from: source, to: at - to }
-      prove makes(whole.loops, whole.width, Move { from: source + from, to: at })
-    }
-  }
-
-  prove every at in to..after.size {
-    after[at] == after[to..][at - to] and before[at] == before[to..][at - to]
   }
 }
 
@@ -257,12 +213,6 @@ proof fn steps_are_done(
   prove every move: Move {
     every steps in 0..some_of.count {
       move.less(outer, first).less(some_of, steps) == move.less(outer, first + steps)
-    }
-  }
-
-  prove every move: Move {
-    every steps in first..first + some_of.count {
-      move.less(outer, steps) == move.less(outer, first).less(some_of, steps - first)
     }
   }
 

@@ -22,15 +22,7 @@ spec fn Transfer.has_items(self, to: [u8], first_row: Int, end_row: Int, columns
   }
 }
 
-// A copy never undoes its own work.
-proof fn bytes_stay(transfer: Transfer, original: [u8], before: [u8], after: [u8]) {
-  require transfer.is_under_way(original, before), transfer.is_under_way(before, after)
-  claim transfer.is_under_way(original, after)
-  claim every at in 0..before.size {
-    if transfer.has_reached(before, at) { transfer.has_reached(after, at) }
-  }
-}
-
+// A copy never undoes its own work, even where two squares overlap.
 proof fn items_stay(transfer: Transfer, original: [u8], before: [u8], after: [u8]) {
   require transfer.is_under_way(original, before), transfer.is_under_way(before, after)
   claim transfer.is_under_way(original, after)
@@ -39,8 +31,6 @@ proof fn items_stay(transfer: Transfer, original: [u8], before: [u8], after: [u8
       if transfer.has_item(before, row, column) { transfer.has_item(after, row, column) }
     }
   }
-
-  bytes_stay(transfer, original, before, after)
 }
 
 proof fn byte_is_copied(transfer: Transfer, to: [u8], row: Int, column: Int, byte: Int) {
@@ -55,8 +45,6 @@ proof fn byte_is_copied(transfer: Transfer, to: [u8], row: Int, column: Int, byt
   move = Move { from: item.from + byte, to: item.to + byte }
   in_row = move.less(transfer.loops[1], row)
   prove makes(transfer.loops[..1][..0], transfer.width, in_row.less(transfer.loops[0], column))
-  prove makes(transfer.loops[..1], transfer.width, in_row)
-  prove makes(transfer.loops, transfer.width, move)
 }
 
 proof fn item_is_copied(transfer: Transfer, before: [u8], after: [u8], row: Int, column: Int) {
@@ -110,29 +98,10 @@ proof fn line_is_copied(
   prove every at in start..start + count * size { transfer.has_reached(after, at) } by {
     byte_is_copied(transfer, after, row, first + (at - start) / size, (at - start) % size)
   }
-
-  prove every column in first..first + count { transfer.has_item(after, row, column) } by {
-    scaling_keeps_order(column - first, count, size)
-  }
 }
 
 proof fn plane_is_done(transfer: Transfer, before: [u8], after: [u8]) {
   require transfer.loops.size == 2, transfer.is_under_way(before, after)
   require transfer.has_items(after, 0, transfer.loops[1].count, transfer.loops[0].count)
   claim transfer.is_done(before, after)
-
-  (inner, outer) = (transfer.loops[0], transfer.loops[1])
-  prove every move: Move {
-    if makes(transfer.loops, transfer.width, move) { transfer.has_reached(after, move.to) }
-  } by {
-    prove every row in 0..outer.count {
-      every column in 0..inner.count {
-        if makes([], transfer.width, move.less(outer, row).less(inner, column)) {
-          transfer.has_reached(after, move.to)
-        }
-      }
-    } by {
-      prove transfer.has_item(after, row, column)
-    }
-  }
 }

@@ -67,16 +67,15 @@ proof fn tally_is_bounded(layout: Layout, region: Region, point: Point, count: I
   if count > 0 {
     tally_is_bounded(layout, region, point, count - 1)
     axis = layout.order[count - 1]
+
+    // The point's chunk ended inside the region on the slower axes, so it still does.
     span_is_bounded(layout, region, point, axis)
-    slower = layout.tally(region, point, count - 1)
-    span = layout.span(region, point, axis)
     chunk_stays_before(
-      slower,
-      span,
+      layout.tally(region, point, count - 1),
+      layout.span(region, point, axis),
       region.shape[axis],
       shapes.product_on(region.shape, layout.order[..count - 1]),
     )
-    scaling_keeps_order(slower.in_chunk, slower.chunk_section, span.extent)
   }
 }
 
@@ -88,9 +87,6 @@ proof fn chunk_stays_before(slower: Tally, span: Span, length: Int, place: Int) 
       + span.before_chunk * slower.chunk_section
       + slower.chunk_section * span.extent
     <= place * length
-
-  mul_monotonic(span.before_chunk + span.extent, length, slower.chunk_section)
-  mul_monotonic(slower.before_chunk + slower.chunk_section, place, length)
 }
 
 proof fn spans_compare(layout: Layout, region: Region, a: Point, b: Point, axis: Int) {
@@ -105,12 +101,6 @@ proof fn spans_compare(layout: Layout, region: Region, a: Point, b: Point, axis:
       and first.extent == second.extent
       and first.in_chunk - second.in_chunk == a.at[axis] - b.at[axis]
   }
-
-  scaling_keeps_order(
-    a.at[axis] / layout.chunk[axis],
-    b.at[axis] / layout.chunk[axis],
-    layout.chunk[axis],
-  )
 }
 
 proof fn tallies_compare(layout: Layout, region: Region, a: Point, b: Point, count: Int) {
@@ -143,15 +133,12 @@ proof fn tallies_compare(layout: Layout, region: Region, a: Point, b: Point, cou
     spans_compare(layout, region, a, b, axis)
     if layout.difference(a, b, true, count - 1) < 0 {
       chunk_stays_before(slower_a, span_a, region.shape[axis], slower_b.before_chunk)
-      mul_nonnegative(span_b.before_chunk, slower_b.chunk_section)
     } else if span_a.before_chunk + span_a.extent <= span_b.before_chunk {
       mul_monotonic(
         span_a.before_chunk + span_a.extent,
         span_b.before_chunk,
         slower_a.chunk_section,
       )
-    } else {
-      scaling_keeps_order(slower_a.in_chunk, slower_b.in_chunk, span_a.extent)
     }
   }
 }

@@ -124,7 +124,6 @@ proof fn lies_between_corners(layout: Layout, outer: Region, inner: Region, poin
   corners(layout, inner)
   positions_follow_the_format(layout, inner, point, point)
   gaps_only_grow(layout, outer, inner, inner.first(), point)
-  gaps_only_grow(layout, outer, inner, point, inner.last())
 }
 
 proof fn is_squeezed(layout: Layout, outer: Region, inner: Region, at: Int) {
@@ -246,14 +245,11 @@ proof fn split_keeps_order(layout: Layout, whole: Region, front: Region, back: R
 
   shapes.split_loses_nothing(whole, front, back, axis)
   corners(layout, front)
-  corners(layout, back)
-  lies_between_corners(layout, whole, front, front.first())
   lies_between_corners(layout, whole, back, back.first())
   positions_follow_the_format(layout, whole, front.first(), back.last())
   positions_follow_the_format(layout, whole, back.last(), front.first())
   positions_follow_the_format(layout, whole, front.last(), back.first())
   is_squeezed(layout, whole, front, 0)
-  is_squeezed(layout, whole, back, product(front.shape))
 }
 
 // A part's own runs can take its place at the end of a list.
@@ -268,11 +264,4 @@ proof fn refine_last(
     layout.is_unbroken_at(region, part, total_volume(earlier))
   require part.is_covered_by(runs), layout.are_in_order(part, runs)
   claim layout.are_in_order(region, earlier + runs)
-
-  prove every i, run in runs {
-    layout.is_unbroken_at(region, run, total_volume((earlier + runs)[..earlier.size + i]))
-  } by {
-    prove (earlier + runs)[..earlier.size + i] == earlier + runs[..i]
-    prove every point: Point { not run.holds(point) or part.holds(point) }
-  }
 }

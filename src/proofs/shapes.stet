@@ -127,10 +127,7 @@ pub proof fn product_on_front(shape: [Extent], axes: [Size]) {
   require axes.size > 0
   claim product_on(shape, axes) == (shape.get(axes[0]) else 1) * product_on(shape, axes[1..])
 
-  if axes.size > 1 {
-    product_on_front(shape, axes[..axes.size - 1])
-    prove axes[1..][..axes.size - 2] == axes[..axes.size - 1][1..]
-  }
+  if axes.size > 1 { product_on_front(shape, axes[..axes.size - 1]) }
 }
 
 pub proof fn product_in_any_order(shape: [Extent], axes: [Size]) {
@@ -176,12 +173,6 @@ pub proof fn nth_points_differ(region: Region, m: Int, n: Int, rank: Int) {
 
   if rank > 0 {
     length = region.shape[rank - 1]
-    prove nth_point(region, m, rank)[..rank - 1] == nth_point(region, m / length, rank - 1)
-    prove nth_point(region, n, rank)[..rank - 1] == nth_point(region, n / length, rank - 1)
-    if m / length < n / length {
-      nth_points_differ(region, m / length, n / length, rank - 1)
-    } else {
-      prove nth_point(region, m, rank)[rank - 1] != nth_point(region, n, rank)[rank - 1]
-    }
+    if m / length < n / length { nth_points_differ(region, m / length, n / length, rank - 1) }
   }
 }

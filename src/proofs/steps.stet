@@ -25,11 +25,8 @@ proof fn spans_in_a_patch(layout: Layout, region: Region, patch: Region, point: 
   claim span.extent == first.extent and span.in_chunk == first.in_chunk + along % unit
   claim span.before_chunk == first.before_chunk + along / unit * span.extent
 
-  if layout.is_in_one_chunk(patch, axis) {
-    prove point.at[axis] / unit == patch.start[axis] / unit and along < unit
-  } else {
+  if not layout.is_in_one_chunk(patch, axis) {
     prove point.at[axis] / unit == patch.start[axis] / unit + along / unit
-    scaling_keeps_order(along / unit, patch.shape[axis] / unit, unit)
   }
 }
 
@@ -70,7 +67,6 @@ proof fn steps_add_up(
     spans_in_a_patch(layout, region, patch, point, layout.order[count - 1])
     shapes.product_on_front(extents, layout.order[count - 1..])
     shapes.product_on_front(region.shape, layout.order[count - 1..])
-    prove layout.order[count - 1..][1..] == layout.order[count..]
     prove layout.is_step(steps[layout.order[count - 1]], region, extents, count - 1)
   }
 }
