@@ -1,6 +1,6 @@
 #!/usr/bin/env python3
-"""Watches the built program's system calls with strace, which can tell the array's files from the
-writes with which one thread wakes another."""
+"""Watches the built program's system calls with strace, which can make one fail, and can tell the
+array's bytes from those with which one thread wakes another."""
 import collections, os, pathlib, re, shutil, subprocess, sys, tempfile
 from conversions import SHARED, Conversion, figure
 
@@ -79,3 +79,12 @@ for conversion in SHARED:
 three_passes = Conversion("y=1021,x=1031", 3, "y,x", "x,y", "32K", "256K", 3)
 write_input(three_passes)
 check_bytes_moved(three_passes, 4)
+
+# The syncs beside the writes are the only calls of fdatasync. The last sync, an fsync, would succeed.
+synced_early = Conversion("y=1000,x=1000", 100, "y,x", "x,y", "32M", "32K", 1)
+write_input(synced_early)
+for cores in [1, 4]:
+    result, threads = traced(synced_early, cores, "-e", "trace=fdatasync", "-e", "inject=fdatasync:error=EIO:when=1")
+    assert any("INJECTED" in call for calls in threads for call in calls), result
+    assert result.returncode == 1 and '"out"' in result.stderr, result
+    assert os.listdir() == ["in"], os.listdir()
