@@ -5,7 +5,7 @@
 - **When does "a single pass reading each chunk once" fit?** A pass that reads and writes whole chunks, in any order, has to hold a box that's as long on each axis as the longer of the old and new chunks. So one pass is used whenever that box fits the budget, even if more passes would make larger requests. That covers every way of scheduling such a pass.
 - **May a chunk be read or written in parts?** Taken as yes, provided that no byte is read or written twice in a pass. So a chunk may be larger than the budget, and one pass is also used below the size above, if it's the cheapest plan.
 - **How large is a "large" read or write?** That depends on the disk, so it's set by `--request-cost`. The default, 32K, suits a solid-state disk, where one pass of smaller requests beats two passes of larger ones. On a hard disk, 256K or more is likely to be better.
-- **What does the budget cover?** The buffers that hold the array's values. The program itself takes a few megabytes more, and the system's file cache isn't counted.
+- **What does the budget cover?** The buffers that hold the array's values. The program itself takes a few megabytes more, up to about 7 MiB where the allocator holds on to an earlier pass's freed slabs or rounds up to huge pages. That's more than a small budget. The system's file cache isn't counted.
 
 ## Rules that must always hold
 1. Every value keeps its coordinates, including in partial chunks at the edges.
