@@ -37,3 +37,26 @@ pub fn run_pass(pass: Pass, edit memory: Memory, input: [u8]) -> List<u8> {
     copied.output
   }
 }
+
+pub data Requests { reads: Int = 0, writes: Int = 0 }
+
+locked port Counter = Requests { add_read, add_writes, totals }
+
+fn Requests.add_read(edit self) { @reads += 1 }
+
+fn Requests.add_writes(edit self, count: Size) { @writes += count }
+
+fn Requests.totals(self) -> Requests { self }
+
+// Runs a pass with no files at all, and counts the requests that it makes.
+pub fn count_requests(pass: Pass, edit memory: Memory) -> Requests {
+  with Counter = Requests {} {
+    _ = pass.run(
+      edit memory,
+      (_, edit _bytes) => Counter.add_read(),
+      batch => Counter.add_writes(batch.size),
+    )
+
+    Counter.totals()
+  }
+}

@@ -152,3 +152,21 @@ test "a large budget goes unused sooner for small reads than for small writes, o
   expect 128 << 20 < Plan(back).memory_bytes() < 512 << 20
   expect Plan(Job { ..forth, request_cost: 1 << 20 }).memory_bytes() > 512 << 20
 }
+
+// The preview's numbers of requests have to be near those that the passes really make.
+fn expect_fair_estimates(plan: Plan, factor: Int) {
+  var memory = Memory(plan.value_size, plan.room)
+  for pass in plan.passes {
+    made = in_memory.count_requests(pass, edit memory)
+    expect made.reads <= factor * plan.reads(pass) and plan.reads(pass) <= factor * made.reads
+    expect made.writes <= factor * plan.writes(pass) and plan.writes(pass) <= factor * made.writes
+  }
+}
+
+test "the preview counts the small reads where cores share a block that cuts the old chunks" {
+  from = Layout { array: [63, 243, 368], order: [1, 2, 0], chunk: [3, 27, 17] }
+  to = Layout { ..from, chunk: [6, 11, 19] }
+  plan = Plan(Job { from, to, value_size: 1, budget: 32 << 20, request_cost: 32 << 10 })
+  expect plan.room.cores > 1
+  expect_fair_estimates(plan, 2)
+}
