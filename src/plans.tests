@@ -170,3 +170,25 @@ test "the preview counts the small reads where cores share a block that cuts the
   expect plan.room.cores > 1
   expect_fair_estimates(plan, 2)
 }
+
+// Chunks are small beside the array, so that cutting them makes many more requests than not.
+test "the preview's requests are near the real ones for any pass, on any number of cores" (
+  _seed: u32,
+) {
+  rank = 2 + Sim.below(2)
+  array: Shape = List.filled_by(rank, _ => 10 + Sim.below(if rank == 2 { 190 } else { 30 }))
+  [from, to] = List.filled_by(2, _ => {
+    Layout { ..model.any_layout(array), chunk: array.map(_ => 1 + Sim.below(6)) }
+  }) else panic("there are two")
+
+  block: Shape = array.map(length => sim.one_of([length, length - Sim.below(length - 2)]))
+  cores = 1 + Sim.below(4)
+  room = Room {
+    window: volume(block),
+    buffer: volume(block).ceil_div(cores << Sim.below(4)),
+    cores,
+  }
+
+  passes: List<Pass> = [Pass { from, to, block }]
+  expect_fair_estimates(Plan { passes, room, value_size: 1, array_bytes: volume(array) }, 6)
+}
