@@ -11,26 +11,49 @@ pub fn Room.bytes(self, value_size: Extent) -> Size { (@window + @cores * @buffe
 // Estimates how many requests it takes to read or write the whole array in blocks of this shape.
 // It takes no longer for a large array. Give it a layout's `simplest` form.
 pub fn requests(layout: Layout, block: [Extent], room: Room) -> Size {
-  // Going outward from the fastest axis, these count the runs in chunks that a block's side cuts,
+  requests_in_slabs(layout, block, block, room)
+}
+
+// The same, where each block is cut into slabs. Those are measured from the block's start, so if a
+// block starts inside a chunk, even slabs that are a whole number of chunks long cut them.
+pub fn requests_in_slabs(
+  layout: Layout,
+  block: [Extent],
+  slab_shape: [Extent],
+  room: Room,
+) -> Size {
+  // Going outward from the fastest axis, these count the runs in chunks that a slab's side cuts,
   // the chunks that none has cut, and the runs that those make.
   var cut_runs = 0, whole_chunks = 1, whole_runs = 1, is_divided = false
   for axis in reverse layout.order {
     length = layout.array[axis]
     chunk = layout.chunk[axis]
     chunks = length.ceil_div(chunk)
-    blocks = length.ceil_div(block[axis])
-    cuts = blocks - 1 - (length - 1) / common_multiple(chunk, block[axis], length)
-    cut_chunks = if block[axis] >= chunk { cuts } else { min(cuts, chunks) }
+    (slabs, cuts) = slabs_along(length, chunk, block[axis], slab_shape[axis])
+    cut_chunks = min(cuts, chunks)
     whole = chunks - cut_chunks
 
     cut_runs = cut_runs * length + (cuts + cut_chunks) * whole_chunks
     whole_chunks *= whole
-    whole_runs *= if is_divided { whole } else { min(blocks, whole) }
-    is_divided = is_divided or blocks > 1
+    whole_runs *= if is_divided { whole } else { min(slabs, whole) }
+    is_divided = is_divided or slabs > 1
   }
 
   values = volume(layout.array)
   max(min(cut_runs + whole_runs, values), values.ceil_div(room.buffer))
+}
+
+// Returns the number of slabs along one axis, and how many of them start inside a chunk. The second
+// may be up to twice too high, where a slab isn't a whole number of chunks long.
+fn slabs_along(length: Extent, chunk: Extent, block: Extent, thickness: Extent) -> (Int, Int) {
+  period = common_multiple(chunk, block, length)
+  var slabs = 0, aligned = 0
+  for start in 0..block by thickness {
+    slabs += (length - start).ceil_div(block)
+    if start % chunk == 0 { aligned += (length - start).ceil_div(period) }
+  }
+
+  (slabs, slabs - aligned)
 }
 
 // The least common multiple, or the axis's length if that's less.
@@ -106,7 +129,7 @@ pub fn slab(from: Layout, block: Shape, room: Room) -> Shape {
     unit = if source.chunk[axis] <= share { source.chunk[axis] } else { 1 }
     shape[axis] = min(share.round_up(unit), block[axis])
     thinness = 1.0 + 1.0 / F64(shape[axis])
-    cost = F64(requests(source, shape, room)) * F64(volume(shape)) * thinness
+    cost = F64(requests_in_slabs(source, block, shape, room)) * F64(volume(shape)) * thinness
     (shape, cost)
   })
 

@@ -190,7 +190,7 @@ pub proof fn passes_change_files(plan: Plan, done: Size) {
 // Estimates how many requests a pass reads.
 pub fn Plan.reads(self, pass: Pass) -> Size {
   source = pass.from.simplest()
-  blocks.requests(source, blocks.slab(source, pass.block, @room), @room)
+  blocks.requests_in_slabs(source, pass.block, blocks.slab(source, pass.block, @room), @room)
 }
 
 // Estimates how many requests a pass writes.
