@@ -1,12 +1,13 @@
 #!/usr/bin/env python3
 """Runs the built program on real files, and checks it against what the system reports."""
-import array, ctypes, os, random, signal, subprocess, time
+import array, ctypes, os, random, resource, signal, subprocess, time
 from conversions import PROGRAM, figure
 
 TIME, LAT, LON = 1003, 181, 367  # 254 MiB of 4-byte values, which no chunk divides
 SNAPSHOTS, HISTORIES = "time=1,lat,lon", "lat=10,lon=16,time=400"
 MIB = 1 << 20
 SYNC_BYTES = 32 * MIB  # the least that's written between two syncs
+REQUESTS_TO_STOP = [signal.SIGTERM, signal.SIGINT, signal.SIGHUP, signal.SIGXCPU, signal.SIGQUIT]
 
 # Adopt orphaned children, and keep huge pages from rounding their memory up.
 PR_SET_CHILD_SUBREAPER, PR_SET_THP_DISABLE = 36, 41
@@ -68,7 +69,14 @@ def check_histories(name):
 
 
 def stop_partway(signal_number):
-    child = subprocess.Popen(command("in", "out", SNAPSHOTS, HISTORIES, 512), stdout=subprocess.DEVNULL)
+    def prepare():
+        resource.setrlimit(resource.RLIMIT_CORE, (0, 0))
+        # A shell ignores some of these in a job that it runs in the background.
+        for each in REQUESTS_TO_STOP:
+            signal.signal(each, signal.SIG_DFL)
+
+    child = subprocess.Popen(command("in", "out", SNAPSHOTS, HISTORIES, 512), stdout=subprocess.DEVNULL,
+                             preexec_fn=prepare)
     deadline = time.monotonic() + 30
     while not any(name.startswith(".out") for name in os.listdir()) and time.monotonic() < deadline:
         time.sleep(0.01)
@@ -81,8 +89,9 @@ with open("in", "wb") as file:
     for t in range(TIME):
         array.array("I", range(t * LAT * LON, (t + 1) * LAT * LON)).tofile(file)
 
-stop_partway(signal.SIGTERM)
-assert os.listdir() == ["in"], os.listdir()
+for request in REQUESTS_TO_STOP:
+    stop_partway(request)
+    assert os.listdir() == ["in"], (request, os.listdir())
 
 # An input that changes meanwhile would give a mixture of two arrays.
 child = subprocess.Popen(command("in", "out", SNAPSHOTS, HISTORIES, 8 * MIB), stdout=subprocess.DEVNULL,
