@@ -91,8 +91,9 @@ fn main() -> u8 {
   options = cli.read<Options>("rechunk") catch e { return cli.report(e) }
   (array, job) = parse_job(options) catch e { return cli.report(cli.invalid("rechunk", e.message)) }
 
-  // A signal cancels the copy, which then removes the unfinished output.
-  (exit_code, received) = sockets.until_signal([:int, :term, :hup], 30s, () => {
+  // A request to stop cancels the copy, which then removes the unfinished output. Other signals are
+  // left alone, since `receive_signals` would catch them even if the job was set to ignore them.
+  (exit_code, received) = sockets.until_signal([:int, :term, :hup, :quit, :xcpu], 30s, () => {
     run(options.command, array, Plan(job)) catch e { return io.report(1, "rechunk: {e}") }
     0
   })
