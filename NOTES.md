@@ -1,13 +1,8 @@
 # Notes
 
 ## Open questions about the spec
-- **Which file format?** The spec names none, so a file is raw values with no header, and the command line describes it. Chunks follow one another, and a chunk at an edge is stored at its real size, with no padding. Zarr, HDF5 and NetCDF containers aren't read.
-- **When does "a single pass reading each chunk once" fit?** A pass that reads and writes whole chunks, in any order, has to hold a box that's as long on each axis as the longer of the old and new chunks. So one pass is used whenever that box fits the budget, even if more passes would make larger requests. That covers every way of scheduling such a pass. But the spec only speaks of reading. If that pass may write new chunks in parts, it fits as soon as one old chunk does, and the README's example of two passes would have to take one, with far smaller requests.
-- **May a chunk be read or written in parts?** Taken as yes, provided that no byte is read or written twice in a pass. So a chunk may be larger than the budget, and one pass is also used below the size above, if it's the cheapest plan.
-- **How large is a "large" read or write?** That depends on the disk, so it's set by `--request-cost`. The default, 32K, suits a solid-state disk, where one pass of smaller requests beats two passes of larger ones. On a hard disk, 256K or more is likely to be better.
-- **What does the budget cover?** The buffers that hold the array's values. The program itself takes a few megabytes more, up to about 10 MiB where the allocator holds on to an earlier pass's freed slabs or rounds up to huge pages. That's more than a small budget, and a job's memory limit has to allow for it. The system's file cache isn't counted.
-- **Who may read the output?** It gets a new file's usual permissions, from the umask, even if the input is private. It could take the input's, as `cp` does.
-- **Should SIGUSR1, SIGUSR2 and SIGALRM remove the unfinished output?** Some batch schedulers send them as a warning, and they end a run as a kill does. The library can catch them, but then they would also stop a job that was set to ignore them.
+- **Does a change after a file's last read fail the run?** The ticket only speaks of changes before it. Taken as yes, as for a single input: every file is checked once more after the last pass, so a series has to stay in place until the run ends.
+- **Does replacing the input fail a run without `--split`?** Taken as yes. That file is held open, so only moving or removing it does no harm, and doesn't fail the run.
 
 ## Rules that must always hold
 1. Every value keeps its coordinates, including in partial chunks at the edges.
@@ -16,10 +11,23 @@
 4. My array's values never take more memory than my budget.
 5. The new file appears whole or not at all, and no file of mine is changed or replaced.
 6. A preview touches no file.
+7. A series gives exactly the output that the same array in one file would give, whatever the split, the layouts and the budget. No header or trailer byte is read, or reaches it.
+8. A series is never joined on disk when one pass fits.
+9. A bad or changing file anywhere in the series leaves no output.
 
 ## Other rules
+- A file is raw values, and the command line describes it. An input's header and trailer are skipped, and the output has neither. Zarr, HDF5 and NetCDF containers aren't read.
+- "A single pass reading each chunk once" means whole chunks both read and written. It fits when the budget holds a box that's as long on each axis as the longer of the old and new chunks, and one pass is then used even if more would make larger requests. In a series, the old chunk is the largest that's really in any file.
+- A chunk may be read or written in parts, provided that no byte is read or written twice in a pass. So a chunk may be larger than the budget, and one pass is also used below the size above, if it's the cheapest plan.
+- `--request-cost` sets how large a "large" read or write is. The default, 32K, suits a solid-state disk. On a hard disk, 256K or more is likely to be better.
+- The budget covers the buffers that hold the array's values. The program itself takes up to about 10 MiB more, where the allocator holds on to an earlier pass's freed slabs or rounds up to huge pages, and each file of a series takes what README.md says. The system's file cache isn't counted.
+- The output gets a new file's usual permissions, from the umask, even if the input is private.
+- SIGUSR1, SIGUSR2 and SIGALRM aren't caught, so they end a run as a kill does, unless the job was set to ignore them.
 - The output has to be a new name. An existing file is refused, and never replaced.
-- The input has to be a regular file of exactly the array's size. If its size or time of modification changes during the copy, the run fails. A change that keeps both isn't noticed.
+- Each input file has to be a regular file, or a link to one, of exactly the size of its header, its values and its trailer. `run` checks them all before it prints or creates anything, and names the first bad one in the series.
+- If an input file is replaced after that check, or its size or time of modification changes, the run fails and names it. A change in place that keeps both isn't noticed.
+- A series has at most 1,000,000 files. `--first` is from 0 to 1,000,000,000,000, `--step` is from 1 to the same, and both need `--split`.
+- A request ends at a file's end, and plans and their estimates allow for that. The preview writes the number of files with commas, like its other counts.
 - Every axis has at least one value, and the array has at most 64 PiB. A chunk that's longer than its axis is the whole axis.
 - In a size, K, M, G, T and P are powers of 1,024, with or without a B. The budget has to hold at least two values.
 - A request is at most 4 MiB, and at most an eighth of the budget, unless one value is larger. Memory that wouldn't make the copy quicker is left unused.
