@@ -8,25 +8,38 @@ import ./passes { Memory, Pass, Traffic, Write }
 import ./plans { Plan }
 import ./shapes { product }
 
-pub data WrongSize { name: Text, found: Int, expected: Size }
+// The bytes before and after the values in an input file.
+pub data Margins { header: Size = 0, trailer: Size = 0 }
+
+pub data WrongSize { name: Text, found: Int, expected: Int, options: Literal }
 
 pub WrongSize is Shown {
   fn text(self) -> LogLine {
-    "{@name} has {@found} bytes, but --shape and --value-size describe {@expected}"
+    "{@name} has {@found} bytes, but {@options} describe {@expected}"
   }
 }
 
-// Opens the input, and checks that it's the size of the array.
-pub fn open_input(path: Path, array_bytes: Size) -> io.File {
+pub type Input { file: io.File, header: Size }
+
+// Opens the input, and checks that it's the size of the array and its margins.
+pub fn open_input(path: Path, margins: Margins, array_bytes: Size) -> Input {
   file = io.open(path)
   stat = file.stat()
   if stat.kind is :folder { fail file.error(:is_folder) }
   if stat.kind is not :file { fail file.error(:not_file) }
-  if stat.size != array_bytes {
-    fail WrongSize { name: file.name, found: stat.size, expected: array_bytes }
+
+  expected = margins.header + array_bytes + margins.trailer
+  if stat.size != expected {
+    options: Literal = if expected == array_bytes {
+      "--shape and --value-size"
+    } else {
+      "the options"
+    }
+
+    fail WrongSize { name: file.name, found: stat.size, expected, options }
   }
 
-  file
+  Input { file, header: margins.header }
 }
 
 // Makes the file `name` in `folder`. It's written under a hidden name until it's whole, and the
@@ -34,7 +47,7 @@ pub fn open_input(path: Path, array_bytes: Size) -> io.File {
 // a sync is due each time that `sync_bytes` more have been written.
 pub fn rewrite(
   plan: Plan,
-  input: io.File,
+  input: Input,
   folder: Path,
   name: Str,
   temp_folder: Path,
@@ -71,8 +84,9 @@ pub fn rewrite(
   options = SaveOptions { mode: 0o666, overwrite: :nothing }
   file_changes.with_uncommitted_file_in(parent, name, options, draft => {
     output = Handle { id: draft.file, name: parent.name_of(name) }
-    traffic = input.fail_if_changed(
-      () => run_passes(plan, Handle.of(input), output, temp_folder, sync_bytes, edit memory)
+    source = Handle { ..Handle.of(input.file), header: input.header }
+    traffic = input.file.fail_if_changed(
+      () => run_passes(plan, source, output, temp_folder, sync_bytes, edit memory)
     )
     draft.commit()
     traffic
@@ -174,8 +188,8 @@ fn run_pass(
 }
 
 // An open file, and its name for messages. An unfinished output can only be reached by the port
-// Disk, so all three files go through it.
-data Handle { id: FileId, name: Text }
+// Disk, so all three files go through it. Only an input has a header, which reads skip.
+data Handle { id: FileId, name: Text, header: Size = 0 }
 
 fn Handle.of(file: io.File) -> Handle { Handle { id: file.handle.id(), name: file.name } }
 
@@ -190,10 +204,10 @@ fn Handle.reserve(self, bytes: Size) {
 }
 
 fn Handle.load(self, at: Size, edit bytes: [u8]) {
-  claim if succeeds { Disk.read_at(@id, at) returned :ok(bytes.size) }
+  claim if succeeds { Disk.read_at(@id, @header + at) returned :ok(bytes.size) }
 
   if not tasks.yield_now() { fail @error(:canceled) }
-  match Disk.read_at(@id, at, edit bytes) {
+  match Disk.read_at(@id, @header + at, edit bytes) {
     :ok(count) => if count < bytes.size { fail @error(:changed) }
     :failed(reason) => fail @error(reason)
   }

@@ -18,7 +18,14 @@ fn transpose() {
   from = Layout { array: [2, 3], order: [0, 1], chunk: [1, 1] }
   to = Layout { ..from, order: [1, 0] }
   plan = Plan(Job { from, to, value_size, budget: 2 * value_size, request_cost: 1 })
-  _ = rewrite(plan, open_input("in", rows.size), ".", "out", ".", sync_bytes: value_size)
+  _ = rewrite(
+    plan,
+    open_input("in", Margins {}, rows.size),
+    ".",
+    "out",
+    ".",
+    sync_bytes: value_size,
+  )
 }
 
 // The syncs that were made beside the writes. The one before the naming is of the whole file.

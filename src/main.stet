@@ -3,7 +3,7 @@ import cli
 import io
 import settings
 import sockets
-import ./files
+import ./files { Margins }
 import ./notation { Array }
 import ./plans { Job, Plan }
 import ./preview
@@ -18,6 +18,8 @@ data Options {
   to: Text,  // the new ones, as in lat=10,lon=10,time. An axis with no length is whole
   memory: Text,  // the budget for the array's values, such as 512M or 4G
   request_cost: Text = "32K",  // what the disk could move in the time it takes to start a request
+  header: Text = "0",  // the bytes to skip before the values in each input file
+  trailer: Text = "0",  // the bytes to skip after them
 }
 
 type Command =
@@ -37,7 +39,9 @@ Options is cli.Cli {
   from as "--from LAYOUT",
   to as "--to LAYOUT",
   memory as "--memory SIZE",
-  request_cost as "--request-cost SIZE"
+  request_cost as "--request-cost SIZE",
+  header as "--header SIZE",
+  trailer as "--trailer SIZE"
 }
 
 type BadOption { message: LogLine }
@@ -46,6 +50,21 @@ fn parse_size(option: Literal, text: Str) -> Extent {
   size = settings.SizeBase.binary.parse_size(text) else 0
   Extent.of(size) else fail BadOption {
     message: "{option} has to be a size from 1 byte to 64P, such as 8, 512M or 4G",
+  }
+}
+
+fn parse_margin(option: Literal, text: Str) -> Size {
+  if settings.SizeBase.binary.parse_size(text) is some(bytes) and Size.of(bytes) is some(size) {
+    return size
+  }
+
+  fail BadOption { message: "{option} has to be a size from 0 to 64P, such as 0, 128 or 4K" }
+}
+
+fn parse_margins(options: Options) -> Margins {
+  Margins {
+    header: parse_margin("--header", options.header),
+    trailer: parse_margin("--trailer", options.trailer),
   }
 }
 
@@ -67,14 +86,14 @@ fn parse_job(options: Options) -> (Array, Job) {
   (array, Job { from, to, value_size, budget, request_cost })
 }
 
-fn run(command: Command, array: Array, plan: Plan) {
+fn run(command: Command, array: Array, plan: Plan, margins: Margins) {
   // A preview touches no file.
   claim if command is :plan { files.open_input never called and files.rewrite never called }
   claim never uses files except [files.open_input, files.rewrite]
 
   :run(input_name, output, options) =
     command else return io.write_stdout(preview.describe(array, plan))
-  input = files.open_input(input_name.path(), plan.array_bytes)
+  input = files.open_input(input_name.path(), margins, plan.array_bytes)
   io.write_stdout(preview.describe(array, plan))
 
   (whole, after_slash) = output.setting().path_text().cut_last('/')
@@ -90,11 +109,12 @@ fn run(command: Command, array: Array, plan: Plan) {
 fn main() -> u8 {
   options = cli.read<Options>("rechunk") catch e { return cli.report(e) }
   (array, job) = parse_job(options) catch e { return cli.report(cli.invalid("rechunk", e.message)) }
+  margins = parse_margins(options) catch e { return cli.report(cli.invalid("rechunk", e.message)) }
 
   // A request to stop cancels the copy, which then removes the unfinished output. Other signals are
   // left alone, since `receive_signals` would catch them even if the job was set to ignore them.
   (exit_code, received) = sockets.until_signal([:int, :term, :hup, :quit, :xcpu], 30s, () => {
-    run(options.command, array, Plan(job)) catch e { return io.report(1, "rechunk: {e}") }
+    run(options.command, array, Plan(job), margins) catch e { return io.report(1, "rechunk: {e}") }
     0
   })
 

@@ -145,6 +145,39 @@ test "a file that can't be used is named, and nothing changes" with scenarios {
   })
 }
 
+test "a header and a trailer are skipped, and # is ordinary without --split" with scenarios {
+  with_tool(() => {
+    write_file("run#1.bin", "HEAD:a1a2b1b2END")
+    options = "--shape time=2,x=2 --value-size 2 --from time=1,x --to x=1,time --memory 1M"
+    stdout = """
+      Array: time=2,x=2, 8 bytes
+      Pass 1 of 1, in blocks of time=2,x=2
+        reads the input as time=1,x, in about 1 request of 8 B
+        writes the output as x=1,time, in about 1 request of 8 B
+      Memory: 16 bytes
+      Temporary space: 0 bytes
+      To read: 8 bytes
+      To write: 8 bytes
+      Read: 8 bytes
+      Wrote: 8 bytes
+
+      """
+    expect run_command("run run#1.bin out {options} --header 5 --trailer 3")
+      == CommandResult { stdout }
+    expect read_file("out") == "a1b1a2b2"
+  })
+}
+
+test "a header and a trailer count in a file's size, and can't be negative" with scenarios {
+  with_tool(() => {
+    write_file("in", snapshots)
+    option = each("--header", "--trailer")
+    expect_failure("in out {option} 1K", `"in" has 30 bytes, but the options describe 1054`)
+    expect_refusal("{small} --to x,time --memory 1K {option} -1", "{option} has to be a size")
+    expect run_command("run in out {small} --to x,time --memory 1K {option} 0").exit_code == 0
+  })
+}
+
 // A transposition, with too little memory for one good pass.
 const square = "--shape y=64,x=64 --value-size 1 --from y=1,x --to x=1,y --memory 512"
 
