@@ -2,6 +2,7 @@
 // the format's description, and calls none of the program's code.
 import sim
 import ./layouts { Layout }
+import ./series { Split }
 import ./shapes { Extent, Region, Shape }
 
 // The coordinates of every value in the region.
@@ -51,8 +52,12 @@ pub fn any_region(array: [Extent]) -> Region {
 
 // The bytes of a file in which each value is a hash of its coordinates.
 pub fn file_bytes(layout: Layout, value_size: Int) -> List<u8> {
+  bytes_of(file_order(layout), value_size)
+}
+
+fn bytes_of(stored: [List<Int>], value_size: Int) -> List<u8> {
   var bytes = List<u8>()
-  for point in file_order(layout) {
+  for point in stored {
     var hash = u64(1)
     for at in point { hash = (hash +% u64(at)) *% 0x9e37_79b9_7f4a_7c15 }
     for _ in 0..value_size {
@@ -62,4 +67,37 @@ pub fn file_bytes(layout: Layout, value_size: Int) -> List<u8> {
   }
 
   bytes
+}
+
+// A series, as the command line describes it.
+pub data Series { layout: Layout, axis: Size, lengths: List<Extent> }
+
+// Files are often one or two positions long, and may be longer than the axis.
+pub fn any_series(layout: Layout) -> Series {
+  axis = Sim.below(layout.array.size)
+  longest = sim.one_of([2, 5, layout.array[axis] + 1])
+  Series { layout, axis, lengths: List.filled_by(1 + Sim.below(3), _ => 1 + Sim.below(longest)) }
+}
+
+// For each file, the coordinates in the whole array of every value, as that file has them.
+pub fn Series.file_orders(self) -> List<List<List<Int>>> {
+  var files = List<List<List<Int>>>(), start = 0
+  while start < @layout.array[@axis] {
+    var own = Region { start: @layout.array.map(_ => 0), shape: @layout.array }
+    own.start[@axis] = start
+    own.shape[@axis] = min(@lengths[files.size % @lengths.size], @layout.array[@axis] - start)
+    files.push(points(own).sorted_by(point => {
+      @layout.order.map(axis => (point[axis] - own.start[axis]) / @layout.chunk[axis])
+        + @layout.order.map(axis => point[axis])
+    }))
+
+    start += own.shape[@axis]
+  }
+
+  files
+}
+
+// What the program is given. The model doesn't use it.
+pub fn Series.split(self) -> Split {
+  Split.of(@axis, @layout.array[@axis], @lengths) else panic("a test's series isn't too long")
 }
