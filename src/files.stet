@@ -179,7 +179,8 @@ fn run_pass(
     backlog.sync_during(
       () => pass.run(
         edit memory,
-        (at, edit bytes) => source.load(at, edit bytes),
+        _ => source,
+        (file, at, edit bytes) => file.load(at, edit bytes),
         batch => target.store(batch, syncs_early),
       ),
       () => target.sync(),

@@ -1,4 +1,4 @@
-// Runs a pass between two files in memory, which several cores may use at once.
+// Runs a pass between files in memory, which several cores may use at once.
 import ./passes { Memory, Pass }
 
 // The new file, and how many times each byte was read and written.
@@ -20,20 +20,28 @@ fn Copied.finish(self) -> Copied { self }
 // Returns the new file, after checking that each byte was read once and written once, and that the
 // pass counted them all.
 pub fn run_pass(pass: Pass, edit memory: Memory, input: [u8]) -> List<u8> {
-  zeros = List.filled(input.size, 0)
-  with Record = Copied { output: List.filled(input.size, 0), reads: zeros, writes: zeros } {
+  files: List<List<u8>> = [copy input]
+  run_pass_on(pass, edit memory, files)
+}
+
+// The same, for any number of input files.
+pub fn run_pass_on(pass: Pass, edit memory: Memory, files: [List<u8>]) -> List<u8> {
+  total = files.sum(file => file.size)
+  zeros = List.filled(total, 0)
+  with Record = Copied { output: List.filled(total, 0), reads: zeros, writes: zeros } {
     traffic = pass.run(
       edit memory,
-      (at, edit bytes) => {
-        bytes.copy_from(input[at..at + bytes.size])
-        Record.count_read(at, bytes.size)
+      index => index,
+      (index, at, edit bytes) => {
+        bytes.copy_from(files[index][at..at + bytes.size])
+        Record.count_read(files[..index].sum(file => file.size) + at, bytes.size)
       },
       batch => for write in batch { Record.write(write.at, write.bytes) },
     )
 
     copied = Record.finish()
     expect copied.reads.all(count => count == 1) and copied.writes.all(count => count == 1)
-    expect traffic.bytes_read == input.size and traffic.bytes_written == input.size
+    expect traffic.bytes_read == total and traffic.bytes_written == total
     copied.output
   }
 }
@@ -53,7 +61,8 @@ pub fn count_requests(pass: Pass, edit memory: Memory) -> Requests {
   with Counter = Requests {} {
     _ = pass.run(
       edit memory,
-      (_, edit _bytes) => Counter.add_read(),
+      index => index,
+      (_, _, edit _bytes) => Counter.add_read(),
       batch => Counter.add_writes(batch.size),
     )
 

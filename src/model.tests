@@ -97,6 +97,10 @@ pub fn Series.file_orders(self) -> List<List<List<Int>>> {
   files
 }
 
+pub fn Series.file_bytes(self, value_size: Int) -> List<List<u8>> {
+  @file_orders().map(stored => bytes_of(stored, value_size))
+}
+
 // What the program is given. The model doesn't use it.
 pub fn Series.split(self) -> Split {
   Split.of(@axis, @layout.array[@axis], @lengths) else panic("a test's series isn't too long")

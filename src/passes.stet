@@ -7,10 +7,12 @@
 import cores
 import ./blocks { Room }
 import ./layouts { Layout }
+import ./series { Split }
 import ./shapes { Extent, Region, Shape, each_block, product, total_volume, volume }
 import ./tiles { Loop }
 
-pub data Pass { from: Layout, to: Layout, block: Shape }
+// With a `split`, the pass reads a series of files, each in the layout `from`.
+pub data Pass { from: Layout, to: Layout, block: Shape, split: Split? = none }
 
 // Whether the first pass reads one layout, the last one writes the other, and each pass between
 // them reads the layout that the one before wrote.
@@ -120,12 +122,14 @@ fn Placement.is_unbroken(self, region: Region, value_size: Extent) -> Bool {
   span == volume(region.shape) * value_size
 }
 
-// `load` takes an offset in bytes. It and `store` have to move all the bytes that they're given.
-// Several cores call them at once.
-pub fn Pass.run<E: Copy>(
+// `open` takes a file's place in the series, or 0 if there's no series. A core has one file open at
+// a time. `load` takes that file and an offset in bytes. It and `store` have to move all the bytes
+// that they're given. Several cores call all three at once.
+pub fn Pass.run<Opened: Owned, E: Copy>(
   self,
   edit memory: Memory,
-  load: concurrent fn(Size, edit [u8]) fails E,
+  open: concurrent fn(Size) -> Opened fails E,
+  load: concurrent fn(Opened, Size, edit [u8]) fails E,
   store: concurrent fn([Write]) fails E,
 ) -> Traffic {
   proved require product(@block) <= memory.room.window
@@ -133,7 +137,7 @@ pub fn Pass.run<E: Copy>(
 
   size = memory.value_size
   room = memory.room
-  from = @from.simplest()
+  from = series.simplest(@from, @split)
   to = @to.simplest()
   slab_shape = blocks.slab(from, @block, room)
   piece_shape = blocks.piece(from, to, @block, room, size)
@@ -143,7 +147,7 @@ pub fn Pass.run<E: Copy>(
     _ = each_block(from.array, @block, from.stored_order(), block => {
       regions = block.parts(slab_shape)
       loaded = cores.map(first_cores(regions.size), core => {
-        read_slab(core, from, regions[core], size, load)
+        read_slab(core, from, @split, regions[core], size, open, load)
       })
 
       var slabs = List<Slab>()
@@ -168,15 +172,59 @@ pub fn Pass.run<E: Copy>(
 fn first_cores(count: Size) -> List<Size> { List.filled_by(count, core => core) }
 
 // Returns the slab, and the number of bytes that were read.
-fn read_slab<E>(
+fn read_slab<Opened: Owned, E>(
   core: Size,
   from: Layout,
+  split: Split?,
   region: Region,
   size: Extent,
-  load: fn(Size, edit [u8]) fails E,
+  open: fn(Size) -> Opened fails E,
+  load: fn(Opened, Size, edit [u8]) fails E,
 ) -> (Slab, Int) {
   placement = Placement(region, from.stored_order(), size)
   var bytes = Shared.take_slab(core), buffer = Shared.take_buffer(core), bytes_read = 0
+  if split is some(files) {
+    _ = files.each_part(region, part => {
+      (index, local) = files.locate(part)
+      file = open(index)
+      bytes_read += read_region(
+        files.file_layout(from, files.length(index)).simplest(),
+        local,
+        Placement { start: local.start, steps: placement.steps },
+        size,
+        edit bytes[placement.offset(part)..],
+        edit buffer,
+        (at, edit into) => load(file, at, edit into),
+      )
+    })
+  } else {
+    file = open(0)
+    bytes_read = read_region(
+      from,
+      region,
+      placement,
+      size,
+      edit bytes,
+      edit buffer,
+      (at, edit into) => { load(file, at, edit into) },
+    )
+  }
+
+  Shared.put_buffer(core, buffer)
+  (Slab { region, placement, bytes }, bytes_read)
+}
+
+// Reads a region of one file into its place in `bytes`, and returns the number of bytes read.
+fn read_region<E>(
+  from: Layout,
+  region: Region,
+  placement: Placement,
+  size: Extent,
+  edit bytes: [u8],
+  edit buffer: [u8],
+  load: fn(Size, edit [u8]) fails E,
+) -> Int {
+  var bytes_read = 0
   _ = from.each_run(region, buffer.size / size, run => {
     at = from.offset(run) * size
     run_bytes = volume(run.shape) * size
@@ -194,8 +242,7 @@ fn read_slab<E>(
     bytes_read += run_bytes
   })
 
-  Shared.put_buffer(core, buffer)
-  (Slab { region, placement, bytes }, bytes_read)
+  bytes_read
 }
 
 // Writes the pieces that no other core has taken, and returns the number of bytes in them.

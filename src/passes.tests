@@ -21,6 +21,20 @@ test "any pass keeps every value's coordinates, and moves each byte once" (_seed
   expect_copy(pass, sim.one_of([1, 2, 3, 4, 8, 16]), 1 + Sim.below(volume(array)), 1 + Sim.below(4))
 }
 
+test "any pass gives from a series what it would from one file, and moves each byte once" (
+  _seed: u32,
+) {
+  array = model.any_array()
+  input = model.any_series(model.any_layout(array))
+  to = model.any_layout(array)
+  pass = Pass { from: input.layout, to, block: model.any_shape_in(array), split: input.split() }
+  size = sim.one_of([1, 2, 3, 4, 8, 16])
+  buffer = 1 + Sim.below(volume(array))
+  var memory = Memory(size, Room { window: volume(pass.block), buffer, cores: 1 + Sim.below(4) })
+  expect in_memory.run_pass_on(pass, edit memory, input.file_bytes(size))
+    == model.file_bytes(to, size)
+}
+
 test "every pair of layouts of a small array" {
   var all = List<Layout>()
   for chunk in model.points(Region { start: [1, 1], shape: [3, 4] }) {
@@ -90,7 +104,8 @@ test "one core's failure is the pass's, though it cancels the others" {
     var memory = Memory(1, Room { window: 64, buffer: 8, cores: 4 })
     expect pass.run(
       edit memory,
-      (at, edit bytes) => {
+      index => index,
+      (_, at, edit bytes) => {
         if not tasks.yield_now() { fail Broken.canceled }
         if at <= bad < at + bytes.size { fail Broken.bad_byte }
       },

@@ -7,21 +7,24 @@ pub const max_files = 1_000_000
 
 pub type Split {
   pub readonly axis: Size,
-  bounds: Frozen<List<Size>>,  // where each file starts on the axis, and then where the last ends
+  bounds: Frozen<List<Size>>,    // where each file starts on the axis, and then where the last ends
+  pub readonly longest: Extent,  // the most positions that any file has
 }
 
 // The files take `lengths` in turn, until the axis ends. Returns none if there would be too many.
 pub fn Split.of(axis: Size, axis_length: Extent, lengths: [Extent]) -> Split? {
   require lengths.size >= 1
 
-  var bounds: List<Size> = [0]
+  var bounds: List<Size> = [0], longest: Extent = 1
   while bounds[bounds.size - 1] < axis_length {
     file = bounds.size - 1
     if file == max_files { return none }
-    bounds.push(min(bounds[file] + lengths[file % lengths.size], axis_length))
+    length = min(lengths[file % lengths.size], axis_length - bounds[file])
+    bounds.push(bounds[file] + length)
+    longest = max(longest, length)
   }
 
-  Split { axis, bounds: Frozen.of(bounds) }
+  Split { axis, bounds: Frozen.of(bounds), longest }
 }
 
 pub fn Split.file_count(self) -> Size { @bounds.size - 1 }
@@ -37,12 +40,19 @@ pub fn Split.file_at(self, position: Size) -> Size {
   @bounds.partition_point(start => start <= position) - 1
 }
 
-// The layout of one file's own array.
-pub fn Split.file_layout(self, layout: Layout, file: Size) -> Layout {
+// The layout of the array in a file of this length.
+pub fn Split.file_layout(self, layout: Layout, length: Extent) -> Layout {
   var array = layout.array, chunk = layout.chunk
-  array[@axis] = @length(file)
-  chunk[@axis] = min(chunk[@axis], @length(file))
+  array[@axis] = length
+  chunk[@axis] = min(chunk[@axis], length)
   Layout { array, order: layout.order, chunk }
+}
+
+// A layout's `simplest` form, for a series or for one file. Chunks that don't change the longest
+// file's bytes don't change a shorter one's either.
+pub fn simplest(layout: Layout, split: Split?) -> Layout {
+  files = split else return layout.simplest()
+  Layout { ..layout, chunk: files.file_layout(layout, files.longest).simplest().chunk }
 }
 
 // Cuts a region where one file ends and the next begins, and visits each part.

@@ -27,7 +27,7 @@ test "a region's parts hold its values once, where the model's files have them" 
   var seen = List<List<Int>>()
   _ = split.each_part(region, part => {
     (file, local) = split.locate(part)
-    stored = model.file_order(split.file_layout(layout, file))
+    stored = model.file_order(split.file_layout(layout, split.length(file)))
     found = model.points(local).map(point => {
       files[file][stored.find(point) else panic("the part is inside its file")]
     })
@@ -37,4 +37,10 @@ test "a region's parts hold its values once, where the model's files have them" 
   })
 
   expect seen.sorted() == model.points(region)
+}
+
+test "a series' simplest form has the same bytes in every file" (_seed: u32) {
+  series = model.any_series(model.any_layout(model.any_array()))
+  simpler = model.Series { ..series, layout: simplest(series.layout, series.split()) }
+  expect simpler.file_orders() == series.file_orders()
 }
