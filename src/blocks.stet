@@ -1,5 +1,7 @@
 // Chooses the shape of a pass's blocks, so that it takes few requests to read and write them.
+import random
 import ./layouts { Layout }
+import ./series { Split }
 import ./shapes { Extent, Shape, longest_within, product, single, volume }
 
 // The most values that a block and a request may have, and the number of cores that share a block.
@@ -9,9 +11,10 @@ pub data Room { window: Extent, buffer: Extent, cores: Extent = 1 }
 pub fn Room.bytes(self, value_size: Extent) -> Size { (@window + @cores * @buffer) * value_size }
 
 // Estimates how many requests it takes to read or write the whole array in blocks of this shape.
-// It takes no longer for a large array. Give it a layout's `simplest` form.
-pub fn requests(layout: Layout, block: [Extent], room: Room) -> Size {
-  requests_in_slabs(layout, block, block, room)
+// It takes no longer for a large array. Give it a layout's `simplest` form. With a `split`, here
+// and below, the layout is that of each file in a series.
+pub fn requests(layout: Layout, block: [Extent], room: Room, split: Split? = none) -> Size {
+  requests_in_slabs(layout, block, block, room, split)
 }
 
 // The same, where each block is cut into slabs. Those are measured from the block's start, so if a
@@ -21,15 +24,71 @@ pub fn requests_in_slabs(
   block: [Extent],
   slab_shape: [Extent],
   room: Room,
+  split: Split? = none,
 ) -> Size {
+  cuts = List.filled_by(block.size, axis => {
+    cuts_along(0, layout.array[axis], layout.chunk[axis], block[axis], slab_shape[axis])
+  })
+
+  files = split else return requests_in_file(layout, cuts, room)
+  requests_in_series(layout, files, block[files.axis], slab_shape[files.axis], cuts, room)
+}
+
+// An estimate for a series looks at no more than this many blocks along the split axis.
+const max_samples = 64
+
+// No request goes past a file's end, so each file is counted by itself: first as if no slab ended
+// inside it on the split axis, and then with what those slabs add. `cuts` is for the other axes.
+fn requests_in_series(
+  layout: Layout,
+  split: Split,
+  block: Extent,
+  thickness: Extent,
+  take cuts: List<Cuts>,
+  room: Room,
+) -> Size {
+  axis = split.axis
+  cuts[axis] = uncut
+  if_uncut = split.groups.sum(group => {
+    group.files * requests_in_file(split.file_layout(layout, group.length).simplest(), cuts, room)
+  })
+
+  block_count = layout.array[axis].ceil_div(block)
+  samples = min(block_count, max_samples)
+
+  // Evenly spaced samples could fall in step with the files. The seed keeps plans repeatable.
+  var added = 0.0, rng = random.new(0)
+  for sample in 0..samples {
+    first = (sample * block_count / samples + rng.below(block_count / samples)) * block
+    for start in first..min(first + block, layout.array[axis]) by thickness {
+      index = split.file_at(start)
+      if start == split.start(index) { continue }
+
+      file = split.file_layout(layout, split.length(index)).simplest()
+      cuts[axis] = uncut
+      before = requests_in_file(file, cuts, room)
+      cuts[axis] =
+        cuts_along(split.start(index), file.array[axis], file.chunk[axis], block, thickness)
+
+      // Each slab that starts inside this file answers for an equal share.
+      added += F64(requests_in_file(file, cuts, room) - before) / F64(cuts[axis].slabs - 1)
+    }
+  }
+
+  total = F64(if_uncut) + added * F64(block_count) / F64(samples)
+
+  // Samples and groups can overshoot, but a request has at least one value.
+  total.round().to_int_clamped(1, volume(layout.array))
+}
+
+fn requests_in_file(layout: Layout, cuts_by_axis: [Cuts], room: Room) -> Size {
   // Going outward from the fastest axis, these count the runs in chunks that a slab's side cuts,
   // the chunks that none has cut, and the runs that those make.
   var cut_runs = 0, whole_chunks = 1, whole_runs = 1, is_divided = false
   for axis in reverse layout.order {
     length = layout.array[axis]
-    chunk = layout.chunk[axis]
-    chunks = length.ceil_div(chunk)
-    (slabs, cuts) = slabs_along(length, chunk, block[axis], slab_shape[axis])
+    chunks = length.ceil_div(layout.chunk[axis])
+    Cuts { slabs, inside_chunks: cuts } = cuts_by_axis[axis]
     cut_chunks = min(cuts, chunks)
     whole = chunks - cut_chunks
 
@@ -43,17 +102,34 @@ pub fn requests_in_slabs(
   max(min(cut_runs + whole_runs, values), values.ceil_div(room.buffer))
 }
 
-// Returns the number of slabs along one axis, and how many of them start inside a chunk. The second
-// may be up to twice too high, where a slab isn't a whole number of chunks long.
-fn slabs_along(length: Extent, chunk: Extent, block: Extent, thickness: Extent) -> (Int, Int) {
+// The number of slabs along one axis of a file, and how many of them start inside a chunk.
+data Cuts { slabs: Int, inside_chunks: Int }
+
+const uncut = Cuts { slabs: 1, inside_chunks: 0 }
+
+// The file has `length` positions of the axis, from `origin` on. `inside_chunks` may be up to twice
+// too high, where a slab isn't a whole number of chunks long.
+fn cuts_along(
+  origin: Size,
+  length: Extent,
+  chunk: Extent,
+  block: Extent,
+  thickness: Extent,
+) -> Cuts {
   period = common_multiple(chunk, block, length)
-  var slabs = 0, aligned = 0
-  for start in 0..block by thickness {
-    slabs += (length - start).ceil_div(block)
-    if start % chunk == 0 { aligned += (length - start).ceil_div(period) }
+
+  // The first slab may have started in an earlier file.
+  var cuts = Cuts { slabs: Int(origin % block % thickness > 0), inside_chunks: 0 }
+  for in_block in 0..block by thickness {
+    start = (in_block - origin).floor_mod(block)
+    if start >= length { continue }
+    count = (length - start).ceil_div(block)
+    aligned = if start % chunk == 0 { (length - start).ceil_div(period) } else { 0 }
+    cuts.slabs += count
+    cuts.inside_chunks += count - aligned
   }
 
-  (slabs, slabs - aligned)
+  cuts
 }
 
 // The least common multiple, or the axis's length if that's less.
@@ -121,15 +197,15 @@ pub fn candidates(a: Layout, b: Layout, limit: Extent) -> List<Shape> {
 // The shape of the slabs in which a block is read, one by each core. The block is cut across the
 // axis that leaves the busiest core the fewest requests. Thin slabs count for more, since they can
 // be too thin to transpose in vectors.
-pub fn slab(from: Layout, block: Shape, room: Room) -> Shape {
-  source = from.simplest()
+pub fn slab(from: Layout, block: Shape, room: Room, split: Split? = none) -> Shape {
+  source = series.simplest(from, split)
   options = source.stored_order().map(axis => {
     var shape = copy block
     share = block[axis].ceil_div(room.cores)
     unit = if source.chunk[axis] <= share { source.chunk[axis] } else { 1 }
     shape[axis] = min(share.round_up(unit), block[axis])
     thinness = 1.0 + 1.0 / F64(shape[axis])
-    cost = F64(requests_in_slabs(source, block, shape, room)) * F64(volume(shape)) * thinness
+    cost = F64(requests_in_slabs(source, block, shape, room, split)) * F64(volume(shape)) * thinness
     (shape, cost)
   })
 

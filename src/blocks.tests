@@ -39,6 +39,40 @@ test "the estimate is exact for blocks of whole chunks" (_seed: u32) {
   expect requests(layout.simplest(), block, room) == counted_requests(layout, block, room)
 }
 
+fn counted_in_series(layout: Layout, split: Split, block: [Extent], room: Room) -> Int {
+  var count = 0
+  _ = each_block(layout.array, block, layout.order, region => {
+    _ = split.each_part(region, part => {
+      (file, local) = split.locate(part)
+      own = split.file_layout(layout, split.length(file))
+      _ = own.each_run(local, room.buffer, _ => { count += 1 })
+    })
+  })
+
+  count
+}
+
+test "the estimate for a series is within a small factor too, and counts every file" (_seed: u32) {
+  input = model.any_series(model.any_layout(model.any_array()))
+  split = input.split()
+  block = model.any_shape_in(input.layout.array)
+  room = Room { window: volume(block), buffer: 1 + Sim.below(volume(block)) }
+  estimate = requests(series.simplest(input.layout, split), block, room, split)
+  counted = counted_in_series(input.layout, split, block, room)
+  expect split.file_count() <= estimate <= 4 * counted and counted <= 4 * estimate
+}
+
+test "a block that ends inside a month cuts every history in that file, and no other" {
+  histories = Layout { array: [3650, 50], order: [1, 0], chunk: [3650, 50] }
+  split = Split.of(0, 3650, [31, 28, 31, 30]) else panic("there are few files")
+  block: Shape = [each(1, 7, 30, 31, 100, 120, 3000), 50]
+  room = Room { window: volume(block), buffer: volume(block) }
+  estimate = requests(series.simplest(histories, split), block, room, split)
+  counted = counted_in_series(histories, split, block, room)
+  is_sampled = block[0] * max_samples < 3650
+  expect (estimate - counted).abs() <= if is_sampled { counted / 8 } else { 0 }
+}
+
 test "every candidate fits the window and the array" (_seed: u32) {
   array = model.any_array()
   limit = 1 + Sim.below(volume(array))

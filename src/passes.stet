@@ -139,7 +139,7 @@ pub fn Pass.run<Opened: Owned, E: Copy>(
   room = memory.room
   from = series.simplest(@from, @split)
   to = @to.simplest()
-  slab_shape = blocks.slab(from, @block, room)
+  slab_shape = blocks.slab(from, @block, room, @split)
   piece_shape = blocks.piece(from, to, @block, room, size)
 
   var traffic = Traffic {}

@@ -3,6 +3,7 @@ import ./blocks { Prices, Room }
 import ./layouts { Layout }
 import ./passes { Pass, leads }
 import ./routes
+import ./series
 import ./shapes { Extent, Shape, product, single, volume }
 
 // Requests gain little from being larger.
@@ -189,14 +190,16 @@ pub proof fn passes_change_files(plan: Plan, done: Size) {
 
 // Estimates how many requests a pass reads.
 pub fn Plan.reads(self, pass: Pass) -> Size {
-  source = pass.from.simplest()
-  blocks.requests_in_slabs(source, pass.block, blocks.slab(source, pass.block, @room), @room)
+  source = series.simplest(pass.from, pass.split)
+  slab = blocks.slab(source, pass.block, @room, pass.split)
+  blocks.requests_in_slabs(source, pass.block, slab, @room, pass.split)
 }
 
 // Estimates how many requests a pass writes.
 pub fn Plan.writes(self, pass: Pass) -> Size {
+  source = series.simplest(pass.from, pass.split)
   target = pass.to.simplest()
-  piece = blocks.piece(pass.from.simplest(), target, pass.block, @room, @value_size)
+  piece = blocks.piece(source, target, pass.block, @room, @value_size)
   max(blocks.requests(target, pass.block, @room), blocks.requests(target, piece, @room))
 }
 

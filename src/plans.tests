@@ -172,9 +172,7 @@ test "the preview counts the small reads where cores share a block that cuts the
 }
 
 // Chunks are small beside the array, so that cutting them makes many more requests than not.
-test "the preview's requests are near the real ones for any pass, on any number of cores" (
-  _seed: u32,
-) {
+fn any_plan_of_small_chunks() -> Plan {
   rank = 2 + Sim.below(2)
   array: Shape = List.filled_by(rank, _ => 10 + Sim.below(if rank == 2 { 190 } else { 30 }))
   [from, to] = List.filled_by(2, _ => {
@@ -190,5 +188,17 @@ test "the preview's requests are near the real ones for any pass, on any number 
   }
 
   passes: List<Pass> = [Pass { from, to, block }]
-  expect_fair_estimates(Plan { passes, room, value_size: 1, array_bytes: volume(array) }, 6)
+  Plan { passes, room, value_size: 1, array_bytes: volume(array) }
+}
+
+test "the preview's requests are near the real ones for any pass, on any number of cores" (
+  _seed: u32,
+) {
+  expect_fair_estimates(any_plan_of_small_chunks(), 6)
+}
+
+test "the preview's requests are as near for a series" (_seed: u32) {
+  var plan = any_plan_of_small_chunks()
+  plan.passes[0].split = model.any_series(plan.passes[0].from).split()
+  expect_fair_estimates(plan, 6)
 }

@@ -9,7 +9,11 @@ pub type Split {
   pub readonly axis: Size,
   bounds: Frozen<List<Size>>,    // where each file starts on the axis, and then where the last ends
   pub readonly longest: Extent,  // the most positions that any file has
+  pub readonly groups: List<Group>,
 }
+
+// Some files of about the same length. An estimate looks at one of each, however long the series.
+pub data Group { length: Extent, files: Size }
 
 // The files take `lengths` in turn, until the axis ends. Returns none if there would be too many.
 pub fn Split.of(axis: Size, axis_length: Extent, lengths: [Extent]) -> Split? {
@@ -24,7 +28,19 @@ pub fn Split.of(axis: Size, axis_length: Extent, lengths: [Extent]) -> Split? {
     longest = max(longest, length)
   }
 
-  Split { axis, bounds: Frozen.of(bounds), longest }
+  Split { axis, bounds: Frozen.of(bounds), longest, groups: groups_of(bounds) }
+}
+
+// Files are in the same group if their lengths agree in the highest five bits.
+fn groups_of(bounds: [Size]) -> List<Group> {
+  var groups = Map<Int, Group>()
+  for end in 1..bounds.size {
+    length = bounds[end] - bounds[end - 1]
+    unit = 1 << max(u64(length).bit_width() - 5, 0)
+    groups.get_or_insert(length / unit * unit, Group { length, files: 0 }).files += 1
+  }
+
+  groups.values()
 }
 
 pub fn Split.file_count(self) -> Size { @bounds.size - 1 }
