@@ -143,17 +143,24 @@ pub data Prices { read: F64, write: F64 }
 
 // Returns the cheapest block that it finds, which may be `start`. Memory has a cost too, so a
 // budget that wouldn't make requests much larger isn't used.
-pub fn best(from: Layout, to: Layout, room: Room, prices: Prices, start: [Extent]) -> Shape {
+pub fn best(
+  from: Layout,
+  to: Layout,
+  room: Room,
+  prices: Prices,
+  start: [Extent],
+  split: Split? = none,
+) -> Shape {
   claim if product(start) <= room.window { product(result) <= room.window }
 
-  source = from.simplest()
+  source = series.simplest(from, split)
   target = to.simplest()
   var chosen = copy start, limit = min(room.window, volume(from.array))
-  var lowest = requests_cost(source, target, start, room, prices) + F64(volume(start))
+  var lowest = requests_cost(source, target, start, room, prices, split) + F64(volume(start))
   loop {
     var may_improve = false
-    for block in candidates(source, target, limit) {
-      for_requests = requests_cost(source, target, block, room, prices)
+    for block in candidates(source, target, limit, split) {
+      for_requests = requests_cost(source, target, block, room, prices, split)
       may_improve = may_improve or for_requests < lowest
       cost = for_requests + F64(volume(block))
       if cost < lowest { (chosen, lowest) = (block, cost) }
@@ -164,26 +171,52 @@ pub fn best(from: Layout, to: Layout, room: Room, prices: Prices, start: [Extent
   }
 }
 
-fn requests_cost(from: Layout, to: Layout, block: [Extent], room: Room, prices: Prices) -> F64 {
-  F64(requests(from, block, room)) * prices.read + F64(requests(to, block, room)) * prices.write
+fn requests_cost(
+  from: Layout,
+  to: Layout,
+  block: [Extent],
+  room: Room,
+  prices: Prices,
+  split: Split?,
+) -> F64 {
+  F64(requests(from, block, room, split)) * prices.read
+    + F64(requests(to, block, room)) * prices.write
+}
+
+// The file or the series on one side of a pass.
+data Side { layout: Layout, split: Split? = none }
+
+// If files share this axis, blocks that are a multiple of this long cut none of them.
+fn Side.period(self, axis: Size) -> Extent? {
+  split = try @split
+  if split.axis == axis { split.period } else { none }
+}
+
+// The length of whole files if that suits, or else of a chunk, or else of one value.
+fn Side.largest_unit(self, axis: Size, suits: fn(Extent) -> Bool) -> Extent {
+  if @period(axis) is some(period) and suits(period) { return period }
+  if suits(@layout.chunk[axis]) { @layout.chunk[axis] } else { 1 }
 }
 
 // Blocks of at most `limit` values, ranging from those that are one run in the first layout to
-// those that are one run in the second. Each is a run in one, widened along the other.
-pub fn candidates(a: Layout, b: Layout, limit: Extent) -> List<Shape> {
+// those that are one run in the second. Each is a run in one, widened along the other. Only
+// the first may be a series.
+pub fn candidates(a: Layout, b: Layout, limit: Extent, split: Split? = none) -> List<Shape> {
   claim every block in result { product(block) <= limit }
 
   var found = Set<Shape>()
   ones = single(a.array.size)
-  for (first, second) in [(a, b), (b, a)] {
+  source = Side { layout: a, split }
+  target = Side { layout: b }
+  for (first, second) in [(source, target), (target, source)] {
     for rounding in Rounding.all {
       for halvings in 0..u64(limit).bit_width() {
         run = grown(ones, first, ones, limit >> halvings, rounding)
         found.add(grown(run, second, ones, limit, rounding))
 
-        // This one doesn't cut the chunks that the run has whole.
-        units: Shape = List.filled_by(run.size, i => {
-          if run[i] % first.chunk[i] == 0 { first.chunk[i] } else { 1 }
+        // This one doesn't cut the files or the chunks that the run has whole.
+        units: Shape = List.filled_by(run.size, axis => {
+          first.largest_unit(axis, unit => run[axis] % unit == 0)
         })
 
         found.add(grown(run, second, units, limit, rounding))
@@ -199,10 +232,11 @@ pub fn candidates(a: Layout, b: Layout, limit: Extent) -> List<Shape> {
 // be too thin to transpose in vectors.
 pub fn slab(from: Layout, block: Shape, room: Room, split: Split? = none) -> Shape {
   source = series.simplest(from, split)
+  side = Side { layout: source, split }
   options = source.stored_order().map(axis => {
     var shape = copy block
     share = block[axis].ceil_div(room.cores)
-    unit = if source.chunk[axis] <= share { source.chunk[axis] } else { 1 }
+    unit = side.largest_unit(axis, length => length <= share)
     shape[axis] = min(share.round_up(unit), block[axis])
     thinness = 1.0 + 1.0 / F64(shape[axis])
     cost = F64(requests_in_slabs(source, block, shape, room, split)) * F64(volume(shape)) * thinness
@@ -223,12 +257,9 @@ const ample_request_bytes = 256 << 10
 pub fn piece(from: Layout, to: Layout, block: Shape, room: Room, value_size: Extent) -> Shape {
   target = to.simplest()
   ones = single(block.size)
-  window = Layout { array: block, order: from.stored_order(), chunk: block }
-  inside = Layout {
-    array: block,
-    order: to.order,
-    chunk: List.filled_by(block.size, axis => min(target.chunk[axis], block[axis])),
-  }
+  window = Side { layout: Layout { array: block, order: from.stored_order(), chunk: block } }
+  chunk: Shape = List.filled_by(block.size, axis => min(target.chunk[axis], block[axis]))
+  inside = Side { layout: Layout { array: block, order: to.order, chunk } }
 
   thin = grown(ones, inside, ones, room.buffer, :all_that_fit)
   ample = volume(to.array) * value_size / ample_request_bytes
@@ -248,27 +279,30 @@ pub fn piece(from: Layout, to: Layout, block: Shape, room: Room, value_size: Ext
 // unused, but they divide one another, so one pass's blocks don't cut those of the next.
 type Rounding = all_that_fit | power_of_two
 
-// Widens a block in the order in which the layout stores values: first to whole chunks, and then
-// to whole axes. Its extents stay multiples of `units`.
-fn grown(
-  start: [Extent],
-  layout: Layout,
-  units: [Extent],
-  limit: Extent,
-  rounding: Rounding,
-) -> Shape {
+// Widens a block in the order in which the layout stores values: first to whole chunks, then to
+// whole files, and then along a series. Its extents stay multiples of `units`.
+fn grown(start: [Extent], side: Side, units: [Extent], limit: Extent, rounding: Rounding) -> Shape {
   claim if product(start) <= limit { product(result) <= limit }
 
+  layout = side.layout
   var block = copy start
   for is_inside_chunk in [true, false] {
     for axis in reverse layout.order {
       length = layout.array[axis]
       aligned = common_multiple(units[axis], layout.chunk[axis], length)
-      wanted = if is_inside_chunk { min(block[axis].round_up(aligned), length) } else { length }
+      files = common_multiple(units[axis], side.period(axis) else length, length)
+      reach = min(block[axis].round_up(files), length)
+      wanted = if is_inside_chunk { min(block[axis].round_up(aligned), reach) } else { reach }
       unit = if is_inside_chunk { units[axis] } else { aligned }
       widen(edit block, axis, wanted, unit, limit, rounding)
       if block[axis] < wanted { return block }
     }
+  }
+
+  if side.split is some(split) {
+    length = layout.array[split.axis]
+    files = common_multiple(units[split.axis], split.period, length)
+    widen(edit block, split.axis, length, files, limit, rounding)
   }
 
   block

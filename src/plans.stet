@@ -3,7 +3,7 @@ import ./blocks { Prices, Room }
 import ./layouts { Layout }
 import ./passes { Pass, leads }
 import ./routes
-import ./series
+import ./series { Split }
 import ./shapes { Extent, Shape, product, single, volume }
 
 // Requests gain little from being larger.
@@ -30,6 +30,7 @@ pub data Job {
   budget: Size,  // in bytes
   // how many bytes the disk could move in the time that starting a request takes
   request_cost: Extent,
+  split: Split? = none,  // how the input's files share the array, if it's a series
 } where budget >= 2 * value_size, from.array == to.array
 
 pub fn Job.array_bytes(self) -> Size { volume(@from.array) * @value_size }
@@ -80,13 +81,19 @@ fn Job.room_used(self, room: Room, window: Extent) -> Room {
 
 // No pass that reads each old chunk once and writes each new one whole can hold less than a box
 // that's as long on each axis as the longer of the two chunks. At the array's origin, every old
-// chunk in it overlaps every new one, so all of it is read before any of it can be written.
+// chunk in it overlaps every new one, so all of it is read before any of it can be written. In a
+// series, the same is true at the origin or at the start of the longest file.
 fn Job.least_for_one_pass(self) -> Extent {
   claim every box: Shape {
     if holds_chunks(self, box) { result <= product(box) }
   }
 
-  least: Shape = List.filled_by(@from.chunk.size, axis => max(@from.chunk[axis], @to.chunk[axis]))
+  var largest = @from.chunk
+  if @split is some(split) {
+    largest[split.axis] = min(largest[split.axis], split.longest)
+  }
+
+  least: Shape = List.filled_by(largest.size, axis => max(largest[axis], @to.chunk[axis]))
   prove every box: Shape {
     if holds_chunks(self, box) { product(least) <= product(box) }
   } by {
@@ -98,8 +105,14 @@ fn Job.least_for_one_pass(self) -> Extent {
 
 spec fn holds_chunks(job: Job, box: [Extent]) -> Bool {
   box.size == job.from.chunk.size and box.size == job.to.chunk.size and every axis in 0..box.size {
-    job.from.chunk[axis] <= box[axis] and job.to.chunk[axis] <= box[axis]
+    holds_old_chunks(job, axis, box[axis]) and job.to.chunk[axis] <= box[axis]
   }
+}
+
+// A chunk is never longer than its file.
+spec fn holds_old_chunks(job: Job, axis: Int, length: Int) -> Bool {
+  (job.from.chunk.get(axis) is some(chunk) and chunk <= length)
+    or (job.split is some(split) and split.axis == axis and split.longest <= length)
 }
 
 // Where a pass reads or writes.
@@ -136,9 +149,15 @@ pub fn Plan.new(job: Job) -> Plan {
   room = job.room()
   request_values = F64(job.request_cost) / F64(job.value_size)
   var passes = if job.least_for_one_pass() * job.value_size <= job.budget {
-    List.filled(1, Pass { from: job.from, to: job.to, block: single(job.from.array.size) })
+    List.filled(1, Pass {
+      from: job.from,
+      to: job.to,
+      block: single(job.from.array.size),
+      split: job.split,
+    })
   } else {
-    routes.cheapest(job.from, job.to, room, 2.0 * F64(volume(job.from.array)) / request_values)
+    pass_cost = 2.0 * F64(volume(job.from.array)) / request_values
+    routes.cheapest(job.from, job.to, room, pass_cost, job.split)
   }
 
   var window: Extent = 1
@@ -148,7 +167,7 @@ pub fn Plan.new(job: Job) -> Plan {
     invariant leads(passes, job.from, job.to)
     invariant every each in passes { each.from.array == job.from.array }
 
-    pass.block = blocks.best(pass.from, pass.to, room, job.prices(), pass.block)
+    pass.block = blocks.best(pass.from, pass.to, room, job.prices(), pass.block, pass.split)
     window = max(window, volume(pass.block))
   }
 

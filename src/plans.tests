@@ -25,38 +25,64 @@ fn snapshots_job(budget: Size) -> Job {
 
 // The plan has to give the new layout, in its budget and with the bytes that it says.
 fn expect_good_plan(job: Job) -> Plan {
+  expect_good_plan_on(job, [model.file_bytes(job.from, job.value_size)])
+}
+
+fn expect_good_plan_on(job: Job, take files: List<List<u8>>) -> Plan {
   plan = Plan(job)
   expect plan.memory_bytes() <= job.budget
 
   var memory = Memory(job.value_size, plan.room)
-  var file = model.file_bytes(job.from, job.value_size), bytes_each_way = 0
+  var bytes_each_way = 0
   for pass in plan.passes {
-    file = in_memory.run_pass(pass, edit memory, file)
-    bytes_each_way += file.size
+    files = [in_memory.run_pass_on(pass, edit memory, files)]
+    bytes_each_way += files[0].size
   }
 
-  expect file == model.file_bytes(job.to, job.value_size)
+  expect files[0] == model.file_bytes(job.to, job.value_size)
   expect bytes_each_way == plan.bytes_each_way()
   plan
 }
 
 test "any plan does its job" (_seed: u32) { _ = expect_good_plan(any_job()) }
 
+test "any plan for a series does its job" (_seed: u32) {
+  job = any_job()
+  input = model.any_series(job.from)
+  _ = expect_good_plan_on(Job { ..job, split: input.split() }, input.file_bytes(job.value_size))
+}
+
 // The arrays above are too small for more passes to pay, as a rule.
+fn any_larger_job() -> Job {
+  array: Shape = List.filled_by(3, _ => 12 + Sim.below(12))
+  from = model.any_layout(array)
+  Job {
+    from,
+    to: model.any_layout(array),
+    value_size: 1,
+    budget: 400 + Sim.below(600),
+    request_cost: 1 << 20,
+  }
+}
+
 test "any plan of several passes does its job" (_seed: u32) {
   loop {
-    array: Shape = List.filled_by(3, _ => 12 + Sim.below(12))
-    from = model.any_layout(array)
-    job = Job {
-      from,
-      to: model.any_layout(array),
-      value_size: 1,
-      budget: 400 + Sim.below(600),
-      request_cost: 1 << 20,
-    }
-
+    job = any_larger_job()
     if Plan(job).passes.size > 1 {
-      expect expect_good_plan(job).temporary_bytes() == volume(array)
+      expect expect_good_plan(job).temporary_bytes() == volume(job.from.array)
+      return
+    }
+  }
+}
+
+test "any plan of several passes for a series does its job" (_seed: u32) {
+  loop {
+    joined = any_larger_job()
+    input = model.any_series(joined.from)
+    job = Job { ..joined, split: input.split() }
+    if Plan(job).passes.size > 1 {
+      expect expect_good_plan_on(job, input.file_bytes(1)).temporary_bytes()
+        == volume(job.from.array)
       return
     }
   }
@@ -68,13 +94,13 @@ fn chunk_of(layout: Layout, point: [Int]) -> List<Int> {
 
 // Reads the old chunks once each in the given order, writes each new chunk as soon as it's whole,
 // and returns the most values that were held at once.
-fn peak_of_one_pass(from: Layout, to: Layout, order: Layout) -> Int {
+fn peak_of_one_pass(old_chunk_of: fn([Int]) -> List<Int>, to: Layout, order: [List<Int>]) -> Int {
   var unread = Map<List<Int>, Int>(), sizes = Map<List<Int>, Int>()
   var old_chunks = Map<List<Int>, List<List<Int>>>()
-  for point in model.file_order(order) {
+  for point in order {
     unread.increment(chunk_of(to, point))
     sizes.increment(chunk_of(to, point))
-    old_chunks.get_or_insert(chunk_of(from, point), []).push(chunk_of(to, point))
+    old_chunks.get_or_insert(old_chunk_of(point), []).push(chunk_of(to, point))
   }
 
   var held = 0, peak = 0
@@ -96,9 +122,28 @@ fn peak_of_one_pass(from: Layout, to: Layout, order: Layout) -> Int {
 test "if any order of reading each chunk once fits, there's no intermediate file" (_seed: u32) {
   job = any_job()
   for order in [job.from, job.to, model.any_layout(job.from.array)] {
-    peak = peak_of_one_pass(job.from, job.to, order)
+    peak = peak_of_one_pass(point => chunk_of(job.from, point), job.to, model.file_order(order))
     plan = Plan(Job { ..job, budget: max(peak, 2) * job.value_size })
     expect plan.passes.size == 1 and plan.temporary_bytes() == 0
+  }
+}
+
+test "if any order of reading each of a series' chunks once fits, it isn't joined" (_seed: u32) {
+  job = any_job()
+  input = model.any_series(job.from)
+  files = input.file_orders()
+  var chunks = Map<List<Int>, List<Int>>()
+  for index, points in files {
+    for point in points {
+      local = List.filled_by(point.size, axis => point[axis] - points[0][axis])
+      chunks[point] = chunk_of(job.from, local) + [index]
+    }
+  }
+
+  for order in [files.flatten(), model.file_order(job.from), model.file_order(job.to)] {
+    peak = peak_of_one_pass(point => chunks.get(point) else panic("it's in a file"), job.to, order)
+    tight = Job { ..job, budget: max(peak, 2) * job.value_size, split: input.split() }
+    expect tight.least_for_one_pass() <= peak and Plan(tight).temporary_bytes() == 0
   }
 }
 
@@ -108,6 +153,37 @@ test "the rule holds to the byte, even where two passes would be cheaper" {
   job = Job { from, to, value_size: 4, budget: 16 * 16 * 4, request_cost: 1 << 18 }
   expect Plan(job).passes.size == 1
   expect Plan(Job { ..job, budget: job.budget - 1 }).passes.size > 1
+}
+
+test "the rule goes by the largest chunk that's really in any file" {
+  from = Layout { array: [4096, 4096], order: [0, 1], chunk: [1, 20] }
+  to = Layout { ..from, order: [1, 0], chunk: [16, 1] }
+
+  // The last length is cut to 16 by the axis's end.
+  lengths = List<Extent>.filled(510, 8) + [1000]
+  job = Job {
+    from,
+    to,
+    value_size: 4,
+    budget: 16 * 16 * 4,
+    request_cost: 1 << 18,
+    split: Split.of(1, 4096, lengths),
+  }
+
+  expect job.least_for_one_pass() == 16 * 16 and Plan(job).passes.size == 1
+  expect Job { ..job, split: Split.of(1, 4096, [8, 30]) }.least_for_one_pass() == 16 * 20
+}
+
+test "blocks line up with files that the chunks don't divide" {
+  from = Layout { array: [2400, 100, 100], order: [1, 2, 0], chunk: [10, 100, 100] }
+  to = Layout { ..from, order: [0, 1, 2], chunk: [1, 100, 100] }
+  split = Split.of(0, 2400, [23])
+  plan = Plan(Job { from, to, value_size: 4, budget: 4 << 20, request_cost: 32 << 10, split })
+  [pass] = plan.passes else panic("one pass fits")
+  expect pass.block[0] % 23 == 0
+
+  // Each of four cores reads its part of a file's three chunks.
+  expect plan.reads(pass) <= 4 * 3 * 2400.ceil_div(23)
 }
 
 test "a smaller budget takes more passes, and never more than one temporary file" {

@@ -6,6 +6,7 @@
 import ./blocks { Room, requests }
 import ./layouts { Layout }
 import ./passes { Pass, leads }
+import ./series { Split }
 import ./shapes { Extent, Shape, product }
 
 // The cheapest known way to have read the array in blocks of one shape.
@@ -21,17 +22,23 @@ spec fn Arrival.is_reached_from(self, from: Layout) -> Bool {
 }
 
 // Returns the cheapest passes that it finds. `pass_cost` is the number of requests that take as
-// long as moving one pass's bytes.
-pub fn cheapest(from: Layout, to: Layout, room: Room, pass_cost: F64) -> List<Pass> {
+// long as moving one pass's bytes. With a `split`, the first pass reads that series.
+pub fn cheapest(
+  from: Layout,
+  to: Layout,
+  room: Room,
+  pass_cost: F64,
+  split: Split? = none,
+) -> List<Pass> {
   claim leads(result, from, to)
   claim every pass in result { pass.from.array == from.array }
   claim every pass in result { product(pass.block) <= room.window }
 
-  source = from.simplest()
+  source = series.simplest(from, split)
   target = to.simplest()
-  nodes = blocks.candidates(source, target, room.window)
+  nodes = blocks.candidates(source, target, room.window, split)
   var arrivals = nodes.map(block => {
-    Arrival { cost: F64(requests(source, block, room)), previous: none, layout: from }
+    Arrival { cost: F64(requests(source, block, room, split)), previous: none, layout: from }
   })
 
   var last = 0, lowest = F64.infinity()
@@ -69,6 +76,7 @@ pub fn cheapest(from: Layout, to: Layout, room: Room, pass_cost: F64) -> List<Pa
     last = previous
   }
 
+  route[route.size - 1].split = split
   route.reversed()
 }
 

@@ -9,6 +9,7 @@ pub type Split {
   pub readonly axis: Size,
   bounds: Frozen<List<Size>>,    // where each file starts on the axis, and then where the last ends
   pub readonly longest: Extent,  // the most positions that any file has
+  pub readonly period: Extent,   // a file starts at every multiple of this
   pub readonly groups: List<Group>,
 }
 
@@ -28,7 +29,8 @@ pub fn Split.of(axis: Size, axis_length: Extent, lengths: [Extent]) -> Split? {
     longest = max(longest, length)
   }
 
-  Split { axis, bounds: Frozen.of(bounds), longest, groups: groups_of(bounds) }
+  period = bounds[min(lengths.size, bounds.size - 1)]
+  Split { axis, bounds: Frozen.of(bounds), longest, period, groups: groups_of(bounds) }
 }
 
 // Files are in the same group if their lengths agree in the highest five bits.
