@@ -5,6 +5,7 @@ import system { FileId, FsError }
 import tasks
 import ./backlog { Backlog, Unsynced }
 import ./passes { Memory, Pass, Traffic, Write }
+import ./patterns { Pattern }
 import ./plans { Plan }
 import ./shapes { product }
 
@@ -19,18 +20,35 @@ pub WrongSize is Shown {
   }
 }
 
-pub type Input { file: io.File, header: Size }
+pub type Input { files: Files, header: Size }
 
-// Opens the input, and checks that it's the size of the array and its margins.
-pub fn open_input(path: Path, margins: Margins, array_bytes: Size) -> Input {
+// A single input stays open. A series may have more files than can be open at once, so each is
+// opened whenever a core needs it.
+type Files = one(io.File) | series(Pattern)
+
+// Checks each of the input's files in turn. With a pattern, `path` isn't the name of one.
+pub fn open_input(path: Path, pattern: Pattern?, margins: Margins, plan: Plan) -> Input {
+  names = pattern
+    else return Input { files: :one(open_checked(path, margins, plan, 0)), header: margins.header }
+
+  for index in 0..plan.input_files() {
+    if not tasks.yield_now() { fail io.error(path, :canceled) }
+    _ = open_checked(names.path(index), margins, plan, index)
+  }
+
+  Input { files: :series(names), header: margins.header }
+}
+
+// Opens a file, and checks that it's the size of its values and its margins.
+fn open_checked(path: Path, margins: Margins, plan: Plan, index: Size) -> io.File {
   file = io.open(path)
   stat = file.stat()
   if stat.kind is :folder { fail file.error(:is_folder) }
   if stat.kind is not :file { fail file.error(:not_file) }
 
-  expected = margins.header + array_bytes + margins.trailer
+  expected = margins.header + plan.input_bytes(index) + margins.trailer
   if stat.size != expected {
-    options: Literal = if expected == array_bytes {
+    options: Literal = if expected == plan.array_bytes {
       "--shape and --value-size"
     } else {
       "the options"
@@ -39,8 +57,24 @@ pub fn open_input(path: Path, margins: Margins, array_bytes: Size) -> Input {
     fail WrongSize { name: file.name, found: stat.size, expected, options }
   }
 
-  Input { file, header: margins.header }
+  file
 }
+
+// A file that a core is reading. If it was opened just for that, dropping this closes it.
+data Opened { handle: Handle, owner: io.File? = none }
+
+fn Input.open(self, index: Size) -> Opened {
+  match @files {
+    :one(file) => Opened { handle: Handle { ..Handle.of(file), header: @header } }
+    :series(pattern) => {
+      file = io.open(pattern.path(index))
+      Opened { handle: Handle { ..Handle.of(file), header: @header }, owner: file }
+    }
+  }
+}
+
+// What a pass reads.
+type Source = input | written(Handle)
 
 // Makes the file `name` in `folder`. It's written under a hidden name until it's whole, and the
 // temporary file has no name at all, so a failure leaves nothing behind. If the plan syncs early,
@@ -84,10 +118,13 @@ pub fn rewrite(
   options = SaveOptions { mode: 0o666, overwrite: :nothing }
   file_changes.with_uncommitted_file_in(parent, name, options, draft => {
     output = Handle { id: draft.file, name: parent.name_of(name) }
-    source = Handle { ..Handle.of(input.file), header: input.header }
-    traffic = input.file.fail_if_changed(
-      () => run_passes(plan, source, output, temp_folder, sync_bytes, edit memory)
-    )
+    traffic = match input.files {
+      :one(file) => file.fail_if_changed(
+        () => run_passes(plan, input, output, temp_folder, sync_bytes, edit memory)
+      )
+      :series(_) => run_passes(plan, input, output, temp_folder, sync_bytes, edit memory)
+    }
+
     draft.commit()
     traffic
   })
@@ -95,7 +132,7 @@ pub fn rewrite(
 
 fn run_passes(
   plan: Plan,
-  input: Handle,
+  input: Input,
   output: Handle,
   temp_folder: Path,
   sync_bytes: Size,
@@ -114,14 +151,14 @@ fn run_passes(
   // The plan's passes run in order. Each reads the file that the one before wrote, from the input
   // to the output.
   claim if succeeds { run_pass.calls.size == plan.passes.size }
-  claim before run_pass(pass, source, target, _, _, _) {
+  claim before run_pass(pass, source, target, _, _, _, _) {
     done = run_pass.calls.size
     plan.passes.get(done) == pass
       and (done < plan.passes.size - 1 or target == output)
       and if done == 0 {
-        source == input
+        source is :input
       } else {
-        last run_pass(_, _, written, _, _, _) returned _ and source == written
+        last run_pass(_, _, written, _, _, _, _) returned _ and source == :written(written)
       }
   }
 
@@ -133,15 +170,15 @@ fn run_passes(
     temporary = file
   }
 
-  var traffic = Traffic {}, source = copy input
+  var traffic = Traffic {}, source = Source.input
   for done, pass in plan.passes {
     invariant run_pass.calls.size == done and memory.room == plan.room
     invariant traffic.bytes_read == done * plan.array_bytes
       and traffic.bytes_written == traffic.bytes_read
     invariant if done == 0 {
-      source == input
+      source is :input
     } else {
-      last run_pass(_, _, written, _, _, _) returned _ and source == written
+      last run_pass(_, _, written, _, _, _, _) returned _ and source == :written(written)
     }
 
     target = if plan.place_after(done + 1) is :temporary {
@@ -150,14 +187,14 @@ fn run_passes(
       output
     }
 
-    moved = run_pass(pass, source, target, edit memory, plan.syncs_early(done), sync_bytes)
+    moved = run_pass(pass, source, target, input, edit memory, plan.syncs_early(done), sync_bytes)
     if moved != Traffic { bytes_read: plan.array_bytes, bytes_written: plan.array_bytes } {
       panic("a pass has to read and write each of the array's bytes once")
     }
 
     traffic.bytes_read += moved.bytes_read
     traffic.bytes_written += moved.bytes_written
-    source = target
+    source = :written(target)
   }
 
   traffic
@@ -165,8 +202,9 @@ fn run_passes(
 
 fn run_pass(
   pass: Pass,
-  source: Handle,
+  source: Source,
   target: Handle,
+  input: Input,
   edit memory: Memory,
   syncs_early: Bool,
   sync_bytes: Size,
@@ -179,8 +217,11 @@ fn run_pass(
     backlog.sync_during(
       () => pass.run(
         edit memory,
-        _ => source,
-        (file, at, edit bytes) => file.load(at, edit bytes),
+        index => match source {
+          :input => input.open(index)
+          :written(handle) => Opened { handle }
+        },
+        (file, at, edit bytes) => file.handle.load(at, edit bytes),
         batch => target.store(batch, syncs_early),
       ),
       () => target.sync(),

@@ -20,7 +20,7 @@ fn transpose() {
   plan = Plan(Job { from, to, value_size, budget: 2 * value_size, request_cost: 1 })
   _ = rewrite(
     plan,
-    open_input("in", Margins {}, rows.size),
+    open_input("in", none, Margins {}, plan),
     ".",
     "out",
     ".",

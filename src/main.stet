@@ -5,6 +5,7 @@ import settings
 import sockets
 import ./files { Margins }
 import ./notation { Array }
+import ./patterns { Number, Numbering, Pattern }
 import ./plans { Job, Plan }
 import ./preview
 import ./shapes { Extent }
@@ -18,6 +19,9 @@ data Options {
   to: Text,  // the new ones, as in lat=10,lon=10,time. An axis with no length is whole
   memory: Text,  // the budget for the array's values, such as 512M or 4G
   request_cost: Text = "32K",  // what the disk could move in the time it takes to start a request
+  split: Text?,  // read a series of files, each with this much of an axis: time=24, time=31+28+31
+  first: Text?,  // the number that replaces # in INPUT for a series' first file, 0 by default
+  step: Text?,  // how much that number rises for each file, 1 by default
   header: Text = "0",  // the bytes to skip before the values in each input file
   trailer: Text = "0",  // the bytes to skip after them
 }
@@ -40,6 +44,9 @@ Options is cli.Cli {
   to as "--to LAYOUT",
   memory as "--memory SIZE",
   request_cost as "--request-cost SIZE",
+  split as "--split AXIS=LENGTHS",
+  first as "--first NUMBER",
+  step as "--step NUMBER",
   header as "--header SIZE",
   trailer as "--trailer SIZE"
 }
@@ -61,17 +68,46 @@ fn parse_margin(option: Literal, text: Str) -> Size {
   fail BadOption { message: "{option} has to be a size from 0 to 64P, such as 0, 128 or 4K" }
 }
 
-fn parse_margins(options: Options) -> Margins {
-  Margins {
-    header: parse_margin("--header", options.header),
-    trailer: parse_margin("--trailer", options.trailer),
+fn parse_number(option: Literal, text: Str, least: Number) -> Number {
+  if text.parse_digits(10) is some(value) and Number.of(value) is some(number) and number >= least {
+    return number
   }
+
+  fail BadOption { message: "{option} has to be a whole number from {least} to 1,000,000,000,000" }
+}
+
+// Only a run that reads a series has a pattern.
+fn parse_pattern(options: Options) -> Pattern? {
+  if options.split is none {
+    if options.first is none and options.step is none { return none }
+    fail BadOption { message: "--first and --step need --split" }
+  }
+
+  numbering = Numbering {
+    first: parse_number("--first", options.first else "0", 0),
+    step: parse_number("--step", options.step else "1", 1),
+  }
+
+  :run(input, _, _) = options.command else return none
+  Pattern.parse(input.setting(), numbering) else fail BadOption {
+    message: "with --split, INPUT has to have exactly one run of #, as in snap_###.bin",
+  }
+}
+
+fn parse_input(options: Options) -> (Pattern?, Margins) {
+  header = parse_margin("--header", options.header)
+  trailer = parse_margin("--trailer", options.trailer)
+  (parse_pattern(options), Margins { header, trailer })
 }
 
 fn parse_job(options: Options) -> (Array, Job) {
   array = Array.parse(options.shape) catch e { fail BadOption { message: "--shape: {e}" } }
   from = array.parse_layout(options.from) catch e { fail BadOption { message: "--from: {e}" } }
   to = array.parse_layout(options.to) catch e { fail BadOption { message: "--to: {e}" } }
+  split = options.split.map(text => array.parse_split(text)) catch e {
+    fail BadOption { message: "--split: {e}" }
+  }
+
   value_size = parse_size("--value-size", options.value_size)
   budget = parse_size("--memory", options.memory)
   request_cost = parse_size("--request-cost", options.request_cost)
@@ -83,17 +119,17 @@ fn parse_job(options: Options) -> (Array, Job) {
     fail BadOption { message: "--memory has to hold at least two values" }
   }
 
-  (array, Job { from, to, value_size, budget, request_cost })
+  (array, Job { from, to, value_size, budget, request_cost, split })
 }
 
-fn run(command: Command, array: Array, plan: Plan, margins: Margins) {
+fn run(command: Command, array: Array, plan: Plan, pattern: Pattern?, margins: Margins) {
   // A preview touches no file.
   claim if command is :plan { files.open_input never called and files.rewrite never called }
   claim never uses files except [files.open_input, files.rewrite]
 
   :run(input_name, output, options) =
     command else return io.write_stdout(preview.describe(array, plan))
-  input = files.open_input(input_name.path(), margins, plan.array_bytes)
+  input = files.open_input(input_name.path(), pattern, margins, plan)
   io.write_stdout(preview.describe(array, plan))
 
   (whole, after_slash) = output.setting().path_text().cut_last('/')
@@ -109,12 +145,17 @@ fn run(command: Command, array: Array, plan: Plan, margins: Margins) {
 fn main() -> u8 {
   options = cli.read<Options>("rechunk") catch e { return cli.report(e) }
   (array, job) = parse_job(options) catch e { return cli.report(cli.invalid("rechunk", e.message)) }
-  margins = parse_margins(options) catch e { return cli.report(cli.invalid("rechunk", e.message)) }
+  (pattern, margins) = parse_input(options) catch e {
+    return cli.report(cli.invalid("rechunk", e.message))
+  }
 
   // A request to stop cancels the copy, which then removes the unfinished output. Other signals are
   // left alone, since `receive_signals` would catch them even if the job was set to ignore them.
   (exit_code, received) = sockets.until_signal([:int, :term, :hup, :quit, :xcpu], 30s, () => {
-    run(options.command, array, Plan(job), margins) catch e { return io.report(1, "rechunk: {e}") }
+    run(options.command, array, Plan(job), pattern, margins) catch e {
+      return io.report(1, "rechunk: {e}")
+    }
+
     0
   })
 

@@ -4,6 +4,7 @@ import server/scenarios {
   CommandResult, check_all_or_nothing, check_concurrent, main_host, read_file, read_file_bytes,
   run_command, write_file,
 }
+import ./layouts { Layout }
 import ./model
 
 fn with_tool(scene: fn()) { scenarios.run(main, autostart: false, scene) }
@@ -102,8 +103,8 @@ test "snapshots become histories, with partial chunks at the edges" with scenari
   })
 }
 
-test "any run matches the model, and moves the bytes that its preview gives" (_seed: u32)
-    with scenarios {
+// An array, its old and new layouts, the size of a value, and the options that describe those.
+fn any_conversion() -> (Array, Layout, Layout, Int, Text) {
   shape = model.any_array()
   array = Array.parse(List.filled_by(shape.size, axis => "a{axis}={shape[axis]}").join(","))
   from = model.any_layout(shape)
@@ -113,12 +114,22 @@ test "any run matches the model, and moves the bytes that its preview gives" (_s
     "--shape {array.shape_text(shape)} --value-size {size} --memory {size * (16 + Sim.below(99))}"
       + " --from {array.layout_text(from)} --to {array.layout_text(to)}"
 
+  (array, from, to, size, options)
+}
+
+fn expect_run_as_planned(input: Str, options: Str) {
+  planned = run_command("plan {options}").stdout
+  [.., to_read, to_write] = planned.lines() else panic("the preview ends with its totals")
+  totals = "{to_read.replace("To read", "Read")}\n{to_write.replace("To write", "Wrote")}\n"
+  expect run_command("run {input} out {options}") == CommandResult { stdout: planned + totals }
+}
+
+test "any run matches the model, and moves the bytes that its preview gives" (_seed: u32)
+    with scenarios {
+  (_, from, to, size, options) = any_conversion()
   with_tool(() => {
     write_file("in", model.file_bytes(from, size))
-    planned = run_command("plan {options}").stdout
-    [.., to_read, to_write] = planned.lines() else panic("the preview ends with its totals")
-    totals = "{to_read.replace("To read", "Read")}\n{to_write.replace("To write", "Wrote")}\n"
-    expect run_command("run in out {options}") == CommandResult { stdout: planned + totals }
+    expect_run_as_planned("in", options)
     expect read_file_bytes("out") == model.file_bytes(to, size)
     expect file_names() == ["in", "out"]
   })
@@ -175,6 +186,151 @@ test "a header and a trailer count in a file's size, and can't be negative" with
     expect_failure("in out {option} 1K", `"in" has 30 bytes, but the options describe 1054`)
     expect_refusal("{small} --to x,time --memory 1K {option} -1", "{option} has to be a size")
     expect run_command("run in out {small} --to x,time --memory 1K {option} 0").exit_code == 0
+  })
+}
+
+test "a series of snapshots becomes histories, and other files are ignored" with scenarios {
+  with_tool(() => {
+    write_file("snap_000.bin", "a1a2a3a4a5")
+    write_file("snap_001.bin", "b1b2b3b4b5")
+    write_file("snap_002.bin", "c1c2c3c4c5")
+    write_file("snap_003.bin", "not part of it")
+    stdout = """
+      Array: time=3,x=5, 30 bytes
+      Input: 3 files, split along time
+      Pass 1 of 1, in blocks of time=3,x=5
+        reads the input as time=1,x, in about 3 requests of 10 B
+        writes the output as x=1,time, in about 1 request of 30 B
+      Memory: 60 bytes
+      Temporary space: 0 bytes
+      To read: 30 bytes
+      To write: 30 bytes
+      Read: 30 bytes
+      Wrote: 30 bytes
+
+      """
+    expect run_command("run snap_###.bin out {small} --to x=1,time --memory 1M --split time=1")
+      == CommandResult { stdout }
+    expect read_file("out") == "a1b1c1a2b2c2a3b3c3a4b4c4a5b5c5"
+  })
+}
+
+test "a series may have lengths in turn, numbered folders, headers and trailers" with scenarios {
+  with_tool(() => {
+    write_file("step5/t.raw", "HDRa1b1a2b2T")
+    write_file("step10/t.raw", "HDRc1c2T")
+    write_file("step15/t.raw", "HDRd1d2T")
+    array = "--shape time=4,x=2 --value-size 2 --from x,time --to time,x --memory 1M"
+    input = "--split time=2+1 --first 5 --step 5 --header 3 --trailer 1"
+    expect run_command("run step#/t.raw out {array} {input}").exit_code == 0
+    expect read_file("out") == "a1a2b1b2c1c2d1d2"
+  })
+}
+
+test "chunks start afresh in each file" with scenarios {
+  with_tool(() => {
+    write_file("part0", "abABcC")
+    write_file("part1", "deDE")
+    array = "--shape time=2,x=5 --value-size 1 --from time,x=2 --to time,x --memory 4"
+    expect run_command("run part# out {array} --split x=3 --header 0").exit_code == 0
+    expect read_file("out") == "abcdeABCDE"
+  })
+}
+
+test "any run on a series matches the model, and leaves its files as they were" (_seed: u32)
+    with scenarios {
+  (array, from, to, size, options) = any_conversion()
+  input = model.any_series(from)
+  (first, step) = (Sim.below(12), 1 + Sim.below(3))
+  (header, trailer) = ("H".repeat(Sim.below(4)), "T".repeat(Sim.below(4)))
+  contents = input.file_bytes(size).map(values => concat([header, values, trailer]))
+  lengths = input.lengths.map(length => "{length}").join("+")
+  series = "--split {array.names[input.axis]}={lengths} --first {first} --step {step}"
+  margins = "--header {header.size} --trailer {trailer.size}"
+
+  with_tool(() => {
+    for index, bytes in contents { write_file("in{first + index * step}", bytes) }
+    expect_run_as_planned("in#", "{options} {series} {margins}")
+    expect read_file_bytes("out") == model.file_bytes(to, size)
+    for index, bytes in contents { expect read_file_bytes("in{first + index * step}") == bytes }
+    expect file_names().size == contents.size + 1
+  })
+}
+
+fn expect_bad_series(options: Str, message: Str) {
+  before = file_names()
+  expect run_command("run snap_###.bin out {small} --to x=1,time --memory 1M {options}")
+    == CommandResult { exit_code: 1, stderr: "rechunk: {message}\n" }
+  expect file_names() == before
+}
+
+test "the first bad file in a series is named, before anything is printed or made" with scenarios {
+  with_tool(() => {
+    write_file("snap_000.bin", "a1a2a3a4a5")
+    write_file("snap_002.bin", "c1c2")
+    expect_bad_series("--split time=1", `"snap_001.bin": no such file or folder`)
+
+    write_file("snap_001.bin", "a1a2a3a4a5b1b2b3b4b5")
+    write_file("snap_002.bin", "c1c2c3c4c5d1d2d3d4d5")
+    expect_bad_series(
+      "--split time=2 --first 1",
+      `"snap_002.bin" has 20 bytes, but the options describe 10`,
+    )
+
+    write_file("snap_005.bin/inside", "")
+    expect_bad_series("--split time=1 --step 5", `"snap_005.bin": it's a folder`)
+
+    main_host().edit_disk(disk => { disk.denied = ["snap_001.bin"] })
+    expect_bad_series("--split time=2 --first 1", `"snap_001.bin": access is denied`)
+  })
+}
+
+test "a mistake in a series' options is named" with scenarios {
+  with_tool(() => {
+    job = "{small} --to x=1,time --memory 1M"
+    expect_refusal("{job} --split z=1", "--split: --shape has no axis z")
+    expect_refusal("{job} --split time", "--split: the axis time needs a length")
+    for lengths in ["0", "1+0", "9+0", "-1", "1+", "1,x=2"] {
+      expect_refusal("{job} --split time={lengths}", "--split: the length of time has to be")
+    }
+
+    for option in ["--first", "--step"] {
+      expect_refusal("{job} {option} 1", "--first and --step need --split")
+      expect_refusal("{job} --split time=1 {option} -1", "{option} has to be")
+      expect_refusal("{job} --split time=1 {option} 1000000000001", "{option} has to be")
+      expect run_command("plan {job} --split time=1 {option} 1000000000000").exit_code == 0
+    }
+
+    expect_refusal("{job} --split time=1 --step 0", "--step has to be a whole number from 1")
+    expect_refusal(
+      "--shape t=1000001 --value-size 1 --from t --to t --memory 1M --split t=1",
+      "more than 1,000,000 files",
+    )
+
+    write_file("day0/snap_0.bin", snapshots)
+    for input in ["day#/snap_#.bin", "day0/snap_0.bin"] {
+      result = run_command("run {input} out {job} --split time=3")
+      expect result.exit_code == 2
+        and result.stdout == ""
+        and result.stderr.contains("one run of #")
+    }
+
+    expect file_names() == ["day0/snap_0.bin"]
+  })
+}
+
+test "the preview's second line counts a series' files" with scenarios {
+  with_tool(() => {
+    decade = "--shape time=3650,lat=720,lon=1440 --value-size 4 --from time=1,lat,lon"
+    command = "plan {decade} --to lat=10,lon=10,time --memory 256M --first 1 --header 128"
+    for (split, line) in [
+      ("time=31+28+31+30+31+30+31+31+30+31+30+31", "Input: 120 files, split along time"),
+      ("time=1", "Input: 3,650 files, split along time"),
+      ("lon=9999", "Input: 1 file, split along lon"),
+    ] {
+      result = run_command("{command} --split {split}")
+      expect result.exit_code == 0 and result.stdout.lines()[1] == line
+    }
   })
 }
 

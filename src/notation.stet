@@ -2,8 +2,10 @@
 //
 // An array is its axes with their lengths, as in `time=8760,lat=720,lon=1440`. A layout is the same
 // axes from the slowest to the fastest, each with the length of a chunk, as in
-// `lat=10,lon=10,time`. An axis that has no length there is whole.
+// `lat=10,lon=10,time`. An axis that has no length there is whole. A split is one axis with the
+// lengths of its files, as in `time=31+28+31`.
 import ./layouts { Layout }
+import ./series { Split }
 import ./shapes { Extent, Shape }
 
 pub type Array { pub readonly names: List<Text>, pub readonly shape: Shape }
@@ -15,6 +17,7 @@ pub type Mistake =
   | repeated(Text)
   | unknown(Text)
   | left_out(Text)
+  | too_many_files
 
 pub Mistake is Shown {
   fn text(self) -> LogLine {
@@ -25,6 +28,7 @@ pub Mistake is Shown {
       :repeated(name) => "the axis {name} is listed twice"
       :unknown(name) => "--shape has no axis {name}"
       :left_out(name) => "the axis {name} is missing"
+      :too_many_files => "a series can't have more than 1,000,000 files"
     }
   }
 }
@@ -82,6 +86,17 @@ pub fn Array.parse_layout(self, text: Str) -> Layout {
   }
 
   Layout { array: @shape, order, chunk }
+}
+
+pub fn Array.parse_split(self, text: Str) -> Split {
+  (before, after) = text.cut('=')
+  name = before.trim()
+  if name.is_empty() { fail Mistake.no_name }
+  axis = @names.find_where(each => each == name) else fail Mistake.unknown(name)
+  sum = after else fail Mistake.no_length(name)
+  var lengths = List<Extent>()
+  for digits in sum.split('+') { lengths.push(parse_length(name, digits)) }
+  Split.of(axis, @shape[axis], lengths) else fail Mistake.too_many_files
 }
 
 pub fn Array.shape_text(self, shape: [Extent]) -> Text {

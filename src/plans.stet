@@ -228,6 +228,15 @@ pub fn Plan.syncs_early(self, passes_done: Size) -> Bool {
   passes_done == @passes.size - 1 and @array_bytes / writes >= min_synced_request_bytes
 }
 
+pub fn Plan.input_files(self) -> Size { @passes[0].split?.file_count() else 1 }
+
+// How many of the array's bytes are in one of the input's files.
+pub fn Plan.input_bytes(self, file: Size) -> Size {
+  first = @passes[0]
+  split = first.split else return @array_bytes
+  @array_bytes / first.from.array[split.axis] * split.length(file)
+}
+
 pub fn Plan.memory_bytes(self) -> Size { @room.bytes(@value_size) }
 
 pub fn Plan.temporary_bytes(self) -> Size {

@@ -5,6 +5,12 @@ import ./plans { Plan }
 
 pub fn describe(array: Array, plan: Plan) -> Text {
   var text = "Array: {array.shape_text(array.shape)}, {size_text(plan.array_bytes)}\n"
+  if plan.passes[0].split is some(split) {
+    text.add(
+      "Input: {split.file_count().with_noun("file")}, split along {array.names[split.axis]}\n"
+    )
+  }
+
   for done, pass in plan.passes {
     block = array.shape_text(pass.block)
     text.add("Pass {done + 1} of {plan.passes.size}, in blocks of {block}\n")
