@@ -1,7 +1,7 @@
 # Notes
 
 ## Open questions about the spec
-- **Does a change after a file's last read fail the run?** The ticket only speaks of changes before it. Taken as yes, as for a single input: every file is checked once more after the last pass, so a series has to stay in place until the run ends.
+- **Does a change after a file's last read fail the run?** The ticket only speaks of changes before it. A series is checked once more when the first pass has read all of it, so a change or a removal until then fails the run, and a later one doesn't. A single input's size and time of modification are watched until the last pass ends.
 - **Does replacing the input fail a run without `--split`?** Taken as yes. That file is held open, so only moving or removing it does no harm, and doesn't fail the run.
 
 ## Rules that must always hold
@@ -25,7 +25,7 @@
 - SIGUSR1, SIGUSR2 and SIGALRM aren't caught, so they end a run as a kill does, unless the job was set to ignore them.
 - The output has to be a new name. An existing file is refused, and never replaced.
 - Each input file has to be a regular file, or a link to one, of exactly the size of its header, its values and its trailer. `run` checks them all before it prints or creates anything, and names the first bad one in the series.
-- If an input file is replaced after that check, or its size or time of modification changes, the run fails and names it. A change in place that keeps both isn't noticed.
+- If an input file is replaced, or its size or time of modification changes, between that check and the end of the first pass, the run fails and names it. A change in place that keeps both isn't noticed.
 - A series has at most 1,000,000 files. `--first` is from 0 to 1,000,000,000,000, `--step` is from 1 to the same, and both need `--split`.
 - A request ends at a file's end, and plans and their estimates allow for that. The preview writes the number of files with commas, like its other counts.
 - Every axis has at least one value, and the array has at most 64 PiB. A chunk that's longer than its axis is the whole axis.

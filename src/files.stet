@@ -1,7 +1,7 @@
 // Carries out a plan on real files.
 import file_changes { SaveOptions }
 import io
-import system { FileId, FsError }
+import system { FileId, FsError, Stat }
 import tasks
 import ./backlog { Backlog, Unsynced }
 import ./passes { Memory, Pass, Traffic, Write }
@@ -20,29 +20,48 @@ pub WrongSize is Shown {
   }
 }
 
-pub type Input { files: Files, header: Size }
+pub type Input { files: Files, header: Size, stamps: List<Stamp> }
 
 // A single input stays open. A series may have more files than can be open at once, so each is
 // opened whenever a core needs it.
-type Files = one(io.File) | series(Pattern)
+type Files = one(io.File, Path) | series(Pattern)
+
+// What a file was like when it was checked. A new file may get the inode of one that was just
+// removed, and then only its time of creation tells them apart.
+data Stamp { stat: Stat, created: Int? }
+
+fn Stamp.of(file: io.File) -> Stamp {
+  stat = file.stat()
+  match FileInfo.id_of(file.handle) {
+    :ok(identity) => Stamp { stat, created: identity.created }
+    :unsupported => Stamp { stat, created: none }
+    :failed(reason) => fail file.error(reason)
+  }
+}
 
 // Checks each of the input's files in turn. With a pattern, `path` isn't the name of one.
 pub fn open_input(path: Path, pattern: Pattern?, margins: Margins, plan: Plan) -> Input {
-  names = pattern
-    else return Input { files: :one(open_checked(path, margins, plan, 0)), header: margins.header }
-
-  for index in 0..plan.input_files() {
-    if not tasks.yield_now() { fail io.error(path, :canceled) }
-    _ = open_checked(names.path(index), margins, plan, index)
+  names = pattern else {
+    (file, stamp) = open_checked(path, margins, plan, 0)
+    return Input { files: :one(file, path), header: margins.header, stamps: [stamp] }
   }
 
-  Input { files: :series(names), header: margins.header }
+  var stamps = List<Stamp>()
+  stamps.reserve(plan.input_files())
+  for index in 0..plan.input_files() {
+    if not tasks.yield_now() { fail io.error(path, :canceled) }
+    (_, stamp) = open_checked(names.path(index), margins, plan, index)
+    stamps.push(stamp)
+  }
+
+  Input { files: :series(names), header: margins.header, stamps }
 }
 
 // Opens a file, and checks that it's the size of its values and its margins.
-fn open_checked(path: Path, margins: Margins, plan: Plan, index: Size) -> io.File {
+fn open_checked(path: Path, margins: Margins, plan: Plan, index: Size) -> (io.File, Stamp) {
   file = io.open(path)
-  stat = file.stat()
+  stamp = Stamp.of(file)
+  stat = stamp.stat
   if stat.kind is :folder { fail file.error(:is_folder) }
   if stat.kind is not :file { fail file.error(:not_file) }
 
@@ -57,6 +76,13 @@ fn open_checked(path: Path, margins: Margins, plan: Plan, index: Size) -> io.Fil
     fail WrongSize { name: file.name, found: stat.size, expected, options }
   }
 
+  (file, stamp)
+}
+
+// Opens a file again, and fails unless it's as it was.
+fn reopen(path: Path, stamp: Stamp) -> io.File {
+  file = io.open(path)
+  if Stamp.of(file) != stamp { fail file.error(:changed) }
   file
 }
 
@@ -65,10 +91,25 @@ data Opened { handle: Handle, owner: io.File? = none }
 
 fn Input.open(self, index: Size) -> Opened {
   match @files {
-    :one(file) => Opened { handle: Handle { ..Handle.of(file), header: @header } }
+    :one(file, _) => Opened { handle: Handle { ..Handle.of(file), header: @header } }
     :series(pattern) => {
-      file = io.open(pattern.path(index))
+      file = reopen(pattern.path(index), @stamps[index])
       Opened { handle: Handle { ..Handle.of(file), header: @header }, owner: file }
+    }
+  }
+}
+
+// Fails if any file has been replaced or changed since it was checked.
+fn Input.check_unchanged(self) {
+  match @files {
+    :one(file, path) => {
+      stamp = @stamps[0]
+      is_replaced = io.stat(path) is some(named) and not named.is_same_file(stamp.stat)
+      if is_replaced or file.stat() != stamp.stat { fail file.error(:changed) }
+    }
+    :series(pattern) => for index, stamp in @stamps {
+      file = reopen(pattern.path(index), stamp)
+      if not tasks.yield_now() { fail file.error(:canceled) }
     }
   }
 }
@@ -119,7 +160,7 @@ pub fn rewrite(
   file_changes.with_uncommitted_file_in(parent, name, options, draft => {
     output = Handle { id: draft.file, name: parent.name_of(name) }
     traffic = match input.files {
-      :one(file) => file.fail_if_changed(
+      :one(file, _) => file.fail_if_changed(
         () => run_passes(plan, input, output, temp_folder, sync_bytes, edit memory)
       )
       :series(_) => run_passes(plan, input, output, temp_folder, sync_bytes, edit memory)
@@ -191,6 +232,9 @@ fn run_passes(
     if moved != Traffic { bytes_read: plan.array_bytes, bytes_written: plan.array_bytes } {
       panic("a pass has to read and write each of the array's bytes once")
     }
+
+    // A file may have changed while it was open for its last read.
+    if source is :input { input.check_unchanged() }
 
     traffic.bytes_read += moved.bytes_read
     traffic.bytes_written += moved.bytes_written

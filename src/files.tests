@@ -1,7 +1,10 @@
+import file_details
 import sim
-import system { FakeDisk }
+import system { FakeDisk, FileTime }
 import ./layouts { Layout }
+import ./patterns { Numbering }
 import ./plans { Job }
+import ./series { Split }
 
 with Fs, Disk, FileInfo, FileControl = FakeDisk.new()
 
@@ -13,19 +16,23 @@ fn file_of(values: [u8]) -> List<u8> { values.flat_map(value => List.filled(valu
 const rows = file_of([1, 2, 3, 4, 5, 6])
 const columns = file_of([1, 4, 2, 5, 3, 6])
 
-// Transposes "in" to "out" a value at a time, and starts a sync whenever it has written one.
-fn transpose() {
+fn transposition() -> Job {
   from = Layout { array: [2, 3], order: [0, 1], chunk: [1, 1] }
   to = Layout { ..from, order: [1, 0] }
-  plan = Plan(Job { from, to, value_size, budget: 2 * value_size, request_cost: 1 })
-  _ = rewrite(
-    plan,
-    open_input("in", none, Margins {}, plan),
-    ".",
-    "out",
-    ".",
-    sync_bytes: value_size,
-  )
+  Job { from, to, value_size, budget: 2 * value_size, request_cost: 1 }
+}
+
+// Transposes "in" to "out" a value at a time, and starts a sync whenever it has written one.
+fn transpose() {
+  transpose_after(() => {})
+}
+
+// `meanwhile` comes between the check and the copy.
+fn transpose_after(meanwhile: fn() fails io.Error) {
+  plan = Plan(transposition())
+  input = open_input("in", none, Margins {}, plan)
+  meanwhile()
+  _ = rewrite(plan, input, ".", "out", ".", sync_bytes: value_size)
 }
 
 // The syncs that were made beside the writes. The one before the naming is of the whole file.
@@ -55,4 +62,76 @@ test "whatever the disk does, a named output is whole, and every early sync of i
     if is_done { Disk.restart(Sim.below(9)) } else { Disk.drop_cache() }
     expect Fs.files.get("out") == columns
   }
+}
+
+// The same transposition, from a file for each row.
+fn transpose_series(meanwhile: fn() fails io.Error) {
+  Fs.write_file("in0", concat(["HEAD", file_of([1, 2, 3])]))
+  Fs.write_file("in1", concat(["HEAD", file_of([4, 5, 6])]))
+  plan = Plan(Job { ..transposition(), split: Split.of(0, 2, [1]) })
+  pattern = Pattern.parse("in#", Numbering { first: 0, step: 1 })
+  input = open_input("in#", pattern, Margins { header: 4 }, plan)
+  meanwhile()
+  _ = rewrite(plan, input, ".", "out", ".")
+}
+
+type Change = grown | shrunk | touched | replaced
+
+fn Change.apply(self, path: Path) {
+  had = io.read(path)
+  modified = io.open(path).stat().modified
+  match self {
+    :grown => io.open_to_write(path).resize(had.size + 1)
+    :shrunk => io.open_to_write(path).resize(had.size - 1)
+    :touched => {}
+    :replaced => io.save(path, had)
+  }
+
+  time = if self is :touched { FileTime.from_seconds(1) } else { modified }
+  file_details.set_times(path, time, time)
+}
+
+test "a file that changes after the check is named, and leaves no output" {
+  change = each(Change.all)
+  expect transpose_series(() => change.apply("in0")) fails io.Error {
+    path: "in0",
+    reason: :changed,
+    ..,
+  }
+
+  expect transpose_series(() => change.apply("in1")) fails io.Error {
+    path: "in1",
+    reason: :changed,
+    ..,
+  }
+
+  expect Fs.files.keys().sorted() == ["in0", "in1"]
+}
+
+test "a single input that changes after the check is named too" {
+  Fs.write_file("in", rows)
+  change = each(Change.all)
+  expect transpose_after(() => change.apply("in")) fails io.Error {
+    path: "in",
+    reason: :changed,
+    ..,
+  }
+
+  // `Fs.files` also has a file that was replaced while it was open, though it has no name.
+  expect io.list_names(".") == ["in"]
+}
+
+test "a change is noticed whichever read it comes before, even the last" {
+  // Reads take no time here, so the pass would be over before a change that took any.
+  sim.set_max_delay(0ms)
+  change = each(Change.all)
+  reads_before = each(1..6)
+  expect tasks.all(
+    () => transpose_series(() => {}),
+    () => {
+      while Disk.read_at.calls.size < reads_before { _ = tasks.yield_now() }
+      change.apply("in1")
+    },
+  ) fails io.Error { path: "in1", reason: :changed, .. }
+  expect not Fs.files.has("out")
 }

@@ -373,6 +373,15 @@ test "whatever fails while cores share the copy, the output is whole or isn't th
   })
 }
 
+test "whatever fails while a series is read, the output is whole or isn't there" with scenarios {
+  set_time_limit(120s)
+  with_tool(() => {
+    write_file("in0", "Ha1a2a3a4a5b1b2b3b4b5")
+    write_file("in1", "Hc1c2c3c4c5")
+    check_all_or_nothing("run in# out {small} --to x=1,time --memory 40 --split time=2 --header 1")
+  })
+}
+
 test "of two runs that make the same file, only one succeeds" with scenarios {
   with_square(() => {
     other = "--shape y=64,x=64 --value-size 1 --from y=1,x --to x=2,y --memory 1M"
