@@ -1,8 +1,9 @@
 """What the scripts share: conversions that several cores take part in, and a model of the format."""
-import itertools, os, random, re, subprocess
+import itertools, os, pathlib, random, re, subprocess
 from typing import NamedTuple
 
 PROGRAM = os.environ["PROGRAM"]
+HEADER, TRAILER = b"a header of 23 letters.", b"the end"
 
 
 def figure(report, label):
@@ -22,9 +23,10 @@ class Conversion(NamedTuple):
     request_cost: str
     passes: int
 
-    def run(self, cores, wrapper=()):
-        """Converts the file `in` to `out`."""
-        command = [*wrapper, PROGRAM, "run", "in", "out", "--shape", self.shape,
+    def run(self, cores, wrapper=(), split=None):
+        """Converts the file `in` to `out`, or with a split, the files that `write_series` made."""
+        series = ["--split", split, "--header", str(len(HEADER)), "--trailer", str(len(TRAILER))] if split else []
+        command = [*wrapper, PROGRAM, "run", "in#" if split else "in", "out", *series, "--shape", self.shape,
                    "--value-size", str(self.value_size), "--from", self.old, "--to", self.new,
                    "--memory", self.memory, "--request-cost", self.request_cost]
         return subprocess.run(command, capture_output=True, text=True, env={**os.environ, "STET_CORES": str(cores)})
@@ -39,8 +41,9 @@ class Conversion(NamedTuple):
         """A plain array, with its axes in the order of `shape`."""
         return random.Random(1).randbytes(self.array_bytes())
 
-    def stored(self, values, layout):
-        """The file that holds these values in a layout, made a row of a chunk at a time."""
+    def stored(self, values, layout, part={}):
+        """The file that holds these values in a layout, made a row of a chunk at a time. `part` gives
+        the slice of any axis that the file hasn't all of."""
         shape, size = axes(self.shape), self.value_size
         steps, step = {}, size
         for name in reversed(shape):
@@ -50,7 +53,8 @@ class Conversion(NamedTuple):
         cuts = []
         for name, chunk in axes(layout).items():
             offsets, chunk = range(0, shape[name] * steps[name], steps[name]), chunk or shape[name]
-            cuts.append([offsets[at:at + chunk] for at in range(0, shape[name], chunk)])
+            offsets = offsets[part.get(name, slice(None))]
+            cuts.append([offsets[at:at + chunk] for at in range(0, len(offsets), chunk)])
 
         file = bytearray()
         for *outer, row in itertools.product(*cuts):
@@ -60,6 +64,18 @@ class Conversion(NamedTuple):
                     copied[byte::size] = values[start + byte + row.start:start + byte + row.stop:row.step]
                 file += copied
         return file
+
+    def write_series(self, values, split):
+        """Writes in0, in1 and so on, and returns how many bytes of values each has."""
+        name, _, lengths = split.partition("=")
+        sizes, start = [], 0
+        for length in itertools.cycle(map(int, lengths.split("+"))):
+            if start >= axes(self.shape)[name]:
+                return sizes
+            file = self.stored(values, self.old, {name: slice(start, start + length)})
+            pathlib.Path(f"in{len(sizes)}").write_bytes(HEADER + file + TRAILER)
+            sizes.append(len(file))
+            start += length
 
 
 # Every length is prime, so each chunk that cuts an axis leaves a partial one, and no axis divides
@@ -73,4 +89,13 @@ SHARED = [
     Conversion("y=4099,x=4111", 1, "y=1,x", "x=3,y", "4M", "32K", 2),
     Conversion("y=3001,x=3011", 2, "y=2,x=2000", "x=1,y", "5M", "32K", 2),
     Conversion("y=1499,x=1511", 8, "y,x", "x=100,y=700", "6M", "32K", 2),
+]
+
+# Some of those as series, split on slow and fast axes, at lengths that the chunks don't divide.
+SERIES = [
+    (SHARED[0], "t=31+28"),
+    (SHARED[1], "y=1"),
+    (SHARED[2], "y=40+5"),
+    (SHARED[3], "z=3"),
+    (SHARED[4], "x=600+9"),
 ]

@@ -2,7 +2,7 @@
 """Watches the built program's system calls with strace, which can make one fail, and can tell the
 array's bytes from those with which one thread wakes another."""
 import collections, os, pathlib, re, shutil, subprocess, sys, tempfile
-from conversions import SHARED, Conversion, figure
+from conversions import HEADER, SERIES, SHARED, Conversion, figure
 
 # Every call that could move a file's bytes.
 TRANSFERS = "/^(p?(read|write)v?(2|64)?|copy_file_range|sendfile|splice|mmap|io_uring_enter)$"
@@ -13,17 +13,19 @@ if not shutil.which("strace") or subprocess.run(["strace", "true"], capture_outp
     sys.exit()
 
 
-def traced(conversion, cores, *options):
+def traced(conversion, cores, *options, split=None):
     """Returns the run's result, and for each thread its calls that name a file in this folder."""
     with tempfile.TemporaryDirectory(dir=".") as logs:
-        result = conversion.run(cores, ["strace", "-ff", "-y", "-s0", "-o", f"{logs}/log", *options])
+        result = conversion.run(cores, ["strace", "-ff", "-y", "-s0", "-o", f"{logs}/log", *options], split)
         threads = [log.read_text().splitlines() for log in pathlib.Path(logs).iterdir()]
     return result, [[call for call in calls if f"<{os.getcwd()}/" in call] for calls in threads]
 
 
 def role(path):
     name = os.path.basename(path)
-    return "input" if name == "in" else "output" if name.startswith(".out") else "temporary"
+    if name.startswith("in"):
+        return "input" if name == "in" else name
+    return "output" if name.startswith(".out") else "temporary"
 
 
 def times_covered(ranges, size):
@@ -45,9 +47,9 @@ EXPECTED = {
 }
 
 
-def check_bytes_moved(conversion, cores):
+def check_bytes_moved(conversion, cores, split=None, file_sizes=()):
     """Returns the number of threads that read or wrote the array."""
-    result, threads = traced(conversion, cores, "-e", f"trace={TRANSFERS}")
+    result, threads = traced(conversion, cores, "-e", f"trace={TRANSFERS}", split=split)
     assert result.returncode == 0, result
     os.remove("out")
 
@@ -60,6 +62,12 @@ def check_bytes_moved(conversion, cores):
         if int(count) > 0:
             ranges[direction, role(path)].append((int(at), int(count)))
             totals[direction] += int(count)
+
+    # Each file of a series is read from its header's end to its trailer's start, once.
+    for index, size in enumerate(file_sizes):
+        reads = [(at - len(HEADER), count) for at, count in ranges.pop(("read", f"in{index}"))]
+        assert times_covered(reads, size) == 1
+        ranges["read", "input"].append((sum(file_sizes[:index]), size))
 
     assert totals == {"read": figure(result.stdout, "To read"), "write": figure(result.stdout, "To write")}, totals
     covered = {use: times_covered(each, conversion.array_bytes()) for use, each in ranges.items()}
@@ -88,3 +96,7 @@ for cores in [1, 4]:
     assert any("INJECTED" in call for calls in threads for call in calls), result
     assert result.returncode == 1 and '"out"' in result.stderr, result
     assert os.listdir() == ["in"], os.listdir()
+
+for conversion, split in SERIES:
+    file_sizes = conversion.write_series(conversion.random_values(), split)
+    assert check_bytes_moved(conversion, 4, split, file_sizes) > 1, conversion
