@@ -198,6 +198,19 @@ fn Side.largest_unit(self, axis: Size, suits: fn(Extent) -> Bool) -> Extent {
   if suits(@layout.chunk[axis]) { @layout.chunk[axis] } else { 1 }
 }
 
+// Chunks start afresh in each file, so a block that's one chunk long may cut nearly all of them.
+// A series is then also treated as if its chunks were a whole period long.
+fn sides_of(layout: Layout, split: Split?) -> List<Side> {
+  var sides: List<Side> = [Side { layout, split }]
+  if split is some(files) and layout.chunk[files.axis] != files.period {
+    var longer = layout
+    longer.chunk[files.axis] = files.period
+    sides.push(Side { layout: longer, split })
+  }
+
+  sides
+}
+
 // Blocks of at most `limit` values, ranging from those that are one run in the first layout to
 // those that are one run in the second. Each is a run in one, widened along the other. Only
 // the first may be a series.
@@ -206,9 +219,9 @@ pub fn candidates(a: Layout, b: Layout, limit: Extent, split: Split? = none) -> 
 
   var found = Set<Shape>()
   ones = single(a.array.size)
-  source = Side { layout: a, split }
   target = Side { layout: b }
-  for (first, second) in [(source, target), (target, source)] {
+  pairs = sides_of(a, split).flat_map(source => [(source, target), (target, source)])
+  for (first, second) in pairs {
     for rounding in Rounding.all {
       for halvings in 0..u64(limit).bit_width() {
         run = grown(ones, first, ones, limit >> halvings, rounding)

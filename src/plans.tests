@@ -186,6 +186,16 @@ test "blocks line up with files that the chunks don't divide" {
   expect plan.reads(pass) <= 4 * 3 * 2400.ceil_div(23)
 }
 
+test "monthly files of histories are read a year at a time, since 31 days would cut them" {
+  from = Layout { array: [3650, 720, 1440], order: [1, 2, 0], chunk: [3650, 720, 1440] }
+  to = Layout { ..from, order: [0, 1, 2], chunk: [1, 720, 1440] }
+  split = Split.of(0, 3650, [31, 28, 31, 30, 31, 30, 31, 31, 30, 31, 30, 31])
+  plan = Plan(Job { from, to, value_size: 4, budget: 128 << 20, request_cost: 32 << 10, split })
+  [pass] = plan.passes else panic("one pass fits")
+  expect pass.block[0] % 365 == 0
+  expect plan.array_bytes / max(plan.reads(pass), plan.writes(pass)) > 32 << 10
+}
+
 test "a smaller budget takes more passes, and never more than one temporary file" {
   for (budget, pass_count) in [(1 << 32, 1), (1 << 28, 1), (1 << 24, 2), (1 << 18, 3)] {
     plan = Plan(snapshots_job(budget))
