@@ -41,6 +41,14 @@ fn Stamp.of(file: io.File) -> Stamp {
 
 // Checks each of the input's files in turn. With a pattern, `path` isn't the name of one.
 pub fn open_input(path: Path, pattern: Pattern?, margins: Margins, plan: Plan) -> Input {
+  claim never uses files except [files.read]
+  claim if succeeds and pattern is not none { result.stamps.size == plan.input_files() }
+  claim if succeeds {
+    open_checked.calls.size == result.stamps.size and open_checked never failed
+  }
+
+  claim before open_checked(_, _, _, index) { index == open_checked.calls.size }
+
   names = pattern else {
     (file, stamp) = open_checked(path, margins, plan, 0)
     return Input { files: :one(file, path), header: margins.header, stamps: [stamp] }
@@ -49,6 +57,8 @@ pub fn open_input(path: Path, pattern: Pattern?, margins: Margins, plan: Plan) -
   var stamps = List<Stamp>()
   stamps.reserve(plan.input_files())
   for index in 0..plan.input_files() {
+    invariant open_checked.calls.size == index and stamps.size == index
+
     if not tasks.yield_now() { fail io.error(path, :canceled) }
     (_, stamp) = open_checked(names.path(index), margins, plan, index)
     stamps.push(stamp)
@@ -59,6 +69,11 @@ pub fn open_input(path: Path, pattern: Pattern?, margins: Margins, plan: Plan) -
 
 // Opens a file, and checks that it's the size of its values and its margins.
 fn open_checked(path: Path, margins: Margins, plan: Plan, index: Size) -> (io.File, Stamp) {
+  claim if succeeds {
+    result.1.stat.kind is :file
+      and result.1.stat.size == margins.header + plan.input_bytes(index) + margins.trailer
+  }
+
   file = io.open(path)
   stamp = Stamp.of(file)
   stat = stamp.stat
@@ -81,6 +96,8 @@ fn open_checked(path: Path, margins: Margins, plan: Plan, index: Size) -> (io.Fi
 
 // Opens a file again, and fails unless it's as it was.
 fn reopen(path: Path, stamp: Stamp) -> io.File {
+  claim if succeeds { last Stamp.of returned found and found == stamp }
+
   file = io.open(path)
   if Stamp.of(file) != stamp { fail file.error(:changed) }
   file
@@ -101,6 +118,10 @@ fn Input.open(self, index: Size) -> Opened {
 
 // Fails if any file has been replaced or changed since it was checked.
 fn Input.check_unchanged(self) {
+  claim if succeeds and @files is :series(_) {
+    reopen.calls.size == @stamps.size and reopen never failed
+  }
+
   match @files {
     :one(file, path) => {
       stamp = @stamps[0]
@@ -186,6 +207,10 @@ fn run_passes(
       and result.bytes_written == result.bytes_read
   }
 
+  // The input's files were still as they'd been checked, after the pass that read them.
+  claim if succeeds { Input.check_unchanged returned _ }
+  claim before Input.check_unchanged(_) { run_pass returned _ }
+
   // A failed sync is never lost, though another task makes it, and it may outlast the writes.
   claim if succeeds { Handle.sync never failed }
 
@@ -214,6 +239,7 @@ fn run_passes(
   var traffic = Traffic {}, source = Source.input
   for done, pass in plan.passes {
     invariant run_pass.calls.size == done and memory.room == plan.room
+    invariant done == 0 or Input.check_unchanged returned _
     invariant traffic.bytes_read == done * plan.array_bytes
       and traffic.bytes_written == traffic.bytes_read
     invariant if done == 0 {

@@ -127,6 +127,10 @@ fn run(command: Command, array: Array, plan: Plan, pattern: Pattern?, margins: M
   claim if command is :plan { files.open_input never called and files.rewrite never called }
   claim never uses files except [files.open_input, files.rewrite]
 
+  // A run prints and creates nothing until the input has been checked.
+  claim before io.write_stdout(_) { command is :plan or files.open_input returned _ }
+  claim before files.rewrite(_, _, _, _, _, _) { files.open_input returned _ }
+
   :run(input_name, output, options) =
     command else return io.write_stdout(preview.describe(array, plan))
   input = files.open_input(input_name.path(), pattern, margins, plan)

@@ -23,6 +23,13 @@ pub spec fn leads(passes: [Pass], from: Layout, to: Layout) -> Bool {
     and every i in 1..passes.size { passes[i].from == passes[i - 1].to }
 }
 
+// Whether the first pass reads the input as it's split, and every later one reads a single file.
+pub spec fn splits_only_input(passes: [Pass], split: Split?) -> Bool {
+  every i, pass in passes {
+    if i == 0 { pass.split == split } else { pass.split is none }
+  }
+}
+
 // One request's bytes, and their offset in the file.
 pub data Write { at: Size, bytes: [u8] }
 

@@ -1,7 +1,7 @@
 // Decides the passes of a copy, and how they share the memory budget.
 import ./blocks { Prices, Room }
 import ./layouts { Layout }
-import ./passes { Pass, leads }
+import ./passes { Pass, leads, splits_only_input }
 import ./routes
 import ./series { Split }
 import ./shapes { Extent, Shape, product, single, volume }
@@ -112,7 +112,9 @@ spec fn holds_chunks(job: Job, box: [Extent]) -> Bool {
 // A chunk is never longer than its file.
 spec fn holds_old_chunks(job: Job, axis: Int, length: Int) -> Bool {
   (job.from.chunk.get(axis) is some(chunk) and chunk <= length)
-    or (job.split is some(split) and split.axis == axis and split.longest <= length)
+    or (job.split is some(split)
+      and split.axis == axis
+      and every file in 0..split.file_count() { split.length(file) <= length })
 }
 
 // Where a pass reads or writes.
@@ -129,7 +131,7 @@ pub type Plan {
 
 pub fn Plan.new(job: Job) -> Plan {
   // The passes lead from the old layout to the new, through layouts of the same array.
-  claim leads(result.passes, job.from, job.to)
+  claim leads(result.passes, job.from, job.to), splits_only_input(result.passes, job.split)
   claim every pass in result.passes { pass.from.array == job.from.array }
 
   claim result.array_bytes == product(job.from.array) * job.value_size
@@ -164,7 +166,7 @@ pub fn Plan.new(job: Job) -> Plan {
   for edit pass in passes {
     invariant window <= room.window
     invariant every each in passes { product(each.block) <= room.window }
-    invariant leads(passes, job.from, job.to)
+    invariant leads(passes, job.from, job.to) and splits_only_input(passes, job.split)
     invariant every each in passes { each.from.array == job.from.array }
 
     pass.block = blocks.best(pass.from, pass.to, room, job.prices(), pass.block, pass.split)

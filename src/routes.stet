@@ -5,7 +5,7 @@
 // them is the best layout for a file that one writes and the other reads.
 import ./blocks { Room, requests }
 import ./layouts { Layout }
-import ./passes { Pass, leads }
+import ./passes { Pass, leads, splits_only_input }
 import ./series { Split }
 import ./shapes { Extent, Shape, product }
 
@@ -30,7 +30,7 @@ pub fn cheapest(
   pass_cost: F64,
   split: Split? = none,
 ) -> List<Pass> {
-  claim leads(result, from, to)
+  claim leads(result, from, to), splits_only_input(result, split)
   claim every pass in result { pass.from.array == from.array }
   claim every pass in result { product(pass.block) <= room.window }
 
@@ -65,7 +65,7 @@ pub fn cheapest(
     invariant route.size >= 1 and route[0].to == to
     invariant route[route.size - 1].from == arrivals[last].layout
     invariant every i in 1..route.size { route[i].to == route[i - 1].from }
-    invariant every pass in route { pass.from.array == from.array }
+    invariant every pass in route { pass.from.array == from.array and pass.split is none }
 
     route.push(Pass {
       from: arrivals[previous].layout,

@@ -12,6 +12,9 @@ pub type Split {
   pub readonly period: Extent,   // a file starts at every multiple of this
   pub readonly groups: List<Group>,
 }
+  claim 2 <= @bounds.size <= max_files + 1 and @bounds[0] == 0
+  claim every file in 0..@bounds.size - 1 { 1 <= @bounds[file + 1] - @bounds[file] <= @longest }
+  claim any file in 0..@bounds.size - 1 { @bounds[file + 1] - @bounds[file] == @longest }
 
 // Some files of about the same length. An estimate looks at one of each, however long the series.
 pub data Group { length: Extent, files: Size }
@@ -19,9 +22,32 @@ pub data Group { length: Extent, files: Size }
 // The files take `lengths` in turn, until the axis ends. Returns none if there would be too many.
 pub fn Split.of(axis: Size, axis_length: Extent, lengths: [Extent]) -> Split? {
   require lengths.size >= 1
+  claim if axis_length <= max_files { result is not none }
+  claim if result is some(split) {
+    split.axis == axis and split.start(0) == 0 and split.end(split.file_count() - 1) == axis_length
+  }
+
+  claim if result is some(split) {
+    every file in 0..split.file_count() {
+      split.end(file) == min(split.start(file) + lengths[file % lengths.size], axis_length)
+    }
+  }
 
   var bounds: List<Size> = [0], longest: Extent = 1
   while bounds[bounds.size - 1] < axis_length {
+    invariant 1 <= bounds.size <= max_files + 1 and bounds[0] == 0
+    invariant bounds.size - 1 <= bounds[bounds.size - 1] <= axis_length
+    invariant every done in 0..bounds.size - 1 {
+      bounds[done + 1] == min(bounds[done] + lengths[done % lengths.size], axis_length)
+        and 1 <= bounds[done + 1] - bounds[done] <= longest
+    }
+
+    invariant if bounds.size == 1 {
+      longest == 1
+    } else {
+      any done in 0..bounds.size - 1 { bounds[done + 1] - bounds[done] == longest }
+    }
+
     file = bounds.size - 1
     if file == max_files { return none }
     length = min(lengths[file % lengths.size], axis_length - bounds[file])
@@ -55,6 +81,9 @@ pub fn Split.length(self, file: Size) -> Extent { @end(file) - @start(file) }
 
 // The file that has this position on the axis.
 pub fn Split.file_at(self, position: Size) -> Size {
+  require position < @end(@file_count() - 1)
+  claim result < @file_count() and @start(result) <= position < @end(result)
+
   @bounds.partition_point(start => start <= position) - 1
 }
 
@@ -73,14 +102,42 @@ pub fn simplest(layout: Layout, split: Split?) -> Layout {
   Layout { ..layout, chunk: files.file_layout(layout, files.longest).simplest().chunk }
 }
 
+// Whether this file has all of a region's positions on the axis.
+pub spec fn Split.is_in_file(self, region: Region, file: Int) -> Bool {
+  0 <= file < @bounds.size - 1
+    and @axis < region.shape.size
+    and @bounds[file] <= region.start[@axis]
+    and region.start[@axis] + region.shape[@axis] <= @bounds[file + 1]
+}
+
 // Cuts a region where one file ends and the next begins, and visits each part.
 pub fn Split.each_part<E>(self, region: Region, visit: fn(Region) fails E) -> Visited {
+  claim if succeeds { region.is_covered_by(result) }
+  claim if succeeds {
+    every part in result {
+      any file in 0..@file_count() { @is_in_file(part, file) }
+    }
+  }
+
   var rest = copy region, visited: Visited = proof_only([])
   loop {
-    cut = @end(@file_at(rest.start[@axis]))
-    if cut >= rest.end(@axis) { break }
-    front = visit_one(rest.split_off_front(@axis, cut), visit)
-    visited = proof_only(visited + front)
+    invariant region.is_covered_by(visited + [rest])
+    invariant every part in visited {
+      any file in 0..@file_count() { @is_in_file(part, file) }
+    }
+
+    current = @file_at(rest.start[@axis])
+    if @end(current) >= rest.end(@axis) {
+      prove @is_in_file(rest, current)
+      break
+    }
+
+    spec whole = rest
+    front = rest.split_off_front(@axis, @end(current))
+    proof shapes.split_loses_nothing(whole, front, rest, @axis)
+    prove @is_in_file(front, current)
+    one = visit_one(front, visit)
+    visited = proof_only(visited + one)
   }
 
   last = visit_one(rest, visit)
