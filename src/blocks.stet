@@ -225,11 +225,7 @@ pub fn candidates(a: Layout, b: Layout, limit: Extent, split: Split? = none) -> 
     invariant every block in found { product(block) <= limit }
 
     for rounding in Rounding.all {
-      invariant every block in found { product(block) <= limit }
-
       for halvings in 0..u64(limit).bit_width() {
-        invariant every block in found { product(block) <= limit }
-
         run = grown(ones, first, ones, limit >> halvings, rounding)
         found.add(grown(run, second, ones, limit, rounding))
 

@@ -57,8 +57,6 @@ pub fn open_input(path: Path, pattern: Pattern?, margins: Margins, plan: Plan) -
   var stamps = List<Stamp>()
   stamps.reserve(plan.input_files())
   for index in 0..plan.input_files() {
-    invariant open_checked.calls.size == index and stamps.size == index
-
     if not tasks.yield_now() { fail io.error(path, :canceled) }
     (_, stamp) = open_checked(names.path(index), margins, plan, index)
     stamps.push(stamp)

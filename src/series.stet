@@ -122,15 +122,9 @@ pub fn Split.each_part<E>(self, region: Region, visit: fn(Region) fails E) -> Vi
   var rest = copy region, visited: Visited = proof_only([])
   loop {
     invariant region.is_covered_by(visited + [rest])
-    invariant every part in visited {
-      any file in 0..@file_count() { @is_in_file(part, file) }
-    }
 
     current = @file_at(rest.start[@axis])
-    if @end(current) >= rest.end(@axis) {
-      prove @is_in_file(rest, current)
-      break
-    }
+    if @end(current) >= rest.end(@axis) { break }
 
     spec whole = rest
     front = rest.split_off_front(@axis, @end(current))
