@@ -11,3 +11,11 @@ grep -qF 'Temporary space: 68,704,442,098,908 bytes' out
 timeout 10 "$PROGRAM" plan --shape t=268435456,x=268435456 --value-size 1 \
   --from t=1,x --to x=1,t --memory 1M > out
 grep -qF 'Temporary space: 72,057,594,037,927,936 bytes' out
+
+# The same as nearly a million files, and a series in which 20,000 lengths take turns.
+timeout 10 "$PROGRAM" plan --shape t=268435456,x=268435456 --value-size 1 \
+  --from t=1,x --to x=1,t --memory 1M --split x=268+269 > out
+grep -qF 'Input: 999,760 files' out
+timeout 10 "$PROGRAM" plan --shape t=268435456,x=268435456 --value-size 1 \
+  --from t=1,x --to x=1,t --memory 1G --split "x=$(seq -s+ 20000)" > out
+grep -qF 'Input: 31,698 files' out
