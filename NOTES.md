@@ -25,7 +25,7 @@
 - SIGUSR1, SIGUSR2 and SIGALRM aren't caught, so they end a run as a kill does, unless the job was set to ignore them.
 - The output has to be a new name. An existing file is refused, and never replaced.
 - Each input file has to be a regular file, or a link to one, of exactly the size of its header, its values and its trailer. `run` checks them all before it prints or creates anything, and names the first bad one in the series.
-- If an input file is replaced, or its size or time of modification changes, between that check and the end of the first pass, the run fails and names it. A change in place that keeps both isn't noticed.
+- If an input file is replaced, or its size or time of modification changes, between that check and the end of the first pass, the run fails and names it. A change in place that keeps both isn't noticed. Nor is a replacement in a series that also gets the old inode, on a file system that records no time of creation.
 - A series has at most 1,000,000 files. `--first` is from 0 to 1,000,000,000,000, `--step` is from 1 to the same, and both need `--split`.
 - A request ends at a file's end, and plans and their estimates allow for that. The preview writes the number of files with commas, like its other counts.
 - Every axis has at least one value, and the array has at most 64 PiB. A chunk that's longer than its axis is the whole axis.
