@@ -1,8 +1,7 @@
 # Notes
 
 ## Open questions about the spec
-- **Does a change after a file's last read fail the run?** The ticket only speaks of changes before it. A series is checked once more when the first pass has read all of it, so a change or a removal until then fails the run, and a later one doesn't. A single input's size and time of modification are watched until the last pass ends.
-- **Does replacing the input fail a run without `--split`?** Taken as yes. That file is held open, so only moving or removing it does no harm, and doesn't fail the run.
+None.
 
 ## Rules that must always hold
 1. Every value keeps its coordinates, including in partial chunks at the edges.
@@ -14,6 +13,8 @@
 7. A series gives exactly the output that the same array in one file would give, whatever the split, the layouts and the budget. No header or trailer byte is read, or reaches it.
 8. A series is never joined on disk when one pass fits.
 9. A bad or changing file anywhere in the series leaves no output.
+10. The checksum that's printed is the CRC-32 of the file that I get, whatever the layouts, the split and the budget.
+11. The output is the same, byte for byte, with or without `--checksum`.
 
 ## Other rules
 - A file is raw values, and the command line describes it. An input's header and trailer are skipped, and the output has neither. Zarr, HDF5 and NetCDF containers aren't read.
@@ -26,6 +27,8 @@
 - The output has to be a new name. An existing file is refused, and never replaced.
 - Each input file has to be a regular file, or a link to one, of exactly the size of its header, its values and its trailer. `run` checks them all before it prints or creates anything, and names the first bad one in the series.
 - If an input file is replaced, or its size or time of modification changes, between that check and the end of the first pass, the run fails and names it. A change in place that keeps both isn't noticed. Nor is a replacement in a series that also gets the old inode, on a file system that records no time of creation.
+- A series is last checked when the first pass ends. A change or a removal until then fails the run, even after that file's own last read, and a later one doesn't.
+- Replacing a single input before the first pass ends fails the run. That file is held open, so only moving or removing it doesn't. Its size and time of modification are watched until the last pass ends.
 - A series has at most 1,000,000 files. `--first` is from 0 to 1,000,000,000,000, `--step` is from 1 to the same, and both need `--split`.
 - A request ends at a file's end, and plans and their estimates allow for that. The preview writes the number of files with commas, like its other counts.
 - Every axis has at least one value, and the array has at most 64 PiB. A chunk that's longer than its axis is the whole axis.
@@ -37,5 +40,6 @@
 - Until the output has its name, a failure or a request to stop (SIGINT, SIGTERM, SIGHUP, SIGQUIT or SIGXCPU) leaves no file behind.
 - Once the output has its name, it's whole and it stays, even if the run then gets a signal, or fails to sync the folder or to print its totals.
 - Any other fatal signal, a power loss, or running out of memory or threads partway can leave the unfinished output under a hidden name, which the next run for that output removes.
-- `run` ends by printing the bytes that it read and wrote.
+- `run` ends by printing the bytes that it read and wrote, and then, with `--checksum`, the output's CRC-32. A run that fails prints neither, even if the output already has its name.
+- The checksum is of the bytes as they were written. The output isn't read back, so by rule 2 the preview and the totals are the same with or without `--checksum`.
 - The exit code is 2 for a mistake in the command line, 1 for a problem with a file, 101 if the totals can't be printed, and 102 if the machine can't give the planned memory or a thread.
