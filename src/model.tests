@@ -105,3 +105,16 @@ pub fn Series.file_bytes(self, value_size: Int) -> List<List<u8>> {
 pub fn Series.split(self) -> Split {
   Split.of(@axis, @layout.array[@axis], @lengths) else panic("a test's series isn't too long")
 }
+
+// A bit at a time, as RFC 1952 defines it.
+pub fn crc32(file: [u8]) -> u32 {
+  var register = u32.max_value()
+  for byte in file {
+    register ^= u32(byte)
+    for _ in 0..8 {
+      register = if register % 2 == 1 { (register >> 1) ^ 0xedb8_8320 } else { register >> 1 }
+    }
+  }
+
+  ~register
+}
