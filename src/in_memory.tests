@@ -1,4 +1,5 @@
 // Runs a pass between files in memory, which several cores may use at once.
+import ./model
 import ./passes { Memory, Pass }
 
 // The new file, and how many times each byte was read and written.
@@ -18,7 +19,7 @@ fn Copied.write(edit self, at: Size, bytes: [u8]) {
 fn Copied.finish(self) -> Copied { self }
 
 // Returns the new file, after checking that each byte was read once and written once, and that the
-// pass counted them all.
+// pass counted them all. It's run with and without a checksum, which has to be that file's.
 pub fn run_pass(pass: Pass, edit memory: Memory, input: [u8]) -> List<u8> {
   files: List<List<u8>> = [copy input]
   run_pass_on(pass, edit memory, files)
@@ -26,6 +27,18 @@ pub fn run_pass(pass: Pass, edit memory: Memory, input: [u8]) -> List<u8> {
 
 // The same, for any number of input files.
 pub fn run_pass_on(pass: Pass, edit memory: Memory, files: [List<u8>]) -> List<u8> {
+  (output, unasked) = run_once(pass, edit memory, files, false)
+  expect unasked is none
+  expect run_once(pass, edit memory, files, true) == (output, some(model.crc32(output)))
+  output
+}
+
+fn run_once(
+  pass: Pass,
+  edit memory: Memory,
+  files: [List<u8>],
+  wants_checksum: Bool,
+) -> (List<u8>, u32?) {
   total = files.sum(file => file.size)
   zeros = List.filled(total, 0)
   with Record = Copied { output: List.filled(total, 0), reads: zeros, writes: zeros } {
@@ -37,12 +50,13 @@ pub fn run_pass_on(pass: Pass, edit memory: Memory, files: [List<u8>]) -> List<u
         Record.count_read(files[..index].sum(file => file.size) + at, bytes.size)
       },
       batch => for write in batch { Record.write(write.at, write.bytes) },
+      wants_checksum,
     )
 
     copied = Record.finish()
     expect copied.reads.all(count => count == 1) and copied.writes.all(count => count == 1)
     expect traffic.bytes_read == total and traffic.bytes_written == total
-    copied.output
+    (copied.output, traffic.checksum)
   }
 }
 
