@@ -145,6 +145,7 @@ pub fn rewrite(
   folder: Path,
   name: Str,
   temp_folder: Path,
+  wants_checksum: Bool = false,
   sync_bytes: Size = backlog.usual_batch_bytes,
 ) -> Traffic {
   // The output only gets its name once every pass has succeeded, and success means that it has.
@@ -180,9 +181,10 @@ pub fn rewrite(
     output = Handle { id: draft.file, name: parent.name_of(name) }
     traffic = match input.files {
       :one(file, _) => file.fail_if_changed(
-        () => run_passes(plan, input, output, temp_folder, sync_bytes, edit memory)
+        () => run_passes(plan, input, output, temp_folder, wants_checksum, sync_bytes, edit memory)
       )
-      :series(_) => run_passes(plan, input, output, temp_folder, sync_bytes, edit memory)
+      :series(_) =>
+        run_passes(plan, input, output, temp_folder, wants_checksum, sync_bytes, edit memory)
     }
 
     draft.commit()
@@ -195,6 +197,7 @@ fn run_passes(
   input: Input,
   output: Handle,
   temp_folder: Path,
+  wants_checksum: Bool,
   sync_bytes: Size,
   edit memory: Memory,
 ) -> Traffic {
@@ -215,14 +218,14 @@ fn run_passes(
   // The plan's passes run in order. Each reads the file that the one before wrote, from the input
   // to the output.
   claim if succeeds { run_pass.calls.size == plan.passes.size }
-  claim before run_pass(pass, source, target, _, _, _, _) {
+  claim before run_pass(pass, source, target, _, _, _, _, _) {
     done = run_pass.calls.size
     plan.passes.get(done) == pass
       and (done < plan.passes.size - 1 or target == output)
       and if done == 0 {
         source is :input
       } else {
-        last run_pass(_, _, written, _, _, _, _) returned _ and source == :written(written)
+        last run_pass(_, _, written, _, _, _, _, _) returned _ and source == :written(written)
       }
   }
 
@@ -243,7 +246,7 @@ fn run_passes(
     invariant if done == 0 {
       source is :input
     } else {
-      last run_pass(_, _, written, _, _, _, _) returned _ and source == :written(written)
+      last run_pass(_, _, written, _, _, _, _, _) returned _ and source == :written(written)
     }
 
     target = if plan.place_after(done + 1) is :temporary {
@@ -252,8 +255,11 @@ fn run_passes(
       output
     }
 
-    moved = run_pass(pass, source, target, input, edit memory, plan.syncs_early(done), sync_bytes)
-    if moved != Traffic { bytes_read: plan.array_bytes, bytes_written: plan.array_bytes } {
+    // An earlier pass may write to the output too, but only the last one's bytes stay there.
+    is_summed = wants_checksum and done == plan.passes.size - 1
+    syncs_early = plan.syncs_early(done)
+    moved = run_pass(pass, source, target, input, edit memory, is_summed, syncs_early, sync_bytes)
+    if moved.bytes_read != plan.array_bytes or moved.bytes_written != plan.array_bytes {
       panic("a pass has to read and write each of the array's bytes once")
     }
 
@@ -262,6 +268,7 @@ fn run_passes(
 
     traffic.bytes_read += moved.bytes_read
     traffic.bytes_written += moved.bytes_written
+    traffic.checksum = moved.checksum
     source = :written(target)
   }
 
@@ -274,6 +281,7 @@ fn run_pass(
   target: Handle,
   input: Input,
   edit memory: Memory,
+  wants_checksum: Bool,
   syncs_early: Bool,
   sync_bytes: Size,
 ) -> Traffic {
@@ -291,6 +299,7 @@ fn run_pass(
         },
         (file, at, edit bytes) => file.handle.load(at, edit bytes),
         batch => target.store(batch, syncs_early),
+        wants_checksum,
       ),
       () => target.sync(),
     )

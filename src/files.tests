@@ -2,6 +2,7 @@ import file_details
 import sim
 import system { FakeDisk, FileTime }
 import ./layouts { Layout }
+import ./model
 import ./patterns { Numbering }
 import ./plans { Job }
 import ./series { Split }
@@ -61,6 +62,27 @@ test "whatever the disk does, a named output is whole, and every early sync of i
     expect Disk.sync_yielding.calls.all(call => call.args.whole or call.result is some(:done))
     if is_done { Disk.restart(Sim.below(9)) } else { Disk.drop_cache() }
     expect Fs.files.get("out") == columns
+  }
+}
+
+test "whatever the disk does, a checksum that's returned is that of the output" {
+  Fs.files["in"] = [1, 2, 3, 4, 5, 6]
+  plan = Plan(Job { ..transposition(), value_size: 1, budget: 2 })
+  traffic: Traffic? = simulate(() => {
+    rewrite(
+      plan,
+      open_input("in", none, Margins {}, plan),
+      ".",
+      "out",
+      ".",
+      wants_checksum: true,
+    ) catch _ {
+      return none
+    }
+  })
+
+  if traffic is some(moved) {
+    expect Fs.files["out"] == [1, 4, 2, 5, 3, 6] and moved.checksum == model.crc32(Fs.files["out"])
   }
 }
 

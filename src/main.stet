@@ -24,6 +24,7 @@ data Options {
   step: Text?,  // how much that number rises for each file, 1 by default
   header: Text = "0",  // the bytes to skip before the values in each input file
   trailer: Text = "0",  // the bytes to skip after them
+  checksum: Bool,  // end a run by printing the CRC-32 of OUTPUT
 }
 
 type Command =
@@ -48,7 +49,8 @@ Options is cli.Cli {
   first as "--first NUMBER",
   step as "--step NUMBER",
   header as "--header SIZE",
-  trailer as "--trailer SIZE"
+  trailer as "--trailer SIZE",
+  checksum as "--checksum"
 }
 
 type BadOption { message: LogLine }
@@ -122,14 +124,21 @@ fn parse_job(options: Options) -> (Array, Job) {
   (array, Job { from, to, value_size, budget, request_cost, split })
 }
 
-fn run(command: Command, array: Array, plan: Plan, pattern: Pattern?, margins: Margins) {
+fn run(
+  command: Command,
+  array: Array,
+  plan: Plan,
+  pattern: Pattern?,
+  margins: Margins,
+  wants_checksum: Bool,
+) {
   // A preview touches no file.
   claim if command is :plan { files.open_input never called and files.rewrite never called }
   claim never uses files except [files.open_input, files.rewrite]
 
   // A run prints and creates nothing until the input has been checked.
   claim before io.write_stdout(_) { command is :plan or files.open_input returned _ }
-  claim before files.rewrite(_, _, _, _, _, _) { files.open_input returned _ }
+  claim before files.rewrite(_, _, _, _, _, _, _) { files.open_input returned _ }
 
   :run(input_name, output, options) =
     command else return io.write_stdout(preview.describe(array, plan))
@@ -141,9 +150,11 @@ fn run(command: Command, array: Array, plan: Plan, pattern: Pattern?, margins: M
   if name is "" | "." | ".." { fail io.error(output.path(), :is_folder) }
 
   folder: Path = "{output.setting().parent_folder()}"
-  traffic = files.rewrite(plan, input, folder, name, options.temp?.path() else folder)
+  temp_folder = options.temp?.path() else folder
+  traffic = files.rewrite(plan, input, folder, name, temp_folder, wants_checksum)
   Console.print("Read: {preview.size_text(traffic.bytes_read)}")
   Console.print("Wrote: {preview.size_text(traffic.bytes_written)}")
+  if traffic.checksum is some(checksum) { Console.print("CRC-32: {checksum.hex(8)}") }
 }
 
 fn main() -> u8 {
@@ -156,7 +167,7 @@ fn main() -> u8 {
   // A request to stop cancels the copy, which then removes the unfinished output. Other signals are
   // left alone, since `receive_signals` would catch them even if the job was set to ignore them.
   (exit_code, received) = sockets.until_signal([:int, :term, :hup, :quit, :xcpu], 30s, () => {
-    run(options.command, array, Plan(job), pattern, margins) catch e {
+    run(options.command, array, Plan(job), pattern, margins, options.checksum) catch e {
       return io.report(1, "rechunk: {e}")
     }
 

@@ -117,11 +117,23 @@ fn any_conversion() -> (Array, Layout, Layout, Int, Text) {
   (array, from, to, size, options)
 }
 
+fn remove_output() {
+  main_host().edit_disk(disk => { _ = disk.files.swap_remove("out") })
+}
+
 fn expect_run_as_planned(input: Str, options: Str) {
   planned = run_command("plan {options}").stdout
   [.., to_read, to_write] = planned.lines() else panic("the preview ends with its totals")
   totals = "{to_read.replace("To read", "Read")}\n{to_write.replace("To write", "Wrote")}\n"
   expect run_command("run {input} out {options}") == CommandResult { stdout: planned + totals }
+
+  // A checksum changes nothing but the last line.
+  output = read_file_bytes("out") else panic("the run succeeded")
+  remove_output()
+  expect run_command("plan {options} --checksum") == CommandResult { stdout: planned }
+  expect run_command("run {input} out {options} --checksum")
+    == CommandResult { stdout: "{planned}{totals}CRC-32: {model.crc32(output).hex(8)}\n" }
+  expect read_file_bytes("out") == output
 }
 
 test "any run matches the model, and moves the bytes that its preview gives" (_seed: u32)
@@ -331,6 +343,140 @@ test "the preview's second line counts a series' files" with scenarios {
       result = run_command("{command} --split {split}")
       expect result.exit_code == 0 and result.stdout.lines()[1] == line
     }
+  })
+}
+
+// Runs a small job of one pass, whose preview has these lines before its totals.
+fn expect_checksum(arguments: Str, preview: Str, output: Str, checksum: Str) {
+  size = "{output.size} bytes"
+  stdout = """
+    {preview}
+    Memory: {2 * output.size} bytes
+    Temporary space: 0 bytes
+    To read: {size}
+    To write: {size}
+    Read: {size}
+    Wrote: {size}
+    CRC-32: {checksum}
+
+    """
+  expect run_command("run {arguments} --memory 1M --checksum") == CommandResult { stdout }
+  expect read_file("out") == output
+}
+
+test "the checksum is the CRC-32 of gzip, zip and PNG" with scenarios {
+  with_tool(() => {
+    write_file("in", "123456789")
+    preview = """
+      Array: x=9, 9 bytes
+      Pass 1 of 1, in blocks of x=9
+        reads the input as x, in about 1 request of 9 B
+        writes the output as x, in about 1 request of 9 B
+      """
+    expect_checksum(
+      "in out --shape x=9 --value-size 1 --from x --to x",
+      preview,
+      "123456789",
+      "cbf43926",
+    )
+  })
+}
+
+test "the checksum is of the new file, and a preview has none" with scenarios {
+  with_tool(() => {
+    write_file("snapshots", snapshots)
+    options = "{small} --to x=1,time"
+    preview = """
+      Array: time=3,x=5, 30 bytes
+      Pass 1 of 1, in blocks of time=3,x=5
+        reads the input as time=1,x, in about 1 request of 30 B
+        writes the output as x=1,time, in about 1 request of 30 B
+      """
+    totals = "Memory: 60 bytes\nTemporary space: 0 bytes\nTo read: 30 bytes\nTo write: 30 bytes\n"
+    expect run_command("plan {options} --memory 1M --checksum")
+      == CommandResult { stdout: "{preview}\n{totals}" }
+    expect file_names() == ["snapshots"]
+    expect_checksum(
+      "snapshots out {options}",
+      preview,
+      "a1b1c1a2b2c2a3b3c3a4b4c4a5b5c5",
+      "3119122b",
+    )
+  })
+}
+
+const two_by_two = "--shape time=2,x=2 --value-size 2 --from time=1,x --to x=1,time"
+
+test "the checksum of a series leaves out its headers and trailers" with scenarios {
+  with_tool(() => {
+    write_file("snap_0.bin", "HDR:a1a2END")
+    write_file("snap_1.bin", "HDR:b1b2END")
+    preview = """
+      Array: time=2,x=2, 8 bytes
+      Input: 2 files, split along time
+      Pass 1 of 1, in blocks of time=2,x=2
+        reads the input as time=1,x, in about 2 requests of 4 B
+        writes the output as x=1,time, in about 1 request of 8 B
+      """
+    arguments = "snap_#.bin out {two_by_two} --split time=1 --header 4 --trailer 3"
+    expect_checksum(arguments, preview, "a1b1a2b2", "956317f0")
+  })
+}
+
+test "the checksum covers the partial chunks at the edges" with scenarios {
+  with_tool(() => {
+    write_file("in", "abcdefghijkl")
+    preview = """
+      Array: time=4,x=3, 12 bytes
+      Pass 1 of 1, in blocks of time=4,x=3
+        reads the input as time=1,x, in about 1 request of 12 B
+        writes the output as x=2,time=3, in about 1 request of 12 B
+      """
+    arguments = "in out --shape time=4,x=3 --value-size 1 --from time=1,x --to x=2,time=3"
+    expect_checksum(arguments, preview, "adgbehjkcfil", "9bac6146")
+  })
+}
+
+test "a checksum keeps its leading zeros, even if it's all zeros" with scenarios {
+  with_tool(() => {
+    preview = """
+      Array: time=2,x=2, 8 bytes
+      Pass 1 of 1, in blocks of time=2,x=2
+        reads the input as time=1,x, in about 1 request of 8 B
+        writes the output as x=1,time, in about 1 request of 8 B
+      """
+    write_file("in", "a1a1b1b9")
+    expect_checksum("in out {two_by_two}", preview, "a1b1a1b9", "00f77021")
+
+    bytes: [u8; 4] = [0x9d, 0x0a, 0xd9, 0x6d]
+    write_file("in", bytes)
+    result =
+      run_command("run in new --shape x=4 --value-size 1 --from x --to x --memory 2 --checksum")
+    expect result.stdout.ends_with("\nCRC-32: 00000000\n")
+  })
+}
+
+test "a run that fails prints no checksum" with scenarios {
+  with_tool(() => {
+    options = "{small} --to x=1,time --memory 1M --checksum"
+    write_file("snapshots", "a1a2a3a4a5")
+    expect run_command("run snapshots out {options}") == CommandResult {
+      exit_code: 1,
+      stderr: "rechunk: \"snapshots\" has 10 bytes, but --shape and --value-size describe 30\n",
+    }
+
+    // This one gets as far as its preview.
+    write_file("snapshots", snapshots)
+    main_host().edit_disk(disk => { disk.free_bytes = 10 })
+    result = run_command("run snapshots out {options}")
+    expect result.exit_code == 1 and result.stdout == run_command("plan {options}").stdout
+    expect file_names() == ["snapshots"]
+  })
+}
+
+test "the help lists --checksum" with scenarios {
+  with_tool(() => {
+    expect run_command(each("--help", "run --help", "plan --help")).stdout.contains("--checksum")
   })
 }
 
