@@ -1,5 +1,5 @@
 """What the scripts share: conversions that several cores take part in, and a model of the format."""
-import itertools, os, pathlib, random, re, subprocess
+import itertools, os, pathlib, random, re, subprocess, zlib
 from typing import NamedTuple
 
 PROGRAM = os.environ["PROGRAM"]
@@ -8,6 +8,10 @@ HEADER, TRAILER = b"a header of 23 letters.", b"the end"
 
 def figure(report, label):
     return int(re.search(rf"^{label}: ([\d,]+) ", report, re.M)[1].replace(",", ""))
+
+
+def checksum_line(contents):
+    return f"CRC-32: {zlib.crc32(contents):08x}\n"
 
 
 def axes(text):
@@ -23,13 +27,20 @@ class Conversion(NamedTuple):
     request_cost: str
     passes: int
 
-    def run(self, cores, wrapper=(), split=None):
+    def run(self, cores, wrapper=(), split=None, checksum=False):
         """Converts the file `in` to `out`, or with a split, the files that `write_series` made."""
         series = ["--split", split, "--header", str(len(HEADER)), "--trailer", str(len(TRAILER))] if split else []
         command = [*wrapper, PROGRAM, "run", "in#" if split else "in", "out", *series, "--shape", self.shape,
                    "--value-size", str(self.value_size), "--from", self.old, "--to", self.new,
-                   "--memory", self.memory, "--request-cost", self.request_cost]
+                   "--memory", self.memory, "--request-cost", self.request_cost, *(["--checksum"] if checksum else [])]
         return subprocess.run(command, capture_output=True, text=True, env={**os.environ, "STET_CORES": str(cores)})
+
+    def check_checksum(self, cores, report, expected, split=None):
+        """With --checksum, a run has to write the same file, and add a line to the same report."""
+        result = self.run(cores, split=split, checksum=True)
+        assert (result.returncode, result.stdout) == (0, report + checksum_line(expected)), (self, result)
+        assert pathlib.Path("out").read_bytes() == expected, (self, cores)
+        os.remove("out")
 
     def array_bytes(self):
         size = self.value_size
@@ -90,6 +101,9 @@ SHARED = [
     Conversion("y=3001,x=3011", 2, "y=2,x=2000", "x=1,y", "5M", "32K", 2),
     Conversion("y=1499,x=1511", 8, "y,x", "x=100,y=700", "6M", "32K", 2),
 ]
+
+# The first of its passes writes to the unfinished output too.
+THREE_PASSES = Conversion("y=1021,x=1031", 3, "y,x", "x,y", "32K", "256K", 3)
 
 # Some of those as series, split on slow and fast axes, at lengths that the chunks don't divide.
 SERIES = [

@@ -16,6 +16,7 @@ for conversion, split in SERIES:
         assert result.stdout.count("Pass ") == conversion.passes, (conversion, result.stdout)
         assert pathlib.Path("out").read_bytes() == expected, (conversion, cores)
         os.remove("out")
+        conversion.check_checksum(cores, result.stdout, expected, split)
 
 os.mkdir("new")
 

@@ -2,7 +2,7 @@
 """Watches the built program's system calls with strace, which can make one fail, and can tell the
 array's bytes from those with which one thread wakes another."""
 import collections, os, pathlib, re, shutil, subprocess, sys, tempfile
-from conversions import HEADER, SERIES, SHARED, Conversion, figure
+from conversions import HEADER, SERIES, SHARED, THREE_PASSES, Conversion, figure
 
 # Every call that could move a file's bytes.
 TRANSFERS = "/^(p?(read|write)v?(2|64)?|copy_file_range|sendfile|splice|mmap|io_uring_enter)$"
@@ -13,10 +13,10 @@ if not shutil.which("strace") or subprocess.run(["strace", "true"], capture_outp
     sys.exit()
 
 
-def traced(conversion, cores, *options, split=None):
+def traced(conversion, cores, *options, split=None, checksum=False):
     """Returns the run's result, and for each thread its calls that name a file in this folder."""
     with tempfile.TemporaryDirectory(dir=".") as logs:
-        result = conversion.run(cores, ["strace", "-ff", "-y", "-s0", "-o", f"{logs}/log", *options], split)
+        result = conversion.run(cores, ["strace", "-ff", "-y", "-s0", "-o", f"{logs}/log", *options], split, checksum)
         threads = [log.read_text().splitlines() for log in pathlib.Path(logs).iterdir()]
     return result, [[call for call in calls if f"<{os.getcwd()}/" in call] for calls in threads]
 
@@ -47,9 +47,9 @@ EXPECTED = {
 }
 
 
-def check_bytes_moved(conversion, cores, split=None, file_sizes=()):
+def check_bytes_moved(conversion, cores, split=None, file_sizes=(), checksum=False):
     """Returns the number of threads that read or wrote the array."""
-    result, threads = traced(conversion, cores, "-e", f"trace={TRANSFERS}", split=split)
+    result, threads = traced(conversion, cores, "-e", f"trace={TRANSFERS}", split=split, checksum=checksum)
     assert result.returncode == 0, result
     os.remove("out")
 
@@ -84,9 +84,13 @@ for conversion in SHARED:
     assert check_bytes_moved(conversion, 1) == 1
     assert check_bytes_moved(conversion, 4) > 1, conversion
 
-three_passes = Conversion("y=1021,x=1031", 3, "y,x", "x,y", "32K", "256K", 3)
-write_input(three_passes)
-check_bytes_moved(three_passes, 4)
+write_input(THREE_PASSES)
+check_bytes_moved(THREE_PASSES, 4)
+
+# A checksum takes no reading of its own.
+for conversion in [SHARED[0], SHARED[1], THREE_PASSES]:
+    write_input(conversion)
+    check_bytes_moved(conversion, 4, checksum=True)
 
 # The syncs beside the writes are the only calls of fdatasync. The last sync, an fsync, would succeed.
 synced_early = Conversion("y=1000,x=1000", 100, "y,x", "x,y", "32M", "32K", 1)
@@ -96,6 +100,11 @@ for cores in [1, 4]:
     assert any("INJECTED" in call for calls in threads for call in calls), result
     assert result.returncode == 1 and '"out"' in result.stderr, result
     assert os.listdir() == ["in"], os.listdir()
+
+# The last sync fails when every byte has been written and summed.
+result, threads = traced(synced_early, 4, "-e", "trace=fsync", "-e", "inject=fsync:error=EIO", checksum=True)
+assert result.returncode == 1 and "CRC-32" not in result.stdout, result
+assert os.listdir() == ["in"], os.listdir()
 
 for conversion, split in SERIES:
     file_sizes = conversion.write_series(conversion.random_values(), split)
