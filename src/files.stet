@@ -157,6 +157,8 @@ pub fn rewrite(
     result.bytes_read == plan.bytes_each_way() and result.bytes_written == plan.bytes_each_way()
   }
 
+  claim if succeeds { (result.checksum is not none) == wants_checksum }
+
   // It never asks to replace a file, and a plan of one pass makes no temporary one.
   claim before file_changes.with_uncommitted_file_in(_, _, options, _) {
     options.overwrite is :nothing
@@ -229,6 +231,12 @@ fn run_passes(
       }
   }
 
+  // The checksum, if one is wanted, is that of the last pass.
+  claim if succeeds { (result.checksum is not none) == wants_checksum }
+  claim if succeeds {
+    last run_pass returned moved and result.checksum == moved.checksum
+  }
+
   output.reserve(plan.array_bytes)
   var temporary: io.File? = none
   if plan.temporary_bytes() > 0 {
@@ -243,6 +251,8 @@ fn run_passes(
     invariant done == 0 or Input.check_unchanged returned _
     invariant traffic.bytes_read == done * plan.array_bytes
       and traffic.bytes_written == traffic.bytes_read
+    invariant (traffic.checksum is not none) == (wants_checksum and done == plan.passes.size)
+    invariant done == 0 or (last run_pass returned moved and traffic.checksum == moved.checksum)
     invariant if done == 0 {
       source is :input
     } else {
@@ -287,6 +297,7 @@ fn run_pass(
 ) -> Traffic {
   proved require product(pass.block) <= memory.room.window
   claim memory.room == (old memory).room
+  claim if succeeds { (result.checksum is not none) == wants_checksum }
   claim if succeeds { Handle.sync never failed }
 
   with Backlog = Unsynced(sync_bytes) {

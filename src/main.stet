@@ -140,6 +140,9 @@ fn run(
   claim before io.write_stdout(_) { command is :plan or files.open_input returned _ }
   claim before files.rewrite(_, _, _, _, _, _, _) { files.open_input returned _ }
 
+  // The totals and the checksum are only printed once the output has been made.
+  claim before Console.print(_) { files.rewrite returned _ }
+
   :run(input_name, output, options) =
     command else return io.write_stdout(preview.describe(array, plan))
   input = files.open_input(input_name.path(), pattern, margins, plan)

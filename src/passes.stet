@@ -161,6 +161,7 @@ pub fn Pass.run<Opened: Owned, E: Copy>(
 ) -> Traffic {
   proved require product(@block) <= memory.room.window
   claim memory.room == (old memory).room and memory.value_size == (old memory).value_size
+  claim if succeeds { (result.checksum is not none) == wants_checksum }
 
   size = memory.value_size
   room = memory.room
