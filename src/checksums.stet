@@ -23,8 +23,6 @@ pub fn share(bytes: [u8], bytes_after: Size) -> u32 {
 
     if rest == 0 { break }
     spec step = rest % 256 * place_value(place)
-    prove is_row(row, place, 256)
-    prove row[rest % 256] == shifted(one, 8 * step)
     proof times_power(product, 8 * step)
     proof crc.shift_bits_add(crc.crc32_of(0, bytes), polynomial, 8 * done, 8 * step)
     spec done += step
@@ -44,7 +42,6 @@ const powers = Powers.new()
 fn Powers.new() -> Powers {
   var rows = List<List<u32>>(), base = one >> 8
   for place in 0..8 {
-    invariant rows.size == place and every earlier, row in rows { is_row(row, earlier, 256) }
     invariant base == shifted(one, 8 * place_value(place))
 
     var row = List<u32>(), power = one

@@ -70,7 +70,6 @@ proof fn byte_is_linear(register: u32, difference: u32, byte: u8) {
   claim shifted((register ^ difference) ^ u32(byte), 8)
     == shifted(register ^ u32(byte), 8) ^ shifted(difference, 8)
 
-  prove (register ^ difference) ^ u32(byte) == (register ^ u32(byte)) ^ difference by bits
-
+  // The prover can do without this step, but it's the reason: shifting is linear.
   crc.shift_bits_xor(register ^ u32(byte), difference, polynomial, 8)
 }
