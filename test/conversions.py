@@ -1,9 +1,15 @@
 """What the scripts share: conversions that several cores take part in, and a model of the format."""
-import itertools, os, pathlib, random, re, subprocess, zlib
+import itertools, os, pathlib, random, re, shutil, subprocess, sys, zlib
 from typing import NamedTuple
 
 PROGRAM = os.environ["PROGRAM"]
 HEADER, TRAILER = b"a header of 23 letters.", b"the end"
+
+
+def skip_without_strace():
+    if not shutil.which("strace") or subprocess.run(["strace", "true"], capture_output=True).returncode != 0:
+        pathlib.Path(os.environ["SKIP_FILE"]).write_text("strace is missing, or isn't allowed to trace")
+        sys.exit()
 
 
 def figure(report, label):

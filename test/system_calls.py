@@ -1,16 +1,14 @@
 #!/usr/bin/env python3
 """Watches the built program's system calls with strace, which can make one fail, and can tell the
 array's bytes from those with which one thread wakes another."""
-import collections, os, pathlib, re, shutil, subprocess, sys, tempfile
-from conversions import HEADER, SERIES, SHARED, THREE_PASSES, Conversion, figure
+import collections, os, pathlib, re, tempfile
+from conversions import HEADER, SERIES, SHARED, THREE_PASSES, Conversion, figure, skip_without_strace
 
 # Every call that could move a file's bytes.
 TRANSFERS = "/^(p?(read|write)v?(2|64)?|copy_file_range|sendfile|splice|mmap|io_uring_enter)$"
 POSITIONED = re.compile(r"(?:(pread64|pwrite64)\(\d+<(.*)>.*, (\d+)|(preadv2)\(\d+<(.*)>.*, (\d+), \w+)\) += (-?\d+)")
 
-if not shutil.which("strace") or subprocess.run(["strace", "true"], capture_output=True).returncode != 0:
-    pathlib.Path(os.environ["SKIP_FILE"]).write_text("strace is missing, or isn't allowed to trace")
-    sys.exit()
+skip_without_strace()
 
 
 def traced(conversion, cores, *options, split=None, checksum=False):
