@@ -1,5 +1,5 @@
 // Carries out a plan on real files.
-import file_changes { SaveOptions }
+import file_changes { PendingFile, SaveOptions }
 import io
 import system { FileId, FsError, Stat }
 import tasks
@@ -149,8 +149,8 @@ pub fn rewrite(
   sync_bytes: Size = backlog.usual_batch_bytes,
 ) -> Traffic {
   // The output only gets its name once every pass has succeeded, and success means that it has.
-  claim before file_changes.PendingFile.commit(_) { run_passes returned _ }
-  claim if succeeds { file_changes.PendingFile.commit returned _ }
+  claim before PendingFile.commit(_) { run_passes returned _ }
+  claim if succeeds { PendingFile.commit returned _ and give_name returned _ }
 
   // The bytes moved are those in the preview.
   claim if succeeds {
@@ -189,9 +189,21 @@ pub fn rewrite(
         run_passes(plan, input, output, temp_folder, wants_checksum, sync_bytes, edit memory)
     }
 
-    draft.commit()
+    give_name(draft, parent, name)
     traffic
   })
+}
+
+fn give_name(draft: PendingFile, parent: io.Folder, name: Str) {
+  // Success means that, after the naming, the name was seen to lead to this very file.
+  claim before io.Folder.stat(_, _) { PendingFile.commit returned _ }
+  claim if succeeds {
+    last Disk.stat_file(draft.file) returned :ok(written)
+      and last io.Folder.stat(_, name) returned some(named)
+      and named.is_same_file(written)
+  }
+
+  draft.commit()
 }
 
 fn run_passes(
