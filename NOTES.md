@@ -8,13 +8,14 @@ None.
 2. The bytes read and written are exactly those in the preview.
 3. No intermediate file is used when a single pass reading each chunk once fits the budget.
 4. My array's values never take more memory than my budget.
-5. The new file appears whole or not at all, and no file of mine is changed or replaced.
+5. The new file appears whole or not at all, provided that overlapping runs for it share their locks. No file of mine is changed or replaced.
 6. A preview touches no file.
 7. A series gives exactly the output that the same array in one file would give, whatever the split, the layouts and the budget. No header or trailer byte is read, or reaches it.
 8. A series is never joined on disk when one pass fits.
 9. A bad or changing file anywhere in the series leaves no output.
-10. The checksum that's printed is the CRC-32 of the file that I get, whatever the layouts, the split and the budget.
+10. The checksum that's printed is the CRC-32 of the file that got the output's name, whatever the layouts, the split and the budget.
 11. The output is the same, byte for byte, with or without `--checksum`.
+12. A run succeeds only if the file that got the name is the one that it wrote.
 
 ## Other rules
 - A file is raw values, and the command line describes it. An input's header and trailer are skipped, and the output has neither. Zarr, HDF5 and NetCDF containers aren't read.
@@ -38,8 +39,9 @@ None.
 - The output is synced as it's written, unless its requests average under 16 KiB. It's always synced once more before it gets its name.
 - The temporary space is one file the size of the array, however many passes there are, since the unfinished output holds every other intermediate layout. The output's own space is on top of that. Both are reserved before the copy starts, where the file system can do so.
 - Until the output has its name, a failure or a request to stop (SIGINT, SIGTERM, SIGHUP, SIGQUIT or SIGXCPU) leaves no file behind.
-- Once the output has its name, it's whole and it stays, even if the run then gets a signal, or fails to sync the folder or to print its totals.
-- Any other fatal signal, a power loss, or running out of memory or threads partway can leave the unfinished output under a hidden name, which the next run for that output removes.
+- A run looks at the output's name once more, after it has synced the folder. If that's another file, or has already been moved or removed, the run exits with 1, names the output, and leaves whatever is there.
+- Once a run has given its own file the output's name, it's whole and it stays, even if the run then gets a signal, or fails to sync the folder or to print its totals.
+- Any other fatal signal, a power loss, or running out of memory or threads partway can leave the unfinished output under a hidden name, which the next run for that output removes. On a file system without locks, that run is refused until the file is removed by hand.
 - `run` ends by printing the bytes that it read and wrote, and then, with `--checksum`, the output's CRC-32. A run that fails prints neither, even if the output already has its name.
 - The checksum is of the bytes as they were written. The output isn't read back, so by rule 2 the preview and the totals are the same with or without `--checksum`.
 - The exit code is 2 for a mistake in the command line, 1 for a problem with a file, 101 if the totals can't be printed, and 102 if the machine can't give the planned memory or a thread.

@@ -20,6 +20,14 @@ pub WrongSize is Shown {
   }
 }
 
+pub data WrongOutput { name: Text }
+
+pub WrongOutput is Shown {
+  fn text(self) -> LogLine {
+    "{@name} isn't the file that this run wrote, and may be another run's unfinished one"
+  }
+}
+
 pub type Input { files: Files, header: Size, stamps: List<Stamp> }
 
 // A single input stays open. A series may have more files than can be open at once, so each is
@@ -204,6 +212,16 @@ fn give_name(draft: PendingFile, parent: io.Folder, name: Str) {
   }
 
   draft.commit()
+
+  // Runs for one output share a hidden name. Unless they share locks too, another may have put its
+  // own file there just before the commit. That one is left alone, since its run may yet finish it.
+  written = match Disk.stat_file(draft.file) {
+    :ok(stat) => stat
+    :failed(reason) => fail parent.error(name, reason)
+  }
+
+  is_ours = parent.stat(name) is some(named) and named.is_same_file(written)
+  if not is_ours { fail WrongOutput { name: parent.name_of(name) } }
 }
 
 fn run_passes(
