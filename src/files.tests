@@ -168,3 +168,35 @@ test "the naming fails if the name leads to an equal file, to a link or to nothi
     give_name(draft, parent, name)
   }) fails WrongOutput { .. }
 }
+
+// The bytes that the disk has been asked to reserve, read or write.
+fn disk_work() -> Int {
+  Disk.reserve.calls.sum(call => call.args.count)
+    + (Disk.read_at.calls.size + Disk.write_at.calls.size) * value_size
+}
+
+// 100 MiB, moved a value at a time.
+fn large_transposition() -> Job {
+  from = Layout { array: [80, 80], order: [0, 1], chunk: [1, 1] }
+  Job { ..transposition(), from, to: Layout { ..from, order: [1, 0] } }
+}
+
+test "whenever a stop comes, the disk is given little more to do, and nothing is left" {
+  sim.set_max_delay(0ms)
+
+  // The run is stopped before it needs more of an input than this.
+  Fs.write_file("in", rows)
+  input = open_input("in", none, Margins {}, Plan(transposition()))
+
+  plan = Plan(large_transposition())
+  work_before = each(1, 40 << 20, 100 << 20, (100 << 20) + 1)
+  _ = tasks.race(
+    () => {
+      expect rewrite(plan, input, ".", "out", ".") fails io.Error { reason: :canceled, .. }
+    },
+    () => while disk_work() < work_before { _ = tasks.yield_now() },
+  )
+
+  expect work_before <= disk_work() <= work_before + (64 << 20)
+  expect io.list_names(".") == ["in"]
+}
