@@ -38,7 +38,8 @@ None.
 - A copy uses up to four cores, and fewer if the budget or the array is small. The plan doesn't depend on how many the machine has.
 - The output is synced as it's written, unless its requests average under 16 KiB. It's always synced once more before it gets its name.
 - The temporary space is one file the size of the array, however many passes there are, since the unfinished output holds every other intermediate layout. The output's own space is on top of that. Both are reserved before the copy starts, where the file system can do so.
-- Until the output has its name, a failure or a request to stop (SIGINT, SIGTERM, SIGHUP, SIGQUIT or SIGXCPU) leaves no file behind.
+- Until the output has its name, a failure or a request to stop (SIGINT, SIGTERM, SIGHUP, SIGQUIT or SIGXCPU) leaves no file behind. But if the disk is stalled, a second Ctrl-C, or 30 s of waiting, ends the run as a kill does.
+- Space is reserved 32 MiB at a time, and a stop is answered between those steps. A disk that reports too little free space is asked for it all at once, so a stop waits for its refusal.
 - A run looks at the output's name once more, after it has synced the folder. If that's another file, or has already been moved or removed, the run exits with 1, names the output, and leaves whatever is there.
 - Once a run has given its own file the output's name, it's whole and it stays, even if the run then gets a signal, or fails to sync the folder or to print its totals.
 - Any other fatal signal, a power loss, or running out of memory or threads partway can leave the unfinished output under a hidden name, which the next run for that output removes. On a file system without locks, that run is refused until the file is removed by hand.

@@ -355,11 +355,21 @@ fn Handle.of(file: io.File) -> Handle { Handle { id: file.handle.id(), name: fil
 
 fn Handle.error(self, reason: FsError) -> io.Error { io.Error { path: @name, reason } }
 
+// A memory file system clears the space that it reserves, and a stop has to wait for that.
+const reserve_step_bytes = 32 << 20
+
 // Takes the space now, so that a disk that's too small is found before the work and not after it.
 fn Handle.reserve(self, bytes: Size) {
-  match Disk.reserve(@id, 0, bytes) {
-    :done | :failed(:unsupported) => {}
-    :failed(reason) => fail @error(reason)
+  // A disk that seems too small is asked for it all, so that it can refuse without filling up.
+  seems_too_small = Disk.free_space(@id) is :ok(free) and 0 < free < bytes
+  step = if seems_too_small { bytes } else { reserve_step_bytes }
+  for at in 0..bytes by step {
+    if not tasks.yield_now() { fail @error(:canceled) }
+    match Disk.reserve(@id, at, min(step, bytes - at)) {
+      :done => {}
+      :failed(:unsupported) => return
+      :failed(reason) => fail @error(reason)
+    }
   }
 }
 

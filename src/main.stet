@@ -167,10 +167,13 @@ fn main() -> u8 {
     return cli.report(cli.invalid("rechunk", e.message))
   }
 
+  // Planning can't be canceled, so it comes while a signal still ends the program at once.
+  plan = Plan(job)
+
   // A request to stop cancels the copy, which then removes the unfinished output. Other signals are
   // left alone, since `receive_signals` would catch them even if the job was set to ignore them.
   (exit_code, received) = sockets.until_signal([:int, :term, :hup, :quit, :xcpu], 30s, () => {
-    run(options.command, array, Plan(job), pattern, margins, options.checksum) catch e {
+    run(options.command, array, plan, pattern, margins, options.checksum) catch e {
       return io.report(1, "rechunk: {e}")
     }
 
