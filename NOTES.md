@@ -44,5 +44,6 @@ None.
 - Once a run has given its own file the output's name, it's whole and it stays, even if the run then gets a signal, or fails to sync the folder or to print its totals.
 - Any other fatal signal, a power loss, or running out of memory or threads partway can leave the unfinished output under a hidden name, which the next run for that output removes. On a file system without locks, that run is refused until the file is removed by hand.
 - `run` ends by printing the bytes that it read and wrote, and then, with `--checksum`, the output's CRC-32. A run that fails prints neither, even if the output already has its name.
+- If those lines can't all be printed, standard error says that the output is complete, and has any `CRC-32:` line. That goes for a closed pipe too, which ends the run by SIGPIPE and not with 101.
 - The checksum is of the bytes as they were written. The output isn't read back, so by rule 2 the preview and the totals are the same with or without `--checksum`.
 - The exit code is 2 for a mistake in the command line, 1 for a problem with a file, 101 if the totals can't be printed, and 102 if the machine can't give the planned memory or a thread.

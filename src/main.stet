@@ -5,6 +5,7 @@ import settings
 import sockets
 import ./files { Margins }
 import ./notation { Array }
+import ./passes { Traffic }
 import ./patterns { Number, Numbering, Pattern }
 import ./plans { Job, Plan }
 import ./preview
@@ -142,6 +143,7 @@ fn run(
 
   // The totals and the checksum are only printed once the output has been made.
   claim before Console.print(_) { files.rewrite returned _ }
+  claim before io.print_error(_) { files.rewrite returned _ }
 
   :run(input_name, output, options) =
     command else return io.write_stdout(preview.describe(array, plan))
@@ -154,10 +156,20 @@ fn run(
 
   folder: Path = "{output.setting().parent_folder()}"
   temp_folder = options.temp?.path() else folder
-  traffic = files.rewrite(plan, input, folder, name, temp_folder, wants_checksum)
+  print_totals(files.rewrite(plan, input, folder, name, temp_folder, wants_checksum))
+}
+
+fn print_totals(traffic: Traffic) {
+  checksum_line = traffic.checksum.map(checksum => "CRC-32: {checksum.hex(8)}")
   Console.print("Read: {preview.size_text(traffic.bytes_read)}")
   Console.print("Wrote: {preview.size_text(traffic.bytes_written)}")
-  if traffic.checksum is some(checksum) { Console.print("CRC-32: {checksum.hex(8)}") }
+  if checksum_line is some(line) { Console.print(line) }
+
+  // The runtime reports lost output too, and makes the exit code 101.
+  if Stdout.flush() is :failed(_) {
+    io.print_error("rechunk: the output is complete, but its totals couldn't be printed")
+    if checksum_line is some(line) { io.print_error(line) }
+  }
 }
 
 fn main() -> u8 {
