@@ -346,6 +346,40 @@ test "the preview's second line counts a series' files" with scenarios {
   })
 }
 
+// The job has to take one pass, with no more than this many reads, and as few writes.
+fn expect_few_requests(options: Str, most: Int) {
+  stdout = run_command("plan {options} --to time=1,lat,lon").stdout
+  counts = stdout.lines().filter_map(line => {
+    (try line.cut_text("in about ").1).cut(' ').0.replace(",", "").to_int()
+  })
+
+  expect counts.size == 2 and counts[0] <= most and counts[1] <= most
+}
+
+test "files that their chunks don't divide are read in large requests" with scenarios {
+  with_tool(() => {
+    years = "--shape time=7300,lat=721,lon=1440 --value-size 2 --split time=365"
+    for memory in ["16M", "64M", "256M"] {
+      expect_few_requests("{years} --from lon,lat,time=7 --memory {memory}", 100_000)
+    }
+
+    thousands = "--shape time=10000,lat=361,lon=720 --value-size 4 --split time=1000"
+    expect_few_requests("{thousands} --from lon,lat,time=7 --memory 8M", 100_000)
+  })
+}
+
+test "so are monthly files with leap years" with scenarios {
+  years = List.filled_by(165, index => {
+    year = 1850 + index
+    "31+{28 + Int(year % 4 == 0 and year != 1900)}+31+30+31+30+31+31+30+31+30+31"
+  })
+
+  array = "--shape time=60265,lat=96,lon=144 --value-size 4 --from lat,lon,time"
+  with_tool(
+    () => expect_few_requests("{array} --memory 32M --split time={years.join("+")}", 20_000)
+  )
+}
+
 // Runs a small job of one pass, whose preview has these lines before its totals.
 fn expect_checksum(arguments: Str, preview: Str, output: Str, checksum: Str) {
   size = "{output.size} bytes"
@@ -420,6 +454,43 @@ test "the checksum of a series leaves out its headers and trailers" with scenari
       """
     arguments = "snap_#.bin out {two_by_two} --split time=1 --header 4 --trailer 3"
     expect_checksum(arguments, preview, "a1b1a2b2", "956317f0")
+  })
+}
+
+test "values keep their coordinates where a file ends inside a chunk" with scenarios {
+  with_tool(() => {
+    write_file("s0", "abABcdCDeE")
+    write_file("s1", "fgFGhiHIjJ")
+    arguments = "s# out --shape time=10,x=2 --value-size 1 --from x,time=2 --split time=5"
+    preview = """
+      Array: time=10,x=2, 20 bytes
+      Input: 2 files, split along time
+      Pass 1 of 1, in blocks of time=10,x=2
+        reads the input as x,time=2, in about 2 requests of 10 B
+        writes the output as time=1,x, in about 1 request of 20 B
+      """
+    expect_checksum("{arguments} --to time=1,x", preview, "aAbBcCdDeEfFgGhHiIjJ", "163440b8")
+
+    remove_output()
+    tight = run_command("run {arguments} --to time=1,x --memory 5 --checksum")
+    expect tight.exit_code == 0 and tight.stdout.ends_with("CRC-32: 163440b8\n")
+    expect read_file("out") == "aAbBcCdDeEfFgGhHiIjJ"
+
+    remove_output()
+    expect run_command("run {arguments} --to x,time=3 --memory 6").exit_code == 0
+    expect read_file("out") == "abcABCdefDEFghiGHIjJ"
+  })
+}
+
+test "values keep their coordinates in uneven files that take several blocks" with scenarios {
+  with_tool(() => {
+    for index, values in ["abcABC", "deDE", "fghFGH", "iI", "jJ"] {
+      write_file("s{index}", "HDR{values}")
+    }
+
+    array = "--shape time=10,x=2 --value-size 1 --from x,time --to time=1,x --memory 12"
+    expect run_command("run s# out {array} --split time=3+2+3+1+1 --header 3").exit_code == 0
+    expect read_file("out") == "aAbBcCdDeEfFgGhHiIjJ"
   })
 }
 
