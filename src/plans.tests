@@ -196,6 +196,41 @@ test "monthly files of histories are read a year at a time, since 31 days would 
   expect plan.array_bytes / max(plan.reads(pass), plan.writes(pass)) > 32 << 10
 }
 
+// A series of grids that's split on its first axis, where each new chunk is one position long. The
+// budget is several times what one pass needs.
+fn any_roomy_series() -> (Job, Split) {
+  usual = sim.one_of([5, 30, 365, 1000])
+  lengths = List<Extent>.filled_by(sim.one_of([1, 4, 40]), _ => usual + Sim.below(4))
+  array: Shape = [40 * usual, 50 + Sim.below(700), 50 + Sim.below(1400)]
+  tile = sim.one_of([10, 48, 2000])
+  chunk: Shape = [sim.one_of([3, 7, 24, array[0]]), min(tile, array[1]), min(tile, array[2])]
+  split = Split.of(0, array[0], lengths) else panic("there are few files")
+  job = Job {
+    from: Layout { ..model.any_layout(array), chunk },
+    to: Layout { ..model.any_layout(array), chunk: [1, array[1], array[2]] },
+    value_size: 4,
+    budget: 8,
+    request_cost: 32 << 10,
+    split,
+  }
+
+  (Job { ..job, budget: job.least_for_one_pass() * job.value_size * sim.one_of([2, 5, 20]) }, split)
+}
+
+// What the requests in the preview of a single pass cost.
+fn previewed_cost(job: Job) -> F64 {
+  plan = Plan(job)
+  [pass] = plan.passes else panic("one pass fits")
+  F64(plan.reads(pass)) * job.prices().read + F64(plan.writes(pass)) * job.prices().write
+}
+
+test "a series' requests cost little more than converting each of its files alone" (_seed: u32) {
+  (job, split) = any_roomy_series()
+  from = split.file_layout(job.from, split.longest)
+  one_file = Job { ..job, from, to: split.file_layout(job.to, split.longest), split: none }
+  expect previewed_cost(job) <= 2.0 * F64(split.file_count()) * previewed_cost(one_file)
+}
+
 test "a smaller budget takes more passes, and never more than one temporary file" {
   for (budget, pass_count) in [(1 << 32, 1), (1 << 28, 1), (1 << 24, 2), (1 << 18, 3)] {
     plan = Plan(snapshots_job(budget))
