@@ -10,6 +10,10 @@ pub data Room { window: Extent, buffer: Extent, cores: Extent = 1 }
 
 pub fn Room.bytes(self, value_size: Extent) -> Size { (@window + @cores * @buffer) * value_size }
 
+// Where blocks start on a series' split axis. Even ones may drift against the files and cut their
+// chunks. Those that follow the files, as `Split.step` does, may cut the new chunks instead.
+pub type Spacing = even | by_file
+
 // Estimates how many requests it takes to read or write the whole array in blocks of this shape.
 // It takes no longer for a large array. Give it a layout's `simplest` form. With a `split`, here
 // and below, the layout is that of each file in a series.

@@ -4,9 +4,15 @@ import ./shapes { Region, each_block }
 
 fn counted_requests(layout: Layout, block: [Extent], room: Room) -> Int {
   var count = 0
-  _ = each_block(layout.array, block, layout.order, region => {
-    _ = layout.each_run(region, room.buffer, _ => { count += 1 })
-  })
+  _ = each_block(
+    layout.array,
+    block,
+    layout.order,
+    (axis, _) => block[axis],
+    region => {
+      _ = layout.each_run(region, room.buffer, _ => { count += 1 })
+    },
+  )
 
   count
 }
@@ -41,13 +47,19 @@ test "the estimate is exact for blocks of whole chunks" (_seed: u32) {
 
 fn counted_in_series(layout: Layout, split: Split, block: [Extent], room: Room) -> Int {
   var count = 0
-  _ = each_block(layout.array, block, layout.order, region => {
-    _ = split.each_part(region, part => {
-      (file, local) = split.locate(part)
-      own = split.file_layout(layout, split.length(file))
-      _ = own.each_run(local, room.buffer, _ => { count += 1 })
-    })
-  })
+  _ = each_block(
+    layout.array,
+    block,
+    layout.order,
+    (axis, _) => block[axis],
+    region => {
+      _ = split.each_part(region, part => {
+        (file, local) = split.locate(part)
+        own = split.file_layout(layout, split.length(file))
+        _ = own.each_run(local, room.buffer, _ => { count += 1 })
+      })
+    },
+  )
 
   count
 }

@@ -5,15 +5,62 @@
 // Cores share both halves of that. Each reads one slab of the window. Then they all gather pieces
 // of the new file from the slabs, and write them.
 import cores
-import ./blocks { Room }
+import ./blocks { Room, Spacing }
 import ./checksums
 import ./layouts { Layout }
 import ./series { Split }
-import ./shapes { Extent, Region, Shape, each_block, product, total_volume, volume }
+import ./shapes { Extent, Region, Shape, Visited, product, total_volume, volume }
 import ./tiles { Loop }
 
-// With a `split`, the pass reads a series of files, each in the layout `from`.
-pub data Pass { from: Layout, to: Layout, block: Shape, split: Split? = none }
+// With a `split`, the pass reads a series of files, each in the layout `from`. No block is larger
+// than `block`.
+pub data Pass {
+  from: Layout,
+  to: Layout,
+  block: Shape,
+  split: Split? = none,
+  spacing: Spacing = :even,
+}
+
+// The series whose files the blocks follow, if they do.
+fn Pass.followed(self) -> read Split? {
+  if @spacing is :even { return none }
+  try @split
+}
+
+fn Pass.block_length(self, slab_shape: Shape, axis: Size, start: Size) -> Extent {
+  if @followed() is some(split) and split.axis == axis {
+    return split.block_length(start, @block[axis], slab_shape[axis])
+  }
+
+  @block[axis]
+}
+
+fn Pass.each_block<E>(
+  self,
+  order: [Size],
+  slab_shape: Shape,
+  visit: fn(Region) fails E,
+) -> Visited {
+  shapes.each_block(
+    @from.array,
+    @block,
+    order,
+    (axis, start) => @block_length(slab_shape, axis, start),
+    visit,
+  )
+}
+
+// Each of a block's slabs fits the memory that the same slab of a full block takes.
+fn Pass.slabs(self, block: Region, slab_shape: Shape) -> List<Region> {
+  claim block.is_covered_by(result)
+
+  if @followed() is some(split) and slab_shape[split.axis] < @block[split.axis] {
+    return block.slices(split.axis, start => split.step(start, slab_shape[split.axis]))
+  }
+
+  block.parts(slab_shape)
+}
 
 // Whether the first pass reads one layout, the last one writes the other, and each pass between
 // them reads the layout that the one before wrote.
@@ -173,8 +220,8 @@ pub fn Pass.run<Opened: Owned, E: Copy>(
 
   var traffic = Traffic {}
   with Shared = memory.shelf_for(Region.whole(@block).parts(slab_shape)) {
-    _ = each_block(from.array, @block, from.stored_order(), block => {
-      regions = block.parts(slab_shape)
+    _ = @each_block(from.stored_order(), slab_shape, block => {
+      regions = @slabs(block, slab_shape)
       loaded = cores.map(first_cores(regions.size), core => {
         read_slab(core, from, @split, regions[core], size, open, load)
       })

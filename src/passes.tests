@@ -27,12 +27,44 @@ test "any pass gives from a series what it would from one file, and moves each b
   array = model.any_array()
   input = model.any_series(model.any_layout(array))
   to = model.any_layout(array)
-  pass = Pass { from: input.layout, to, block: model.any_shape_in(array), split: input.split() }
+  pass = Pass {
+    from: input.layout,
+    to,
+    block: model.any_shape_in(array),
+    split: input.split(),
+    spacing: each(Spacing.all),
+  }
+
   size = sim.one_of([1, 2, 3, 4, 8, 16])
   buffer = 1 + Sim.below(volume(array))
   var memory = Memory(size, Room { window: volume(pass.block), buffer, cores: 1 + Sim.below(4) })
   expect in_memory.run_pass_on(pass, edit memory, input.file_bytes(size))
     == model.file_bytes(to, size)
+}
+
+test "blocks that follow the files fit their slabs, and cut a file only from its own start" {
+  line = Layout { array: [40], order: [0], chunk: [40] }
+  for lengths in model.points(Region { start: [1, 1, 1], shape: [9, 4, 2] }) {
+    split =
+      model.Series { layout: line, axis: 0, lengths: [lengths[0], lengths[1], lengths[2]] }.split()
+    for length in 1..=20 {
+      pass = Pass { from: line, to: line, block: [length], split, spacing: :by_file }
+      for core_count in 1..=4 {
+        expect_slabs_follow(pass, split, length.ceil_div(core_count))
+      }
+    }
+  }
+}
+
+fn expect_slabs_follow(pass: Pass, split: Split, thickness: Extent) {
+  full = Region.whole(pass.block).parts([thickness])
+  _ = pass.each_block([0], [thickness], block => {
+    expect split.locate(block).1.start[0] % pass.block[0] == 0
+    for core, slab in pass.slabs(block, [thickness]) {
+      expect slab.shape[0] <= full[core].shape[0]
+      expect split.locate(slab).1.start[0] % pass.block[0] % thickness == 0
+    }
+  })
 }
 
 test "every pair of layouts of a small array" {

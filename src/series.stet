@@ -87,6 +87,25 @@ pub fn Split.file_at(self, position: Size) -> Size {
   @bounds.partition_point(start => start <= position) - 1
 }
 
+// Goes up to `length` positions on from `start`, and then back to the last end of a file, if it has
+// passed one. So repeated steps only cut a file that's longer than they are, and from its own
+// start.
+pub fn Split.step(self, start: Size, length: Extent) -> Size {
+  axis_length = @end(@file_count() - 1)
+  if length >= axis_length - start { return axis_length }
+
+  last_start = @start(@file_at(start + length))
+  if last_start > start { last_start } else { start + length }
+}
+
+// The length of the block at `start`, where blocks follow the files and have room for `length`
+// positions. That room is in slabs, which follow the files too, and so may leave some of it unused.
+pub fn Split.block_length(self, start: Size, length: Extent, thickness: Extent) -> Extent {
+  var reach = start
+  for used in 0..length by thickness { reach = @step(reach, min(thickness, length - used)) }
+  @step(start, reach - start) - start
+}
+
 // The layout of the array in a file of this length.
 pub fn Split.file_layout(self, layout: Layout, length: Extent) -> Layout {
   var array = layout.array, chunk = layout.chunk

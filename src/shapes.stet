@@ -166,11 +166,13 @@ pub inline fn visit_one<E>(region: Region, visit: fn(Region) fails E) -> Visited
 }
 
 // Cuts the array into blocks, which are smaller at its far edges, and visits each one. `order`
-// lists the axes from the slowest to the fastest.
+// lists the axes from the slowest to the fastest. `length_at` takes an axis and a position on it,
+// and can make the blocks that start there shorter than `block`.
 pub fn each_block<E>(
   array: [Extent],
   block: [Extent],
   order: [Size],
+  length_at: fn(Size, Size) -> Extent,
   visit: fn(Region) fails E,
 ) -> Visited {
   require is_order(order, array.size), fits_in(block, array)
@@ -179,7 +181,8 @@ pub fn each_block<E>(
     every each in result { fits_in(each.shape, block) }
   }
 
-  var region = Region.whole(block), visited: Visited = proof_only([])
+  first: Shape = List.filled_by(block.size, axis => min(block[axis], length_at(axis, 0)))
+  var region = Region.whole(first), visited: Visited = proof_only([])
   loop {
     invariant is_block(region, array, block)
     invariant every point: Point {
@@ -190,12 +193,18 @@ pub fn each_block<E>(
     one = visit_one(region, visit)
     visited = proof_only(visited + one)
     proof side_of_block(region, array, block, order)
-    if not advance(edit region, array, block, order) { return visited }
+    if not advance(edit region, array, block, order, length_at) { return visited }
   }
 }
 
 // Moves to the next block as an odometer would, and returns false after the last one.
-fn advance(edit region: Region, array: [Extent], block: [Extent], order: [Size]) -> Bool {
+fn advance(
+  edit region: Region,
+  array: [Extent],
+  block: [Extent],
+  order: [Size],
+  length_at: fn(Size, Size) -> Extent,
+) -> Bool {
   proved require is_order(order, array.size), is_block(region, array, block)
   claim is_block(region, array, block)
   claim every point: Point {
@@ -208,7 +217,8 @@ fn advance(edit region: Region, array: [Extent], block: [Extent], order: [Size])
     invariant has_wrapped(old region, region, array, block, order, place)
 
     start = region.end(axis) % array[axis]
-    region.set_range(axis, start, min(start + block[axis], array[axis]))
+    length = min(block[axis], length_at(axis, start))
+    region.set_range(axis, start, min(start + length, array[axis]))
     if start > 0 {
       prove every point: Point {
         if is_in_array(point, array) {
@@ -257,7 +267,13 @@ fn Region.cut(self, order: [Size], shape: [Extent], grid: Grid) -> List<Region> 
         finer.count(each => each.holds(point)) == parts[..done].count(each => each.holds(point))
       }
 
-      finer.append(part.slices(axis, shape[axis], grid))
+      finer.append(part.slices(axis, start => {
+        if grid is :from_its_start {
+          start + shape[axis]
+        } else {
+          (start + 1).round_up(shape[axis])
+        }
+      }))
     }
 
     parts = finer
@@ -266,8 +282,8 @@ fn Region.cut(self, order: [Size], shape: [Extent], grid: Grid) -> List<Region> 
   parts
 }
 
-// Cuts a region along one axis.
-fn Region.slices(self, axis: Size, length: Extent, grid: Grid) -> List<Region> {
+// Cuts a region along one axis. `next_cut` takes the position where a slice starts.
+pub fn Region.slices(self, axis: Size, next_cut: fn(Size) -> Int) -> List<Region> {
   claim @is_covered_by(result), total_volume(result) == product(@shape)
 
   var slices = List<Region>(), rest = copy self
@@ -275,8 +291,7 @@ fn Region.slices(self, axis: Size, length: Extent, grid: Grid) -> List<Region> {
     invariant @is_covered_by(slices + [rest])
     invariant total_volume(slices) + product(rest.shape) == product(@shape)
 
-    start = rest.start[axis]
-    cut = if grid is :from_its_start { start + length } else { (start + 1).round_up(length) }
+    cut = next_cut(rest.start[axis])
     if cut >= rest.end(axis) { break }
     spec whole = rest
     slices.push(rest.split_off_front(axis, cut))

@@ -1,8 +1,9 @@
+import sim
 import ./model
 
 test "blocks come in the given order, and are cut short at the edges" {
   var blocks = List<Region>()
-  _ = each_block([3, 5], [2, 4], [1, 0], block => blocks.push(block))
+  _ = each_block([3, 5], [2, 4], [1, 0], (_, _) => 4, block => blocks.push(block))
   expect blocks == [
     Region { start: [0, 0], shape: [2, 4] },
     Region { start: [2, 0], shape: [1, 4] },
@@ -13,11 +14,14 @@ test "blocks come in the given order, and are cut short at the edges" {
 
 test "every value is in exactly one block" (_seed: u32) {
   layout = model.any_layout(model.any_array())
+  limits = List<Extent>.filled_by(60, _ => sim.one_of([1, 2, 5, 60]))
+  are_even = each(true, false)
   var seen = List<List<Int>>()
   _ = each_block(
     layout.array,
     layout.chunk,
     layout.order,
+    (axis, start) => if are_even { layout.chunk[axis] } else { limits[start] },
     block => seen.append(model.points(block)),
   )
   expect seen.sorted() == model.points(Region.whole(layout.array))

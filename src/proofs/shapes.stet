@@ -19,10 +19,10 @@ spec fn is_in_array(point: Point, array: [Extent]) -> Bool {
   point.at.size == array.size and every axis in 0..array.size { 0 <= point.at[axis] < array[axis] }
 }
 
-// Whether the region is as long as a block on each axis, or else stops at the array's edge.
+// Whether the region is in the array, and no longer than a block on any axis.
 spec fn is_block(region: Region, array: [Extent], block: [Extent]) -> Bool {
   region.shape.size == array.size and block.size == array.size and every axis in 0..array.size {
-    region.shape[axis] == min(block[axis], array[axis] - region.start[axis])
+    region.shape[axis] <= min(block[axis], array[axis] - region.start[axis])
   }
 }
 
@@ -50,7 +50,7 @@ spec fn has_wrapped(
     and is_block(now, array, block)
     and every i, axis in order {
       if i < place {
-        now.start[axis] == was.start[axis]
+        now.start[axis] == was.start[axis] and now.shape[axis] == was.shape[axis]
       } else {
         now.start[axis] == 0 and was.start[axis] + was.shape[axis] == array[axis]
       }
