@@ -17,8 +17,14 @@ pub type Spacing = even | by_file
 // Estimates how many requests it takes to read or write the whole array in blocks of this shape.
 // It takes no longer for a large array. Give it a layout's `simplest` form. With a `split`, here
 // and below, the layout is that of each file in a series.
-pub fn requests(layout: Layout, block: [Extent], room: Room, split: Split? = none) -> Size {
-  requests_in_slabs(layout, block, block, room, split)
+pub fn requests(
+  layout: Layout,
+  block: [Extent],
+  room: Room,
+  split: Split? = none,
+  spacing: Spacing = :even,
+) -> Size {
+  requests_in_slabs(layout, block, block, room, split, spacing)
 }
 
 // The same, where each block is cut into slabs. Those are measured from the block's start, so if a
@@ -29,13 +35,35 @@ pub fn requests_in_slabs(
   slab_shape: [Extent],
   room: Room,
   split: Split? = none,
+  spacing: Spacing = :even,
 ) -> Size {
-  cuts = List.filled_by(block.size, axis => {
-    cuts_along(0, layout.array[axis], layout.chunk[axis], block[axis], slab_shape[axis])
-  })
-
+  cuts = even_cuts(layout, block, slab_shape)
   files = split else return requests_in_file(layout, cuts, room)
-  requests_in_series(layout, files, block[files.axis], slab_shape[files.axis], cuts, room)
+  (length, thickness) = (block[files.axis], slab_shape[files.axis])
+  match spacing {
+    :even => requests_in_series(layout, files, length, thickness, cuts, room)
+    :by_file => requests_by_file(layout, files, length, thickness, cuts, room)
+  }
+}
+
+// Where blocks follow the files, each file is cut as if it were alone. A group's longest file
+// stands for it, so that no costly cut is missed. `cuts` is for the other axes.
+fn requests_by_file(
+  layout: Layout,
+  split: Split,
+  block: Extent,
+  thickness: Extent,
+  take cuts: List<Cuts>,
+  room: Room,
+) -> Size {
+  var total = 0
+  for group in split.groups {
+    file = split.file_layout(layout, group.longest).simplest()
+    cuts[split.axis] = cuts_along(0, group.longest, file.chunk[split.axis], block, thickness)
+    total += group.files * requests_in_file(file, cuts, room)
+  }
+
+  min(total, volume(layout.array))  // A request has at least one value.
 }
 
 // An estimate for a series looks at no more than this many blocks along the split axis.
@@ -85,6 +113,20 @@ fn requests_in_series(
   total.round().to_int_clamped(1, volume(layout.array))
 }
 
+// Estimates how many requests it takes to write a file in blocks that follow a series' files, and
+// are read in slabs of this thickness.
+pub fn writes_by_file(
+  layout: Layout,
+  split: Split,
+  block: [Extent],
+  thickness: Extent,
+  room: Room,
+) -> Size {
+  var cuts = even_cuts(layout, block, block)
+  cuts[split.axis] = cuts_by_file(split, layout.chunk[split.axis], block[split.axis], thickness)
+  requests_in_file(layout, cuts, room)
+}
+
 fn requests_in_file(layout: Layout, cuts_by_axis: [Cuts], room: Room) -> Size {
   // Going outward from the fastest axis, these count the runs in chunks that a slab's side cuts,
   // the chunks that none has cut, and the runs that those make.
@@ -111,6 +153,12 @@ data Cuts { slabs: Int, inside_chunks: Int }
 
 const uncut = Cuts { slabs: 1, inside_chunks: 0 }
 
+fn even_cuts(layout: Layout, block: [Extent], slab_shape: [Extent]) -> List<Cuts> {
+  List.filled_by(block.size, axis => {
+    cuts_along(0, layout.array[axis], layout.chunk[axis], block[axis], slab_shape[axis])
+  })
+}
+
 // The file has `length` positions of the axis, from `origin` on. `inside_chunks` may be up to twice
 // too high, where a slab isn't a whole number of chunks long.
 fn cuts_along(
@@ -134,6 +182,31 @@ fn cuts_along(
   }
 
   cuts
+}
+
+// The same along a whole axis, for blocks that follow the files. Each sample is the blocks that
+// start in one file, and it also stands for any files that are skipped after it.
+fn cuts_by_file(split: Split, chunk: Extent, block: Extent, thickness: Extent) -> Cuts {
+  length = split.axis_length()
+  period = common_multiple(chunk, block, length)
+  var all = 0.0, inside_chunks = 0.0, first: Size = 0, rng = random.new(0)
+  while first < length {
+    in_file = split.length(split.file_at(first))
+    count = in_file.ceil_div(block)
+    aligned = if first % chunk == 0 { in_file.ceil_div(period) } else { 0 }
+    last = first + (count - 1) * block
+    end = last + split.block_length(last, block, thickness)
+
+    ahead = max(end, first + rng.below(2 * length / max_samples + 1))
+    next = if ahead < length { split.start(split.file_at(ahead)) } else { length }
+    weight = F64(next - first) / F64(end - first)
+    all += weight * F64(count)
+    inside_chunks += weight * F64(count - aligned)
+    first = next
+  }
+
+  slabs = all.round().to_int_clamped(1, length)
+  Cuts { slabs, inside_chunks: inside_chunks.round().to_int_clamped(0, slabs - 1) }
 }
 
 // The least common multiple, or the axis's length if that's less.
@@ -188,12 +261,16 @@ fn requests_cost(
 }
 
 // The file or the series on one side of a pass.
-data Side { layout: Layout, split: Split? = none }
+data Side { layout: Layout, split: Split? = none, spacing: Spacing = :even }
 
 // If files share this axis, blocks that are a multiple of this long cut none of them.
 fn Side.period(self, axis: Size) -> Extent? {
   split = try @split
-  if split.axis == axis { split.period } else { none }
+  if split.axis != axis { return none }
+  match @spacing {
+    :even => split.period
+    :by_file => split.longest
+  }
 }
 
 // The length of whole files if that suits, or else of a chunk, or else of one value.
@@ -249,17 +326,23 @@ pub fn candidates(a: Layout, b: Layout, limit: Extent, split: Split? = none) -> 
 // The shape of the slabs in which a block is read, one by each core. The block is cut across the
 // axis that leaves the busiest core the fewest requests. Thin slabs count for more, since they can
 // be too thin to transpose in vectors.
-pub fn slab(from: Layout, block: Shape, room: Room, split: Split? = none) -> Shape {
+pub fn slab(
+  from: Layout,
+  block: Shape,
+  room: Room,
+  split: Split? = none,
+  spacing: Spacing = :even,
+) -> Shape {
   source = series.simplest(from, split)
-  side = Side { layout: source, split }
+  side = Side { layout: source, split, spacing }
   options = source.stored_order().map(axis => {
     var shape = copy block
     share = block[axis].ceil_div(room.cores)
     unit = side.largest_unit(axis, length => length <= share)
     shape[axis] = min(share.round_up(unit), block[axis])
     thinness = 1.0 + 1.0 / F64(shape[axis])
-    cost = F64(requests_in_slabs(source, block, shape, room, split)) * F64(volume(shape)) * thinness
-    (shape, cost)
+    reads = requests_in_slabs(source, block, shape, room, split, spacing)
+    (shape, F64(reads) * F64(volume(shape)) * thinness)
   })
 
   (options.min_by(option => option.1) else panic("an array has an axis")).0

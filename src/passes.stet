@@ -23,9 +23,21 @@ pub data Pass {
 }
 
 // The series whose files the blocks follow, if they do.
-fn Pass.followed(self) -> read Split? {
+pub fn Pass.followed(self) -> read Split? {
   if @spacing is :even { return none }
   try @split
+}
+
+pub fn Pass.slab_shape(self, room: Room) -> Shape {
+  blocks.slab(@from, @block, room, @split, @spacing)
+}
+
+// Blocks that follow the files differ in length, and none need be as long as there's room for.
+pub fn Pass.longest_block(self, room: Room) -> Shape {
+  split = @followed() else return @block
+  var block = @block
+  block[split.axis] = split.longest_block(block[split.axis], @slab_shape(room)[split.axis])
+  block
 }
 
 fn Pass.block_length(self, slab_shape: Shape, axis: Size, start: Size) -> Extent {
@@ -214,7 +226,7 @@ pub fn Pass.run<Opened: Owned, E: Copy>(
   room = memory.room
   from = series.simplest(@from, @split)
   to = @to.simplest()
-  slab_shape = blocks.slab(from, @block, room, @split)
+  slab_shape = @slab_shape(room)
   piece_shape = blocks.piece(from, to, @block, room, size)
   file_bytes = volume(to.array) * size
 

@@ -58,13 +58,17 @@ test "blocks that follow the files fit their slabs, and cut a file only from its
 
 fn expect_slabs_follow(pass: Pass, split: Split, thickness: Extent) {
   full = Region.whole(pass.block).parts([thickness])
+  var longest = 0
   _ = pass.each_block([0], [thickness], block => {
+    longest = max(longest, block.shape[0])
     expect split.locate(block).1.start[0] % pass.block[0] == 0
     for core, slab in pass.slabs(block, [thickness]) {
       expect slab.shape[0] <= full[core].shape[0]
       expect split.locate(slab).1.start[0] % pass.block[0] % thickness == 0
     }
   })
+
+  expect split.longest_block(pass.block[0], thickness) == longest
 }
 
 test "every pair of layouts of a small array" {

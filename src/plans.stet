@@ -212,8 +212,8 @@ pub proof fn passes_change_files(plan: Plan, done: Size) {
 // Estimates how many requests a pass reads.
 pub fn Plan.reads(self, pass: Pass) -> Size {
   source = series.simplest(pass.from, pass.split)
-  slab = blocks.slab(source, pass.block, @room, pass.split)
-  blocks.requests_in_slabs(source, pass.block, slab, @room, pass.split)
+  slab = pass.slab_shape(@room)
+  blocks.requests_in_slabs(source, pass.block, slab, @room, pass.split, pass.spacing)
 }
 
 // Estimates how many requests a pass writes.
@@ -221,7 +221,25 @@ pub fn Plan.writes(self, pass: Pass) -> Size {
   source = series.simplest(pass.from, pass.split)
   target = pass.to.simplest()
   piece = blocks.piece(source, target, pass.block, @room, @value_size)
-  max(blocks.requests(target, pass.block, @room), blocks.requests(target, piece, @room))
+  in_even_pieces = blocks.requests(target, piece, @room)
+  split =
+    pass.followed() else return max(blocks.requests(target, pass.block, @room), in_even_pieces)
+
+  // On the split axis, a piece ends with its block, and only evenly if that block is the longer.
+  axis = split.axis
+  thickness = pass.slab_shape(@room)[axis]
+  var long_piece = copy piece
+  long_piece[axis] = pass.block[axis]
+  at_block_ends = max(
+    blocks.writes_by_file(target, split, pass.block, thickness, @room),
+    blocks.writes_by_file(target, split, long_piece, thickness, @room),
+  )
+
+  if piece[axis] < pass.longest_block(@room)[axis] {
+    max(at_block_ends, in_even_pieces)
+  } else {
+    at_block_ends
+  }
 }
 
 // Whether a pass's file should go to the disk as it's written. An intermediate one never has to.

@@ -321,5 +321,6 @@ test "the preview's requests are near the real ones for any pass, on any number 
 test "the preview's requests are as near for a series" (_seed: u32) {
   var plan = any_plan_of_small_chunks()
   plan.passes[0].split = model.any_series(plan.passes[0].from).split()
+  plan.passes[0].spacing = each(:even, :by_file)
   expect_fair_estimates(plan, 6)
 }

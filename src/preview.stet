@@ -12,7 +12,7 @@ pub fn describe(array: Array, plan: Plan) -> Text {
   }
 
   for done, pass in plan.passes {
-    block = array.shape_text(pass.block)
+    block = array.shape_text(pass.longest_block(plan.room))
     text.add("Pass {done + 1} of {plan.passes.size}, in blocks of {block}\n")
     text.add("  reads {file_name(plan, done)} as {array.layout_text(pass.from)}")
     text.add(", in about {requests_text(plan, plan.reads(pass))}\n")

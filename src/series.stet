@@ -17,7 +17,8 @@ pub type Split {
   claim any file in 0..@bounds.size - 1 { @bounds[file + 1] - @bounds[file] == @longest }
 
 // Some files of about the same length. An estimate looks at one of each, however long the series.
-pub data Group { length: Extent, files: Size }
+// `length` is the first one's.
+pub data Group { length: Extent, longest: Extent, files: Size }
 
 // The files take `lengths` in turn, until the axis ends. Returns none if there would be too many.
 pub fn Split.of(axis: Size, axis_length: Extent, lengths: [Extent]) -> Split? {
@@ -65,7 +66,10 @@ fn groups_of(bounds: [Size]) -> List<Group> {
   for end in 1..bounds.size {
     length = bounds[end] - bounds[end - 1]
     unit = 1 << max(u64(length).bit_width() - 5, 0)
-    groups.get_or_insert(length / unit * unit, Group { length, files: 0 }).files += 1
+    edit group =
+      groups.get_or_insert(length / unit * unit, Group { length, longest: length, files: 0 })
+    group.longest = max(group.longest, length)
+    group.files += 1
   }
 
   groups.values()
@@ -79,6 +83,8 @@ pub fn Split.end(self, file: Size) -> Size { @bounds[file + 1] }
 
 pub fn Split.length(self, file: Size) -> Extent { @end(file) - @start(file) }
 
+pub fn Split.axis_length(self) -> Size { @end(@file_count() - 1) }
+
 // The file that has this position on the axis.
 pub fn Split.file_at(self, position: Size) -> Size {
   require position < @end(@file_count() - 1)
@@ -91,8 +97,7 @@ pub fn Split.file_at(self, position: Size) -> Size {
 // passed one. So repeated steps only cut a file that's longer than they are, and from its own
 // start.
 pub fn Split.step(self, start: Size, length: Extent) -> Size {
-  axis_length = @end(@file_count() - 1)
-  if length >= axis_length - start { return axis_length }
+  if length >= @axis_length() - start { return @axis_length() }
 
   last_start = @start(@file_at(start + length))
   if last_start > start { last_start } else { start + length }
@@ -104,6 +109,21 @@ pub fn Split.block_length(self, start: Size, length: Extent, thickness: Extent) 
   var reach = start
   for used in 0..length by thickness { reach = @step(reach, min(thickness, length - used)) }
   @step(start, reach - start) - start
+}
+
+// The length of the longest of those blocks.
+pub fn Split.longest_block(self, length: Extent, thickness: Extent) -> Extent {
+  if length <= @longest { return length }
+
+  // Each block has whole files, so there aren't too many to visit.
+  var start: Size = 0, longest: Extent = 1
+  while start < @axis_length() {
+    block = @block_length(start, length, thickness)
+    longest = max(longest, block)
+    start += block
+  }
+
+  longest
 }
 
 // The layout of the array in a file of this length.
