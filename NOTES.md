@@ -32,6 +32,7 @@ None.
 - Replacing a single input before the first pass ends fails the run. That file is held open, so only moving or removing it doesn't. Its size and time of modification are watched until the last pass ends.
 - A series has at most 1,000,000 files. `--first` is from 0 to 1,000,000,000,000, `--step` is from 1 to the same, and both need `--split`.
 - A request ends at a file's end, and plans and their estimates allow for that. The preview writes the number of files with commas, like its other counts.
+- Blocks follow a series' files only if that's estimated to make the requests about a tenth cheaper, and to be worth any more memory. The number of passes is chosen before that, for even blocks.
 - Every axis has at least one value, and the array has at most 64 PiB. A chunk that's longer than its axis is the whole axis.
 - In a size, K, M, G, T and P are powers of 1,024, with or without a B. The budget has to hold at least two values.
 - A request is at most 4 MiB, and at most an eighth of the budget, unless one value is larger. Memory that wouldn't make the copy quicker is left unused.

@@ -218,6 +218,10 @@ fn common_multiple(a: Extent, b: Extent, length: Extent) -> Extent {
 // What a request of each kind costs, as the number of values in the window that would cost as much.
 pub data Prices { read: F64, write: F64 }
 
+pub fn Prices.total(self, reads: Size, writes: Size) -> F64 {
+  F64(reads) * @read + F64(writes) * @write
+}
+
 // Returns the cheapest block that it finds, which may be `start`. Memory has a cost too, so a
 // budget that wouldn't make requests much larger isn't used.
 pub fn best(
@@ -227,17 +231,19 @@ pub fn best(
   prices: Prices,
   start: [Extent],
   split: Split? = none,
+  spacing: Spacing = :even,
 ) -> Shape {
   claim if product(start) <= room.window { product(result) <= room.window }
 
   source = series.simplest(from, split)
   target = to.simplest()
   var chosen = copy start, limit = min(room.window, volume(from.array))
-  var lowest = requests_cost(source, target, start, room, prices, split) + F64(volume(start))
+  var lowest =
+    requests_cost(source, target, start, room, prices, split, spacing) + F64(volume(start))
   loop {
     var may_improve = false
-    for block in candidates(source, target, limit, split) {
-      for_requests = requests_cost(source, target, block, room, prices, split)
+    for block in candidates(source, target, limit, split, spacing) {
+      for_requests = requests_cost(source, target, block, room, prices, split, spacing)
       may_improve = may_improve or for_requests < lowest
       cost = for_requests + F64(volume(block))
       if cost < lowest { (chosen, lowest) = (block, cost) }
@@ -255,9 +261,15 @@ fn requests_cost(
   room: Room,
   prices: Prices,
   split: Split?,
+  spacing: Spacing,
 ) -> F64 {
-  F64(requests(from, block, room, split)) * prices.read
-    + F64(requests(to, block, room)) * prices.write
+  writes = if spacing is :by_file and split is some(files) {
+    writes_by_file(to, files, block, block[files.axis], room)
+  } else {
+    requests(to, block, room)
+  }
+
+  prices.total(requests(from, block, room, split, spacing), writes)
 }
 
 // The file or the series on one side of a pass.
@@ -281,12 +293,14 @@ fn Side.largest_unit(self, axis: Size, suits: fn(Extent) -> Bool) -> Extent {
 
 // Chunks start afresh in each file, so a block that's one chunk long may cut nearly all of them.
 // A series is then also treated as if its chunks were a whole period long.
-fn sides_of(layout: Layout, split: Split?) -> List<Side> {
-  var sides: List<Side> = [Side { layout, split }]
-  if split is some(files) and layout.chunk[files.axis] != files.period {
+fn sides_of(layout: Layout, split: Split?, spacing: Spacing) -> List<Side> {
+  var sides: List<Side> = [Side { layout, split, spacing }]
+  if split is some(files)
+      and sides[0].period(files.axis) is some(period)
+      and layout.chunk[files.axis] != period {
     var longer = layout
-    longer.chunk[files.axis] = files.period
-    sides.push(Side { layout: longer, split })
+    longer.chunk[files.axis] = period
+    sides.push(Side { layout: longer, split, spacing })
   }
 
   sides
@@ -295,13 +309,19 @@ fn sides_of(layout: Layout, split: Split?) -> List<Side> {
 // Blocks of at most `limit` values, ranging from those that are one run in the first layout to
 // those that are one run in the second. Each is a run in one, widened along the other. Only
 // the first may be a series.
-pub fn candidates(a: Layout, b: Layout, limit: Extent, split: Split? = none) -> List<Shape> {
+pub fn candidates(
+  a: Layout,
+  b: Layout,
+  limit: Extent,
+  split: Split? = none,
+  spacing: Spacing = :even,
+) -> List<Shape> {
   claim every block in result { product(block) <= limit }
 
   var found = Set<Shape>()
   ones = single(a.array.size)
   target = Side { layout: b }
-  pairs = sides_of(a, split).flat_map(source => [(source, target), (target, source)])
+  pairs = sides_of(a, split, spacing).flat_map(source => [(source, target), (target, source)])
   for (first, second) in pairs {
     invariant every block in found { product(block) <= limit }
 

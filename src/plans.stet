@@ -1,5 +1,5 @@
 // Decides the passes of a copy, and how they share the memory budget.
-import ./blocks { Prices, Room }
+import ./blocks { Prices, Room, Spacing }
 import ./layouts { Layout }
 import ./passes { Pass, leads, splits_only_input }
 import ./routes
@@ -169,7 +169,7 @@ pub fn Plan.new(job: Job) -> Plan {
     invariant leads(passes, job.from, job.to) and splits_only_input(passes, job.split)
     invariant every each in passes { each.from.array == job.from.array }
 
-    pass.block = blocks.best(pass.from, pass.to, room, job.prices(), pass.block, pass.split)
+    (pass.block, pass.spacing) = job.best_blocks(pass, room)
     window = max(window, volume(pass.block))
   }
 
@@ -180,6 +180,44 @@ pub fn Plan.new(job: Job) -> Plan {
     job.value_size,
   )
   Plan { passes, room: used, value_size: job.value_size, array_bytes: job.array_bytes() }
+}
+
+// Blocks only follow a series' files if their requests are clearly cheaper, since estimates are
+// rough.
+const by_file_markup = 1.1
+
+fn Job.best_blocks(self, pass: Pass, room: Room) -> (Shape, Spacing) {
+  claim if product(pass.block) <= room.window { product(result.0) <= room.window }
+
+  even = blocks.best(pass.from, pass.to, room, @prices(), pass.block, pass.split)
+  if pass.split is none { return (even, :even) }
+
+  by_file = blocks.best(pass.from, pass.to, room, @prices(), even, pass.split, :by_file)
+  for_even_requests = @requests_cost(Pass { ..pass, block: even, spacing: :even }, room)
+  var chosen = (even, Spacing.even), lowest = for_even_requests + F64(volume(even))
+
+  // The search can't see that a small block gets small buffers, so the even one is tried again.
+  for block in [by_file, even] {
+    for_requests = @requests_cost(Pass { ..pass, block, spacing: :by_file }, room)
+    cost = for_requests + F64(volume(block))
+    if for_requests * by_file_markup < for_even_requests and cost < lowest {
+      (chosen, lowest) = ((block, :by_file), cost)
+    }
+  }
+
+  chosen
+}
+
+// Unlike the search for a block, this allows for the pass's slabs and pieces.
+fn Job.requests_cost(self, pass: Pass, room: Room) -> F64 {
+  alone = Plan {
+    passes: [pass],
+    room: @room_used(room, volume(pass.block)),
+    value_size: @value_size,
+    array_bytes: @array_bytes(),
+  }
+
+  @prices().total(alone.reads(pass), alone.writes(pass))
 }
 
 proof fn fewer_values_fit(fewer: Int, more: Int, value_size: Extent) {

@@ -186,14 +186,14 @@ test "blocks line up with files that the chunks don't divide" {
   expect plan.reads(pass) <= 4 * 3 * 2400.ceil_div(23)
 }
 
-test "monthly files of histories are read a year at a time, since 31 days would cut them" {
+test "monthly files of histories are read in whole months, since even blocks would cut them" {
   from = Layout { array: [3650, 720, 1440], order: [1, 2, 0], chunk: [3650, 720, 1440] }
   to = Layout { ..from, order: [0, 1, 2], chunk: [1, 720, 1440] }
   split = Split.of(0, 3650, [31, 28, 31, 30, 31, 30, 31, 31, 30, 31, 30, 31])
   plan = Plan(Job { from, to, value_size: 4, budget: 128 << 20, request_cost: 32 << 10, split })
   [pass] = plan.passes else panic("one pass fits")
-  expect pass.block[0] % 365 == 0
-  expect plan.array_bytes / max(plan.reads(pass), plan.writes(pass)) > 32 << 10
+  expect pass.spacing is :by_file and pass.block[0] >= 31
+  expect plan.array_bytes / max(plan.reads(pass), plan.writes(pass)) > 256 << 10
 }
 
 // A series of grids that's split on its first axis, where each new chunk is one position long. The
@@ -224,11 +224,14 @@ fn previewed_cost(job: Job) -> F64 {
   F64(plan.reads(pass)) * job.prices().read + F64(plan.writes(pass)) * job.prices().write
 }
 
-test "a series' requests cost little more than converting each of its files alone" (_seed: u32) {
+test "a series' requests cost little more than those of its files, alone or joined" (_seed: u32) {
   (job, split) = any_roomy_series()
   from = split.file_layout(job.from, split.longest)
   one_file = Job { ..job, from, to: split.file_layout(job.to, split.longest), split: none }
-  expect previewed_cost(job) <= 2.0 * F64(split.file_count()) * previewed_cost(one_file)
+  alone = F64(split.file_count()) * previewed_cost(one_file)
+  joined =
+    previewed_cost(Job { ..job, from: Layout { ..job.from, chunk: from.chunk }, split: none })
+  expect previewed_cost(job) <= 2.0 * max(alone, joined)
 }
 
 test "a smaller budget takes more passes, and never more than one temporary file" {

@@ -111,6 +111,14 @@ SHARED = [
 # The first of its passes writes to the unfinished output too.
 THREE_PASSES = Conversion("y=1021,x=1031", 3, "y,x", "x,y", "32K", "256K", 3)
 
+# Series that even blocks would read in tiny requests. Their blocks have a chunk, a file and several files.
+FOLLOWED = [
+    (Conversion("t=83,y=251,x=353", 3, "x,y,t=7", "t=1,y,x", "2200K", "32K", 1), "t=23"),
+    (Conversion("t=251,y=131,x=173", 3, "y,x,t", "t=1,y,x", "4M", "32K", 1), "t=31+28+31+30+31+29"),
+    (Conversion("t=6007,x=1009", 3, "x,t=3", "t=1,x", "16M", "32K", 1),
+     "t=" + "+".join(str(20 + i * i % 11) for i in range(300))),
+]
+
 # Some of those as series, split on slow and fast axes, at lengths that the chunks don't divide.
 SERIES = [
     (SHARED[0], "t=31+28"),
@@ -118,4 +126,5 @@ SERIES = [
     (SHARED[2], "y=40+5"),
     (SHARED[3], "z=3"),
     (SHARED[4], "x=600+9"),
+    *FOLLOWED,
 ]

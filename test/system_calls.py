@@ -2,7 +2,7 @@
 """Watches the built program's system calls with strace, which can make one fail, and can tell the
 array's bytes from those with which one thread wakes another."""
 import collections, os, pathlib, re, tempfile
-from conversions import HEADER, SERIES, SHARED, THREE_PASSES, Conversion, figure, skip_without_strace
+from conversions import FOLLOWED, HEADER, SERIES, SHARED, THREE_PASSES, Conversion, figure, skip_without_strace
 
 # Every call that could move a file's bytes.
 TRANSFERS = "/^(p?(read|write)v?(2|64)?|copy_file_range|sendfile|splice|mmap|io_uring_enter)$"
@@ -60,6 +60,9 @@ def check_bytes_moved(conversion, cores, split=None, file_sizes=(), checksum=Fal
         if int(count) > 0:
             ranges[direction, role(path)].append((int(at), int(count)))
             totals[direction] += int(count)
+
+    if (conversion, split) in FOLLOWED:
+        assert sum(totals.values()) / sum(map(len, ranges.values())) > 64 << 10, (conversion, result.stdout)
 
     # Each file of a series is read from its header's end to its trailer's start, once.
     for index, size in enumerate(file_sizes):
