@@ -54,6 +54,8 @@ fn Pass.each_block<E>(
   slab_shape: Shape,
   visit: fn(Region) fails E,
 ) -> Visited {
+  claim if succeeds { Region.whole(@from.array).is_covered_by(result) }
+
   shapes.each_block(
     @from.array,
     @block,

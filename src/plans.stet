@@ -182,8 +182,7 @@ pub fn Plan.new(job: Job) -> Plan {
   Plan { passes, room: used, value_size: job.value_size, array_bytes: job.array_bytes() }
 }
 
-// Blocks only follow a series' files if their requests are clearly cheaper, since estimates are
-// rough.
+// Estimates are rough, so blocks only follow the files if their requests are clearly cheaper.
 const by_file_markup = 1.1
 
 fn Job.best_blocks(self, pass: Pass, room: Room) -> (Shape, Spacing) {

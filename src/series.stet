@@ -87,15 +87,14 @@ pub fn Split.axis_length(self) -> Size { @end(@file_count() - 1) }
 
 // The file that has this position on the axis.
 pub fn Split.file_at(self, position: Size) -> Size {
-  require position < @end(@file_count() - 1)
+  require position < @axis_length()
   claim result < @file_count() and @start(result) <= position < @end(result)
 
   @bounds.partition_point(start => start <= position) - 1
 }
 
 // Goes up to `length` positions on from `start`, and then back to the last end of a file, if it has
-// passed one. So repeated steps only cut a file that's longer than they are, and from its own
-// start.
+// passed one. So repeated steps only cut a longer file, and do so from its own start.
 pub fn Split.step(self, start: Size, length: Extent) -> Size {
   if length >= @axis_length() - start { return @axis_length() }
 
