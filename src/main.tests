@@ -62,6 +62,42 @@ test "requests of 28 KiB are only worth a second pass on a disk that's slow to s
   })
 }
 
+test "a budget that just holds a box with both chunks takes one pass, and a byte less takes two"
+    with scenarios {
+  command = "plan --shape y=4096,x=4096 --value-size 4 --from y=1,x=16 --to x=1,y=16"
+  one_pass = """
+    Array: y=4096,x=4096, 67,108,864 bytes (64.0 MiB)
+    Pass 1 of 1, in blocks of y=16,x=14
+      reads the input as y=1,x=16, in about 1,200,128 requests of 55 B
+      writes the output as x=1,y=16, in about 1,048,576 requests of 64 B
+    Memory: 1,024 bytes (1.0 KiB)
+    Temporary space: 0 bytes
+    To read: 67,108,864 bytes (64.0 MiB)
+    To write: 67,108,864 bytes (64.0 MiB)
+
+    """
+  two_passes = """
+    Array: y=4096,x=4096, 67,108,864 bytes (64.0 MiB)
+    Pass 1 of 2, in blocks of y=4,x=56
+      reads the input as y=1,x=16, in about 541,201 requests of 123 B
+      writes the temporary file as y=4,x=7, in about 600,064 requests of 111 B
+    Pass 2 of 2, in blocks of y=32,x=7
+      reads the temporary file as y=4,x=7, in about 600,064 requests of 111 B
+      writes the output as x=1,y=16, in about 544,768 requests of 123 B
+    Memory: 1,020 bytes
+    Temporary space: 67,108,864 bytes (64.0 MiB)
+    To read: 134,217,728 bytes (128.0 MiB)
+    To write: 134,217,728 bytes (128.0 MiB)
+
+    """
+  with_tool(() => {
+    expect run_command("{command} --request-cost 256K --memory 1024")
+      == CommandResult { stdout: one_pass }
+    expect run_command("{command} --request-cost 256K --memory 1023")
+      == CommandResult { stdout: two_passes }
+  })
+}
+
 fn expect_refusal(options: Str, message: Str) {
   result = run_command("plan {options}")
   expect result.exit_code == 2 and result.stdout == "" and result.stderr.contains(message)
@@ -74,6 +110,10 @@ test "a mistake in an option is named" with scenarios {
     expect_refusal("{climate} --to lat,lon,time --memory lots", "--memory has to be a size")
     expect_refusal("{climate} --to lat,lon,time --memory 7", "at least two values")
     expect_refusal("{climate} --to lat,lon,time", "--memory is needed")
+    expect_refusal(
+      "--shape time=3,x=5 --value-size 4 --from time=1,x --to x=1,time --memory 7",
+      "--memory",
+    )
 
     rest = "--from x,y --to y,x --memory 1G"
     expect_refusal("--shape x=2,y=0 --value-size 4 {rest}", "--shape: the length of y has to be")
@@ -85,6 +125,7 @@ test "a mistake in an option is named" with scenarios {
 // Three snapshots of five places. The letter is the time, and the digit is the place.
 const snapshots = "a1a2a3a4a5b1b2b3b4b5c1c2c3c4c5"
 const small = "--shape time=3,x=5 --value-size 2 --from time=1,x"
+const two_by_two = "--shape time=2,x=2 --value-size 2 --from time=1,x --to x=1,time"
 
 fn file_names() -> List<Text> {
   var names = List<Text>()
@@ -100,6 +141,29 @@ test "snapshots become histories, with partial chunks at the edges" with scenari
     expect run_command("run in tiled {small} --to x=2,time=2 --memory 1K").exit_code == 0
     expect read_file("tiled") == "a1b1a2b2c1c2a3b3a4b4c3c4a5b5c5"
     expect read_file("in") == snapshots and file_names() == ["in", "tiled", "whole"]
+  })
+}
+
+test "a chunk that's longer than its axis is the whole axis" with scenarios {
+  with_tool(() => {
+    write_file("in", "abcdefghijkl")
+    stdout = """
+      Array: time=2,y=2,x=3, 12 bytes
+      Pass 1 of 1, in blocks of time=2,y=2,x=3
+        reads the input as time=1,y,x, in about 1 request of 12 B
+        writes the output as x=2,y=1,time, in about 1 request of 12 B
+      Memory: 24 bytes
+      Temporary space: 0 bytes
+      To read: 12 bytes
+      To write: 12 bytes
+      Read: 12 bytes
+      Wrote: 12 bytes
+      CRC-32: 57eebe0d
+
+      """
+    array = "--shape time=2,y=2,x=3 --value-size 1 --from time=1,y=5,x=99 --to x=2,y=1,time=1000"
+    expect run_command("run in out {array} --memory 1KB --checksum") == CommandResult { stdout }
+    expect read_file("out") == "agbhdjekcifl"
   })
 }
 
@@ -165,6 +229,16 @@ test "a file that can't be used is named, and nothing changes" with scenarios {
     expect_failure("in nowhere/out", `"nowhere": no such file or folder`)
     expect read_file("in") == snapshots and read_file("long") == snapshots + "!"
     expect file_names() == ["in", "long"]
+  })
+}
+
+test "an output that exists is left as it was" with scenarios {
+  with_tool(() => {
+    write_file("in", "a1a2b1b2")
+    write_file("out", "mine")
+    result = run_command("run in out {two_by_two} --memory 1M")
+    expect result.exit_code == 1 and result.stderr.contains("exists")
+    expect read_file("out") == "mine"
   })
 }
 
@@ -346,6 +420,27 @@ test "the preview's second line counts a series' files" with scenarios {
   })
 }
 
+test "the preview of blocks that follow monthly files" with scenarios {
+  with_tool(() => {
+    stdout = """
+      Array: time=3650,lat=720,lon=1440, 15,137,280,000 bytes (14.1 GiB)
+      Input: 120 files, split along time
+      Pass 1 of 1, in blocks of time=31,lat=256,lon=1440
+        reads the input as lat,lon,time, in about 14,480 requests of 1020.9 KiB
+        writes the output as time=1,lat,lon, in about 29,200 requests of 506.3 KiB
+      Memory: 49,905,664 bytes (47.6 MiB)
+      Temporary space: 0 bytes
+      To read: 15,137,280,000 bytes (14.1 GiB)
+      To write: 15,137,280,000 bytes (14.1 GiB)
+
+      """
+    decade = "--shape time=3650,lat=720,lon=1440 --value-size 4 --from lat,lon,time"
+    months = "--split time=31+28+31+30+31+30+31+31+30+31+30+31"
+    expect run_command("plan {decade} --to time=1,lat,lon --memory 128M {months}")
+      == CommandResult { stdout }
+  })
+}
+
 // The job has to take one pass, with no more than this many reads, and as few writes.
 fn expect_few_requests(options: Str, most: Int) {
   stdout = run_command("plan {options} --to time=1,lat,lon").stdout
@@ -438,8 +533,6 @@ test "the checksum is of the new file, and a preview has none" with scenarios {
     )
   })
 }
-
-const two_by_two = "--shape time=2,x=2 --value-size 2 --from time=1,x --to x=1,time"
 
 test "the checksum of a series leaves out its headers and trailers" with scenarios {
   with_tool(() => {
@@ -626,5 +719,39 @@ test "the temporary folder is only needed by a plan of several passes" with scen
     write_file("small", snapshots)
     expect run_command("run small new {small} --to x,time --memory 1K --temp nowhere").exit_code
       == 0
+  })
+}
+
+test "two passes leave nothing in the temporary folder, or anywhere if it's missing"
+    with scenarios {
+  letters = "abcdefghijklmnopqrst"
+  options = "--shape time=20,x=20 --value-size 1 --from time=1,x --to x=1,time --memory 256"
+  stdout = """
+    Array: time=20,x=20, 400 bytes
+    Pass 1 of 2, in blocks of time=4,x=20
+      reads the input as time=1,x, in about 13 requests of 30 B
+      writes the temporary file as time=11,x=11, in about 22 requests of 18 B
+    Pass 2 of 2, in blocks of time=20,x=11
+      reads the temporary file as time=11,x=11, in about 13 requests of 30 B
+      writes the output as x=1,time, in about 20 requests of 20 B
+    Memory: 252 bytes
+    Temporary space: 400 bytes
+    To read: 800 bytes
+    To write: 800 bytes
+    Read: 800 bytes
+    Wrote: 800 bytes
+    CRC-32: f0d22656
+
+    """
+  with_tool(() => {
+    write_file("in", letters.bytes.flat_map(letter => List.filled(20, letter)))
+    write_file("scratch/keep", "mine")
+    missing = run_command("run in out {options} --temp nowhere")
+    expect missing.exit_code == 1 and missing.stderr.contains("nowhere")
+    expect file_names() == ["in", "scratch/keep"]
+
+    expect run_command("run in out {options} --temp scratch --checksum") == CommandResult { stdout }
+    expect read_file("out") == letters.repeat(20)
+    expect file_names() == ["in", "out", "scratch/keep"]
   })
 }
