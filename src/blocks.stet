@@ -3,6 +3,7 @@ import random
 import ./layouts { Layout }
 import ./series { Split }
 import ./shapes { Extent, Shape, longest_within, product, single, volume }
+import ./sources { Files, Source }
 
 // The most values that a block and a request may have, and the number of cores that share a block.
 // Each of those has its own buffer.
@@ -10,39 +11,22 @@ pub data Room { window: Extent, buffer: Extent, cores: Extent = 1 }
 
 pub fn Room.bytes(self, value_size: Extent) -> Size { (@window + @cores * @buffer) * value_size }
 
-// Where blocks start on a series' split axis. Even ones may drift against the files and cut their
-// chunks. Those that follow the files, as `Split.step` does, may cut the new chunks instead.
-pub type Spacing = even | by_file
-
-// Estimates how many requests it takes to read or write the whole array in blocks of this shape.
-// It takes no longer for a large array. Give it a layout's `simplest` form. With a `split`, here
-// and below, the layout is that of each file in a series.
-pub fn requests(
-  layout: Layout,
-  block: [Extent],
-  room: Room,
-  split: Split? = none,
-  spacing: Spacing = :even,
-) -> Size {
-  requests_in_slabs(layout, block, block, room, split, spacing)
+// Estimates how many requests it takes to read or write one file in blocks of this shape. It takes
+// no longer for a large array. Give it a layout's `simplest` form.
+pub fn requests(layout: Layout, block: [Extent], room: Room) -> Size {
+  requests_in_file(layout, even_cuts(layout, block, block), room)
 }
 
-// The same, where each block is cut into slabs. Those are measured from the block's start, so if a
-// block starts inside a chunk, even slabs that are a whole number of chunks long cut them.
-pub fn requests_in_slabs(
-  layout: Layout,
-  block: [Extent],
-  slab_shape: [Extent],
-  room: Room,
-  split: Split? = none,
-  spacing: Spacing = :even,
-) -> Size {
-  cuts = even_cuts(layout, block, slab_shape)
-  files = split else return requests_in_file(layout, cuts, room)
-  (length, thickness) = (block[files.axis], slab_shape[files.axis])
+// The same for reading a source, where each block is cut into slabs. Those are measured from the
+// block's start, so if a block starts inside a chunk, even slabs that are a whole number of chunks
+// long cut them.
+pub fn reads(source: Source, block: [Extent], slab_shape: [Extent], room: Room) -> Size {
+  cuts = even_cuts(source.layout, block, slab_shape)
+  :series(split, spacing) = source.files else return requests_in_file(source.layout, cuts, room)
+  (length, thickness) = (block[split.axis], slab_shape[split.axis])
   match spacing {
-    :even => requests_in_series(layout, files, length, thickness, cuts, room)
-    :by_file => requests_by_file(layout, files, length, thickness, cuts, room)
+    :even => requests_in_series(source.layout, split, length, thickness, cuts, room)
+    :by_file => requests_by_file(source.layout, split, length, thickness, cuts, room)
   }
 }
 
@@ -224,26 +208,16 @@ pub fn Prices.total(self, reads: Size, writes: Size) -> F64 {
 
 // Returns the cheapest block that it finds, which may be `start`. Memory has a cost too, so a
 // budget that wouldn't make requests much larger isn't used.
-pub fn best(
-  from: Layout,
-  to: Layout,
-  room: Room,
-  prices: Prices,
-  start: [Extent],
-  split: Split? = none,
-  spacing: Spacing = :even,
-) -> Shape {
+pub fn best(source: Source, to: Layout, room: Room, prices: Prices, start: [Extent]) -> Shape {
   claim if product(start) <= room.window { product(result) <= room.window }
 
-  source = series.simplest(from, split)
   target = to.simplest()
-  var chosen = copy start, limit = min(room.window, volume(from.array))
-  var lowest =
-    requests_cost(source, target, start, room, prices, split, spacing) + F64(volume(start))
+  var chosen = copy start, limit = min(room.window, volume(to.array))
+  var lowest = requests_cost(source, target, start, room, prices) + F64(volume(start))
   loop {
     var may_improve = false
-    for block in candidates(source, target, limit, split, spacing) {
-      for_requests = requests_cost(source, target, block, room, prices, split, spacing)
+    for block in candidates(source, target, limit) {
+      for_requests = requests_cost(source, target, block, room, prices)
       may_improve = may_improve or for_requests < lowest
       cost = for_requests + F64(volume(block))
       if cost < lowest { (chosen, lowest) = (block, cost) }
@@ -254,74 +228,63 @@ pub fn best(
   }
 }
 
-fn requests_cost(
-  from: Layout,
-  to: Layout,
-  block: [Extent],
-  room: Room,
-  prices: Prices,
-  split: Split?,
-  spacing: Spacing,
-) -> F64 {
-  writes = if spacing is :by_file and split is some(files) {
-    writes_by_file(to, files, block, block[files.axis], room)
+fn requests_cost(source: Source, to: Layout, block: [Extent], room: Room, prices: Prices) -> F64 {
+  writes = if source.files is :series(split, :by_file) {
+    writes_by_file(to, split, block, block[split.axis], room)
   } else {
     requests(to, block, room)
   }
 
-  prices.total(requests(from, block, room, split, spacing), writes)
+  prices.total(reads(source, block, block, room), writes)
 }
 
-// The file or the series on one side of a pass.
-data Side { layout: Layout, split: Split? = none, spacing: Spacing = :even }
+// The chunks and the files that a block should avoid cutting. Unlike a source's, these chunks may
+// be made up, to steer a search, and they're never simplified.
+data Grain { layout: Layout, files: Files = :one }
 
-// If files share this axis, blocks that are a multiple of this long cut none of them.
-fn Side.period(self, axis: Size) -> Extent? {
-  split = try @split
+fn Grain.of(source: Source) -> Grain { Grain { layout: source.layout, files: source.files } }
+
+// If a series is split on this axis, blocks that are a multiple of this long cut none of its files.
+// Even blocks have to be in step with the files, and those that follow them only need room for any.
+fn Grain.whole_files_length(self, axis: Size) -> Extent? {
+  :series(split, spacing) = @files else return none
   if split.axis != axis { return none }
-  match @spacing {
+  match spacing {
     :even => split.period
     :by_file => split.longest
   }
 }
 
 // The length of whole files if that suits, or else of a chunk, or else of one value.
-fn Side.largest_unit(self, axis: Size, suits: fn(Extent) -> Bool) -> Extent {
-  if @period(axis) is some(period) and suits(period) { return period }
+fn Grain.largest_unit(self, axis: Size, suits: fn(Extent) -> Bool) -> Extent {
+  if @whole_files_length(axis) is some(length) and suits(length) { return length }
   if suits(@layout.chunk[axis]) { @layout.chunk[axis] } else { 1 }
 }
 
 // Chunks start afresh in each file, so a block that's one chunk long may cut nearly all of them.
-// A series is then also treated as if its chunks were a whole period long.
-fn sides_of(layout: Layout, split: Split?, spacing: Spacing) -> List<Side> {
-  var sides: List<Side> = [Side { layout, split, spacing }]
-  if split is some(files)
-      and sides[0].period(files.axis) is some(period)
-      and layout.chunk[files.axis] != period {
-    var longer = layout
-    longer.chunk[files.axis] = period
-    sides.push(Side { layout: longer, split, spacing })
+// A series is then also treated as if its chunks were as long as whole files.
+fn grains_of(source: Source) -> List<Grain> {
+  var grains: List<Grain> = [Grain.of(source)]
+  if source.files is :series(split, _)
+      and grains[0].whole_files_length(split.axis) is some(length)
+      and source.layout.chunk[split.axis] != length {
+    var longer = Grain.of(source)
+    longer.layout.chunk[split.axis] = length
+    grains.push(longer)
   }
 
-  sides
+  grains
 }
 
-// Blocks of at most `limit` values, ranging from those that are one run in the first layout to
-// those that are one run in the second. Each is a run in one, widened along the other. Only
-// the first may be a series.
-pub fn candidates(
-  a: Layout,
-  b: Layout,
-  limit: Extent,
-  split: Split? = none,
-  spacing: Spacing = :even,
-) -> List<Shape> {
+// Blocks of at most `limit` values, ranging from those that are one run in the source to those that
+// are one run in the target. Each is a run in one, widened along the other.
+pub fn candidates(source: Source, target: Layout, limit: Extent) -> List<Shape> {
   claim every block in result { product(block) <= limit }
 
   var found = Set<Shape>()
-  ones = single(a.array.size)
-  target = Side { layout: b }
-  pairs = sides_of(a, split, spacing).flat_map(source => [(source, target), (target, source)])
+  ones = single(target.array.size)
+  written = Grain { layout: target }
+  pairs = grains_of(source).flat_map(grain => [(grain, written), (written, grain)])
   for (first, second) in pairs {
     invariant every block in found { product(block) <= limit }
 
@@ -346,23 +309,15 @@ pub fn candidates(
 // The shape of the slabs in which a block is read, one by each core. The block is cut across the
 // axis that leaves the busiest core the fewest requests. Thin slabs count for more, since they can
 // be too thin to transpose in vectors.
-pub fn slab(
-  from: Layout,
-  block: Shape,
-  room: Room,
-  split: Split? = none,
-  spacing: Spacing = :even,
-) -> Shape {
-  source = series.simplest(from, split)
-  side = Side { layout: source, split, spacing }
-  options = source.stored_order().map(axis => {
+pub fn slab(source: Source, block: Shape, room: Room) -> Shape {
+  grain = Grain.of(source)
+  options = source.layout.stored_order().map(axis => {
     var shape = copy block
     share = block[axis].ceil_div(room.cores)
-    unit = side.largest_unit(axis, length => length <= share)
+    unit = grain.largest_unit(axis, length => length <= share)
     shape[axis] = min(share.round_up(unit), block[axis])
     thinness = 1.0 + 1.0 / F64(shape[axis])
-    reads = requests_in_slabs(source, block, shape, room, split, spacing)
-    (shape, F64(reads) * F64(volume(shape)) * thinness)
+    (shape, F64(reads(source, block, shape, room)) * F64(volume(shape)) * thinness)
   })
 
   (options.min_by(option => option.1) else panic("an array has an axis")).0
@@ -376,12 +331,15 @@ const ample_request_bytes = 256 << 10
 // The shape of the pieces in which a block is written. Each is gathered in a buffer from the
 // window, which has the old file's order. One that held a single request might take just one value
 // from each cache line, so it holds several if they fit.
-pub fn piece(from: Layout, to: Layout, block: Shape, room: Room, value_size: Extent) -> Shape {
+pub fn piece(source: Source, to: Layout, block: Shape, room: Room, value_size: Extent) -> Shape {
   target = to.simplest()
   ones = single(block.size)
-  window = Side { layout: Layout { array: block, order: from.stored_order(), chunk: block } }
+  window = Grain {
+    layout: Layout { array: block, order: source.layout.stored_order(), chunk: block },
+  }
+
   chunk: Shape = List.filled_by(block.size, axis => min(target.chunk[axis], block[axis]))
-  inside = Side { layout: Layout { array: block, order: to.order, chunk } }
+  inside = Grain { layout: Layout { array: block, order: to.order, chunk } }
 
   thin = grown(ones, inside, ones, room.buffer, :all_that_fit)
   ample = volume(to.array) * value_size / ample_request_bytes
@@ -403,16 +361,22 @@ type Rounding = all_that_fit | power_of_two
 
 // Widens a block in the order in which the layout stores values: first to whole chunks, then to
 // whole files, and then along a series. Its extents stay multiples of `units`.
-fn grown(start: [Extent], side: Side, units: [Extent], limit: Extent, rounding: Rounding) -> Shape {
+fn grown(
+  start: [Extent],
+  grain: Grain,
+  units: [Extent],
+  limit: Extent,
+  rounding: Rounding,
+) -> Shape {
   claim if product(start) <= limit { product(result) <= limit }
 
-  layout = side.layout
+  layout = grain.layout
   var block = copy start
   for is_inside_chunk in [true, false] {
     for axis in reverse layout.order {
       length = layout.array[axis]
       aligned = common_multiple(units[axis], layout.chunk[axis], length)
-      files = common_multiple(units[axis], side.period(axis) else length, length)
+      files = common_multiple(units[axis], grain.whole_files_length(axis) else length, length)
       reach = min(block[axis].round_up(files), length)
       wanted = if is_inside_chunk { min(block[axis].round_up(aligned), reach) } else { reach }
       unit = if is_inside_chunk { units[axis] } else { aligned }
@@ -421,7 +385,7 @@ fn grown(start: [Extent], side: Side, units: [Extent], limit: Extent, rounding: 
     }
   }
 
-  if side.split is some(split) {
+  if grain.files is :series(split, _) {
     length = layout.array[split.axis]
     files = common_multiple(units[split.axis], split.period, length)
     widen(edit block, split.axis, length, files, limit, rounding)

@@ -1,5 +1,6 @@
 import sim
 import ./model
+import ./model_sources { source_of, split_of }
 import ./shapes { Region, each_block }
 
 fn counted_requests(layout: Layout, block: [Extent], room: Room) -> Int {
@@ -18,7 +19,13 @@ fn counted_requests(layout: Layout, block: [Extent], room: Room) -> Int {
 }
 
 fn best_of(from: Layout, to: Layout, room: Room) -> Shape {
-  best(from, to, room, Prices { read: 65_536.0, write: 65_536.0 }, List.filled(from.array.size, 1))
+  best(
+    Source(from),
+    to,
+    room,
+    Prices { read: 65_536.0, write: 65_536.0 },
+    List.filled(from.array.size, 1),
+  )
 }
 
 test "a layout's simplest form has the same bytes" (_seed: u32) {
@@ -66,10 +73,10 @@ fn counted_in_series(layout: Layout, split: Split, block: [Extent], room: Room) 
 
 test "the estimate for a series is within a small factor too, and counts every file" (_seed: u32) {
   input = model.any_series(model.any_layout(model.any_array()))
-  split = input.split()
+  split = split_of(input)
   block = model.any_shape_in(input.layout.array)
   room = Room { window: volume(block), buffer: 1 + Sim.below(volume(block)) }
-  estimate = requests(series.simplest(input.layout, split), block, room, split)
+  estimate = reads(source_of(input), block, block, room)
   counted = counted_in_series(input.layout, split, block, room)
   expect split.file_count() <= estimate <= 4 * counted and counted <= 4 * estimate
 }
@@ -79,7 +86,7 @@ test "a block that ends inside a month cuts every history in that file, and no o
   split = Split.of(0, 3650, [31, 28, 31, 30]) else panic("there are few files")
   block: Shape = [each(1, 7, 30, 31, 100, 120, 3000), 50]
   room = Room { window: volume(block), buffer: volume(block) }
-  estimate = requests(series.simplest(histories, split), block, room, split)
+  estimate = reads(Source(histories, split), block, block, room)
   counted = counted_in_series(histories, split, block, room)
   is_sampled = block[0] * max_samples < 3650
   expect (estimate - counted).abs() <= if is_sampled { counted / 8 } else { 0 }
@@ -88,7 +95,7 @@ test "a block that ends inside a month cuts every history in that file, and no o
 test "every candidate fits the window and the array" (_seed: u32) {
   array = model.any_array()
   limit = 1 + Sim.below(volume(array))
-  for block in candidates(model.any_layout(array), model.any_layout(array), limit) {
+  for block in candidates(Source(model.any_layout(array)), model.any_layout(array), limit) {
     expect volume(block) <= limit
     for axis, extent in block { expect extent <= array[axis] }
   }
@@ -126,7 +133,7 @@ test "a block's slabs fill it exactly, and there's a core for each" (_seed: u32)
   array = model.any_array()
   block = Region.whole(model.any_shape_in(array))
   room = Room { window: volume(block.shape), buffer: 1 + Sim.below(50), cores: 1 + Sim.below(4) }
-  slabs = block.parts(slab(model.any_layout(array), block.shape, room))
+  slabs = block.parts(slab(Source(model.any_layout(array)), block.shape, room))
   expect slabs.size <= room.cores
   expect slabs.flat_map(part => model.points(part)).sorted() == model.points(block)
 }
@@ -135,7 +142,8 @@ test "a piece fits the buffer and the block" (_seed: u32) {
   array = model.any_array()
   block = model.any_shape_in(array)
   room = Room { window: volume(block), buffer: 1 + Sim.below(volume(array)) }
-  shape = piece(model.any_layout(array), model.any_layout(array), block, room, 1 + Sim.below(16))
+  shape =
+    piece(Source(model.any_layout(array)), model.any_layout(array), block, room, 1 + Sim.below(16))
   expect volume(shape) <= room.buffer
   for axis, extent in shape { expect extent <= block[axis] }
 }
@@ -145,6 +153,7 @@ test "a piece takes whole cache lines from the window, unless its requests would
   by_station = Layout { ..by_time, order: [1, 0], chunk: [1 << 20, 1] }
   block: Shape = [1 << 20, 100]
   room = Room { window: 100 << 20, buffer: 1 << 20 }
-  expect piece(by_time, by_station, block, room, 4) == [1 << 16, 16]
-  expect piece(by_time, by_station, block, Room { ..room, buffer: 1 << 10 }, 4) == [1 << 10, 1]
+  expect piece(Source(by_time), by_station, block, room, 4) == [1 << 16, 16]
+  expect piece(Source(by_time), by_station, block, Room { ..room, buffer: 1 << 10 }, 4)
+    == [1 << 10, 1]
 }

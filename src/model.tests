@@ -2,7 +2,6 @@
 // the format's description, and calls none of the program's code.
 import sim
 import ./layouts { Layout }
-import ./series { Split }
 import ./shapes { Extent, Region, Shape }
 
 // The coordinates of every value in the region.
@@ -99,11 +98,6 @@ pub fn Series.file_orders(self) -> List<List<List<Int>>> {
 
 pub fn Series.file_bytes(self, value_size: Int) -> List<List<u8>> {
   @file_orders().map(stored => bytes_of(stored, value_size))
-}
-
-// What the program is given. The model doesn't use it.
-pub fn Series.split(self) -> Split {
-  Split.of(@axis, @layout.array[@axis], @lengths) else panic("a test's series isn't too long")
 }
 
 // A bit at a time, as RFC 1952 defines it.

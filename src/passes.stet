@@ -5,43 +5,29 @@
 // Cores share both halves of that. Each reads one slab of the window. Then they all gather pieces
 // of the new file from the slabs, and write them.
 import cores
-import ./blocks { Room, Spacing }
+import ./blocks { Room }
 import ./checksums
 import ./layouts { Layout }
 import ./series { Split }
 import ./shapes { Extent, Region, Shape, Visited, product, total_volume, volume }
+import ./sources { Source }
 import ./tiles { Loop }
 
-// With a `split`, the pass reads a series of files, each in the layout `from`. No block is larger
-// than `block`.
-pub data Pass {
-  from: Layout,
-  to: Layout,
-  block: Shape,
-  split: Split? = none,
-  spacing: Spacing = :even,
-}
+// No block is larger than `block`.
+pub data Pass { source: Source, to: Layout, block: Shape }
 
-// The series whose files the blocks follow, if they do.
-pub fn Pass.followed(self) -> read Split? {
-  if @spacing is :even { return none }
-  try @split
-}
-
-pub fn Pass.slab_shape(self, room: Room) -> Shape {
-  blocks.slab(@from, @block, room, @split, @spacing)
-}
+pub fn Pass.slab_shape(self, room: Room) -> Shape { blocks.slab(@source, @block, room) }
 
 // Blocks that follow the files differ in length, and none need be as long as there's room for.
 pub fn Pass.longest_block(self, room: Room) -> Shape {
-  split = @followed() else return @block
+  :series(split, :by_file) = @source.files else return @block
   var block = @block
   block[split.axis] = split.longest_block(block[split.axis], @slab_shape(room)[split.axis])
   block
 }
 
 fn Pass.block_length(self, slab_shape: Shape, axis: Size, start: Size) -> Extent {
-  if @followed() is some(split) and split.axis == axis {
+  if @source.files is :series(split, :by_file) and split.axis == axis {
     return split.block_length(start, @block[axis], slab_shape[axis])
   }
 
@@ -54,10 +40,10 @@ fn Pass.each_block<E>(
   slab_shape: Shape,
   visit: fn(Region) fails E,
 ) -> Visited {
-  claim if succeeds { Region.whole(@from.array).is_covered_by(result) }
+  claim if succeeds { Region.whole(@source.given.array).is_covered_by(result) }
 
   shapes.each_block(
-    @from.array,
+    @source.given.array,
     @block,
     order,
     (axis, start) => @block_length(slab_shape, axis, start),
@@ -69,7 +55,7 @@ fn Pass.each_block<E>(
 fn Pass.slabs(self, block: Region, slab_shape: Shape) -> List<Region> {
   claim block.is_covered_by(result)
 
-  if @followed() is some(split) and slab_shape[split.axis] < @block[split.axis] {
+  if @source.files is :series(split, :by_file) and slab_shape[split.axis] < @block[split.axis] {
     return block.slices(split.axis, start => split.step(start, slab_shape[split.axis]))
   }
 
@@ -80,15 +66,15 @@ fn Pass.slabs(self, block: Region, slab_shape: Shape) -> List<Region> {
 // them reads the layout that the one before wrote.
 pub spec fn leads(passes: [Pass], from: Layout, to: Layout) -> Bool {
   passes.size >= 1
-    and passes[0].from == from
+    and passes[0].source.given == from
     and passes[passes.size - 1].to == to
-    and every i in 1..passes.size { passes[i].from == passes[i - 1].to }
+    and every i in 1..passes.size { passes[i].source.given == passes[i - 1].to }
 }
 
 // Whether the first pass reads the input as it's split, and every later one reads a single file.
 pub spec fn splits_only_input(passes: [Pass], split: Split?) -> Bool {
   every i, pass in passes {
-    if i == 0 { pass.split == split } else { pass.split is none }
+    if i == 0 { pass.source.is_split_as(split) } else { pass.source.files is :one }
   }
 }
 
@@ -226,18 +212,17 @@ pub fn Pass.run<Opened: Owned, E: Copy>(
 
   size = memory.value_size
   room = memory.room
-  from = series.simplest(@from, @split)
   to = @to.simplest()
   slab_shape = @slab_shape(room)
-  piece_shape = blocks.piece(from, to, @block, room, size)
+  piece_shape = blocks.piece(@source, to, @block, room, size)
   file_bytes = volume(to.array) * size
 
   var traffic = Traffic {}
   with Shared = memory.shelf_for(Region.whole(@block).parts(slab_shape)) {
-    _ = @each_block(from.stored_order(), slab_shape, block => {
+    _ = @each_block(@source.layout.stored_order(), slab_shape, block => {
       regions = @slabs(block, slab_shape)
       loaded = cores.map(first_cores(regions.size), core => {
-        read_slab(core, from, @split, regions[core], size, open, load)
+        read_slab(core, @source, regions[core], size, open, load)
       })
 
       var slabs = List<Slab>()
@@ -269,16 +254,16 @@ fn first_cores(count: Size) -> List<Size> { List.filled_by(count, core => core) 
 // Returns the slab, and the number of bytes that were read.
 fn read_slab<Opened: Owned, E>(
   core: Size,
-  from: Layout,
-  split: Split?,
+  source: Source,
   region: Region,
   size: Extent,
   open: fn(Size) -> Opened fails E,
   load: fn(Opened, Size, edit [u8]) fails E,
 ) -> (Slab, Int) {
+  from = source.layout
   placement = Placement(region, from.stored_order(), size)
   var bytes = Shared.take_slab(core), buffer = Shared.take_buffer(core), bytes_read = 0
-  if split is some(files) {
+  if source.files is :series(files, _) {
     _ = files.each_part(region, part => {
       (index, local) = files.locate(part)
       file = open(index)

@@ -1,10 +1,11 @@
 // Decides the passes of a copy, and how they share the memory budget.
-import ./blocks { Prices, Room, Spacing }
+import ./blocks { Prices, Room }
 import ./layouts { Layout }
 import ./passes { Pass, leads, splits_only_input }
 import ./routes
 import ./series { Split }
 import ./shapes { Extent, Shape, product, single, volume }
+import ./sources { Source }
 
 // Requests gain little from being larger.
 const max_request_bytes = 4 << 20
@@ -132,7 +133,7 @@ pub type Plan {
 pub fn Plan.new(job: Job) -> Plan {
   // The passes lead from the old layout to the new, through layouts of the same array.
   claim leads(result.passes, job.from, job.to), splits_only_input(result.passes, job.split)
-  claim every pass in result.passes { pass.from.array == job.from.array }
+  claim every pass in result.passes { pass.source.given.array == job.from.array }
 
   claim result.array_bytes == product(job.from.array) * job.value_size
 
@@ -152,10 +153,9 @@ pub fn Plan.new(job: Job) -> Plan {
   request_values = F64(job.request_cost) / F64(job.value_size)
   var passes = if job.least_for_one_pass() * job.value_size <= job.budget {
     List.filled(1, Pass {
-      from: job.from,
+      source: Source(job.from, job.split),
       to: job.to,
       block: single(job.from.array.size),
-      split: job.split,
     })
   } else {
     pass_cost = 2.0 * F64(volume(job.from.array)) / request_values
@@ -167,9 +167,9 @@ pub fn Plan.new(job: Job) -> Plan {
     invariant window <= room.window
     invariant every each in passes { product(each.block) <= room.window }
     invariant leads(passes, job.from, job.to) and splits_only_input(passes, job.split)
-    invariant every each in passes { each.from.array == job.from.array }
+    invariant every each in passes { each.source.given.array == job.from.array }
 
-    (pass.block, pass.spacing) = job.best_blocks(pass, room)
+    job.choose_blocks(edit pass, room)
     window = max(window, volume(pass.block))
   }
 
@@ -185,26 +185,29 @@ pub fn Plan.new(job: Job) -> Plan {
 // Estimates are rough, so blocks only follow the files if their requests are clearly cheaper.
 const by_file_markup = 1.1
 
-fn Job.best_blocks(self, pass: Pass, room: Room) -> (Shape, Spacing) {
-  claim if product(pass.block) <= room.window { product(result.0) <= room.window }
-
-  even = blocks.best(pass.from, pass.to, room, @prices(), pass.block, pass.split)
-  if pass.split is none { return (even, :even) }
-
-  by_file = blocks.best(pass.from, pass.to, room, @prices(), even, pass.split, :by_file)
-  for_even_requests = @requests_cost(Pass { ..pass, block: even, spacing: :even }, room)
-  var chosen = (even, Spacing.even), lowest = for_even_requests + F64(volume(even))
-
-  // The search can't see that a small block gets small buffers, so the even one is tried again.
-  for block in [by_file, even] {
-    for_requests = @requests_cost(Pass { ..pass, block, spacing: :by_file }, room)
-    cost = for_requests + F64(volume(block))
-    if for_requests * by_file_markup < for_even_requests and cost < lowest {
-      (chosen, lowest) = ((block, :by_file), cost)
-    }
+// Gives a pass the cheapest blocks that it finds, starting from the ones that it has.
+fn Job.choose_blocks(self, edit pass: Pass, room: Room) {
+  claim if product((old pass).block) <= room.window { product(pass.block) <= room.window }
+  claim pass.source.given == (old pass).source.given and pass.to == (old pass).to
+  claim every split: Split? {
+    pass.source.is_split_as(split) == (old pass).source.is_split_as(split)
   }
 
-  chosen
+  even = blocks.best(pass.source, pass.to, room, @prices(), pass.block)
+  pass.block = even
+  source = pass.source.by_file() else return
+  for_even_requests = @requests_cost(pass, room)
+  var lowest = for_even_requests + F64(volume(even))
+
+  // The search can't see that a small block gets small buffers, so the even one is tried again.
+  for block in [blocks.best(source, pass.to, room, @prices(), even), even] {
+    by_file = Pass { source, to: pass.to, block }
+    for_requests = @requests_cost(by_file, room)
+    cost = for_requests + F64(volume(block))
+    if for_requests * by_file_markup < for_even_requests and cost < lowest {
+      (pass, lowest) = (by_file, cost)
+    }
+  }
 }
 
 // Unlike the search for a block, this allows for the pass's slabs and pieces.
@@ -248,19 +251,16 @@ pub proof fn passes_change_files(plan: Plan, done: Size) {
 
 // Estimates how many requests a pass reads.
 pub fn Plan.reads(self, pass: Pass) -> Size {
-  source = series.simplest(pass.from, pass.split)
-  slab = pass.slab_shape(@room)
-  blocks.requests_in_slabs(source, pass.block, slab, @room, pass.split, pass.spacing)
+  blocks.reads(pass.source, pass.block, pass.slab_shape(@room), @room)
 }
 
 // Estimates how many requests a pass writes.
 pub fn Plan.writes(self, pass: Pass) -> Size {
-  source = series.simplest(pass.from, pass.split)
   target = pass.to.simplest()
-  piece = blocks.piece(source, target, pass.block, @room, @value_size)
+  piece = blocks.piece(pass.source, target, pass.block, @room, @value_size)
   in_even_pieces = blocks.requests(target, piece, @room)
-  split =
-    pass.followed() else return max(blocks.requests(target, pass.block, @room), in_even_pieces)
+  :series(split, :by_file) =
+    pass.source.files else return max(blocks.requests(target, pass.block, @room), in_even_pieces)
 
   // On the split axis, a piece ends with its block, and only evenly if that block is the longer.
   axis = split.axis
@@ -285,13 +285,15 @@ pub fn Plan.syncs_early(self, passes_done: Size) -> Bool {
   passes_done == @passes.size - 1 and @array_bytes / writes >= min_synced_request_bytes
 }
 
-pub fn Plan.input_files(self) -> Size { @passes[0].split?.file_count() else 1 }
+pub fn Plan.input_files(self) -> Size {
+  if @passes[0].source.files is :series(split, _) { split.file_count() } else { 1 }
+}
 
 // How many of the array's bytes are in one of the input's files.
 pub fn Plan.input_bytes(self, file: Size) -> Size {
-  first = @passes[0]
-  split = first.split else return @array_bytes
-  @array_bytes / first.from.array[split.axis] * split.length(file)
+  input = @passes[0].source
+  :series(split, _) = input.files else return @array_bytes
+  @array_bytes / input.given.array[split.axis] * split.length(file)
 }
 
 pub fn Plan.memory_bytes(self) -> Size { @room.bytes(@value_size) }

@@ -1,6 +1,7 @@
 import sim
 import ./in_memory
 import ./model
+import ./model_sources { source_of, split_of }
 import ./passes { Memory }
 import ./shapes { Region }
 
@@ -49,7 +50,7 @@ test "any plan does its job" (_seed: u32) { _ = expect_good_plan(any_job()) }
 test "any plan for a series does its job" (_seed: u32) {
   job = any_job()
   input = model.any_series(job.from)
-  _ = expect_good_plan_on(Job { ..job, split: input.split() }, input.file_bytes(job.value_size))
+  _ = expect_good_plan_on(Job { ..job, split: split_of(input) }, input.file_bytes(job.value_size))
 }
 
 // The arrays above are too small for more passes to pay, as a rule.
@@ -79,7 +80,7 @@ test "any plan of several passes for a series does its job" (_seed: u32) {
   loop {
     joined = any_larger_job()
     input = model.any_series(joined.from)
-    job = Job { ..joined, split: input.split() }
+    job = Job { ..joined, split: split_of(input) }
     if Plan(job).passes.size > 1 {
       expect expect_good_plan_on(job, input.file_bytes(1)).temporary_bytes()
         == volume(job.from.array)
@@ -142,7 +143,7 @@ test "if any order of reading each of a series' chunks once fits, it isn't joine
 
   for order in [files.flatten(), model.file_order(job.from), model.file_order(job.to)] {
     peak = peak_of_one_pass(point => chunks.get(point) else panic("it's in a file"), job.to, order)
-    tight = Job { ..job, budget: max(peak, 2) * job.value_size, split: input.split() }
+    tight = Job { ..job, budget: max(peak, 2) * job.value_size, split: split_of(input) }
     expect tight.least_for_one_pass() <= peak and Plan(tight).temporary_bytes() == 0
   }
 }
@@ -192,7 +193,7 @@ test "monthly files of histories are read in whole months, since even blocks wou
   split = Split.of(0, 3650, [31, 28, 31, 30, 31, 30, 31, 31, 30, 31, 30, 31])
   plan = Plan(Job { from, to, value_size: 4, budget: 128 << 20, request_cost: 32 << 10, split })
   [pass] = plan.passes else panic("one pass fits")
-  expect pass.spacing is :by_file and pass.block[0] >= 31
+  expect pass.source.files is :series(_, :by_file) and pass.block[0] >= 31
   expect plan.array_bytes / max(plan.reads(pass), plan.writes(pass)) > 256 << 10
 }
 
@@ -311,7 +312,7 @@ fn any_plan_of_small_chunks() -> Plan {
     cores,
   }
 
-  passes: List<Pass> = [Pass { from, to, block }]
+  passes: List<Pass> = [Pass { source: Source(from), to, block }]
   Plan { passes, room, value_size: 1, array_bytes: volume(array) }
 }
 
@@ -323,7 +324,7 @@ test "the preview's requests are near the real ones for any pass, on any number 
 
 test "the preview's requests are as near for a series" (_seed: u32) {
   var plan = any_plan_of_small_chunks()
-  plan.passes[0].split = model.any_series(plan.passes[0].from).split()
-  plan.passes[0].spacing = each(:even, :by_file)
+  input = model.any_series(plan.passes[0].source.given)
+  plan.passes[0].source = source_of(input, each(:even, :by_file))
   expect_fair_estimates(plan, 6)
 }

@@ -5,7 +5,7 @@ import ./plans { Plan }
 
 pub fn describe(array: Array, plan: Plan) -> Text {
   var text = "Array: {array.shape_text(array.shape)}, {size_text(plan.array_bytes)}\n"
-  if plan.passes[0].split is some(split) {
+  if plan.passes[0].source.files is :series(split, _) {
     text.add(
       "Input: {split.file_count().with_noun("file")}, split along {array.names[split.axis]}\n"
     )
@@ -14,7 +14,7 @@ pub fn describe(array: Array, plan: Plan) -> Text {
   for done, pass in plan.passes {
     block = array.shape_text(pass.longest_block(plan.room))
     text.add("Pass {done + 1} of {plan.passes.size}, in blocks of {block}\n")
-    text.add("  reads {file_name(plan, done)} as {array.layout_text(pass.from)}")
+    text.add("  reads {file_name(plan, done)} as {array.layout_text(pass.source.given)}")
     text.add(", in about {requests_text(plan, plan.reads(pass))}\n")
     text.add("  writes {file_name(plan, done + 1)} as {array.layout_text(pass.to)}")
     text.add(", in about {requests_text(plan, plan.writes(pass))}\n")

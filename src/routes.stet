@@ -8,6 +8,7 @@ import ./layouts { Layout }
 import ./passes { Pass, leads, splits_only_input }
 import ./series { Split }
 import ./shapes { Extent, Shape, product }
+import ./sources { Source }
 
 // The cheapest known way to have read the array in blocks of one shape.
 data Arrival {
@@ -31,14 +32,14 @@ pub fn cheapest(
   split: Split? = none,
 ) -> List<Pass> {
   claim leads(result, from, to), splits_only_input(result, split)
-  claim every pass in result { pass.from.array == from.array }
+  claim every pass in result { pass.source.given.array == from.array }
   claim every pass in result { product(pass.block) <= room.window }
 
-  source = series.simplest(from, split)
+  source = Source(from, split)
   target = to.simplest()
-  nodes = blocks.candidates(source, target, room.window, split)
+  nodes = blocks.candidates(source, target, room.window)
   var arrivals = nodes.map(block => {
-    Arrival { cost: F64(requests(source, block, room, split)), previous: none, layout: from }
+    Arrival { cost: F64(blocks.reads(source, block, block, room)), previous: none, layout: from }
   })
 
   var last = 0, lowest = F64.infinity()
@@ -54,21 +55,23 @@ pub fn cheapest(
       invariant every each in arrivals { each.is_reached_from(from) }
 
       if cost + pass_cost >= min(arrival.cost, lowest) { continue }
-      (layout, count) = best_between(source, nodes[at], nodes[next], room)
+      (layout, count) = best_between(from, nodes[at], nodes[next], room)
       through = cost + pass_cost + F64(count)
       if through < arrival.cost { arrival = Arrival { cost: through, previous: at, layout } }
     }
   }
 
-  var route: List<Pass> = [Pass { from: arrivals[last].layout, to, block: nodes[last] }]
+  var route: List<Pass> = [Pass { source: Source(arrivals[last].layout), to, block: nodes[last] }]
   while arrivals[last].previous is some(previous) {
     invariant route.size >= 1 and route[0].to == to
-    invariant route[route.size - 1].from == arrivals[last].layout
-    invariant every i in 1..route.size { route[i].to == route[i - 1].from }
-    invariant every pass in route { pass.from.array == from.array and pass.split is none }
+    invariant route[route.size - 1].source.given == arrivals[last].layout
+    invariant every i in 1..route.size { route[i].to == route[i - 1].source.given }
+    invariant every pass in route {
+      pass.source.given.array == from.array and pass.source.files is :one
+    }
 
     route.push(Pass {
-      from: arrivals[previous].layout,
+      source: Source(arrivals[previous].layout),
       to: arrivals[last].layout,
       block: nodes[previous],
     })
@@ -76,7 +79,7 @@ pub fn cheapest(
     last = previous
   }
 
-  route[route.size - 1].split = split
+  route[route.size - 1].source = source
   route.reversed()
 }
 
@@ -87,14 +90,14 @@ fn nearest_unsettled(arrivals: [Arrival]) -> Size? {
 
 // Returns the layout that takes the fewest requests to write in one shape of block and read in
 // another, and that number.
-fn best_between(source: Layout, written: Shape, reread: Shape, room: Room) -> (Layout, Int) {
-  claim result.0.array == source.array
+fn best_between(from: Layout, written: Shape, reread: Shape, room: Room) -> (Layout, Int) {
+  claim result.0.array == from.array
 
   rank = written.size
   overlap: Shape = List.filled_by(rank, axis => min(written[axis], reread[axis]))
   divisor: Shape = List.filled_by(rank, axis => {
     // A block that spans an axis cuts no chunk on it.
-    if max(written[axis], reread[axis]) == source.array[axis] {
+    if max(written[axis], reread[axis]) == from.array[axis] {
       overlap[axis]
     } else {
       written[axis].gcd(reread[axis])
@@ -102,8 +105,8 @@ fn best_between(source: Layout, written: Shape, reread: Shape, room: Room) -> (L
   })
 
   // One side gets long runs if the axes on which its blocks are the longer ones vary fastest.
-  for_reader = source.order.sorted_by(axis => F64(reread[axis]) / F64(written[axis]))
-  for_writer = source.order.sorted_by(axis => F64(written[axis]) / F64(reread[axis]))
+  for_reader = from.order.sorted_by(axis => F64(reread[axis]) / F64(written[axis]))
+  for_writer = from.order.sorted_by(axis => F64(written[axis]) / F64(reread[axis]))
   options = [
     (overlap, for_writer),
     (overlap, for_reader),
@@ -114,7 +117,7 @@ fn best_between(source: Layout, written: Shape, reread: Shape, room: Room) -> (L
   ]
 
   costed = options.map(((chunk, order)) => {
-    layout = Layout { array: source.array, order, chunk }
+    layout = Layout { array: from.array, order, chunk }
     simplest = layout.simplest()
     (layout, requests(simplest, written, room) + requests(simplest, reread, room))
   })

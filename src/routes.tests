@@ -3,8 +3,7 @@ import ./model
 
 fn cost_of(route: [Pass], room: Room, pass_cost: F64) -> F64 {
   count = route.sum(pass => {
-    requests(pass.from.simplest(), pass.block, room)
-      + requests(pass.to.simplest(), pass.block, room)
+    requests(pass.source.layout, pass.block, room) + requests(pass.to.simplest(), pass.block, room)
   })
 
   F64(count) + F64(route.size) * pass_cost
@@ -18,10 +17,11 @@ test "a route leads from the old layout to the new, and costs no more than one p
   pass_cost = sim.one_of([0.25, 4.0, 64.0])
 
   route = cheapest(from, to, room, pass_cost)
-  expect route[0].from == from and route[route.size - 1].to == to
-  for i in 1..route.size { expect route[i].from == route[i - 1].to }
-  for block in blocks.candidates(from.simplest(), to.simplest(), room.window) {
-    expect cost_of(route, room, pass_cost) <= cost_of([Pass { from, to, block }], room, pass_cost)
+  expect route[0].source.given == from and route[route.size - 1].to == to
+  for i in 1..route.size { expect route[i].source.given == route[i - 1].to }
+  for block in blocks.candidates(Source(from), to.simplest(), room.window) {
+    expect cost_of(route, room, pass_cost)
+      <= cost_of([Pass { source: Source(from), to, block }], room, pass_cost)
   }
 }
 
@@ -35,7 +35,7 @@ test "each pass that's added to a transposition makes its runs longer" {
     route = cheapest(rows, columns, room, 2.0 * F64(side * side / request_cost))
     expect route.size == pass_count
     for pass in route {
-      for layout in [pass.from, pass.to] {
+      for layout in [pass.source.given, pass.to] {
         expect requests(layout.simplest(), pass.block, room) <= side * side / shortest_run
       }
     }

@@ -133,13 +133,6 @@ pub fn Split.file_layout(self, layout: Layout, length: Extent) -> Layout {
   Layout { array, order: layout.order, chunk }
 }
 
-// A layout's `simplest` form, for a series or for one file. Chunks that don't change the longest
-// file's bytes don't change a shorter one's either.
-pub fn simplest(layout: Layout, split: Split?) -> Layout {
-  files = split else return layout.simplest()
-  Layout { ..layout, chunk: files.file_layout(layout, files.longest).simplest().chunk }
-}
-
 // Whether this file has all of a region's positions on the axis.
 pub spec fn Split.is_in_file(self, region: Region, file: Int) -> Bool {
   0 <= file < @bounds.size - 1

@@ -1,4 +1,5 @@
 import ./model
+import ./model_sources { split_of }
 
 fn file_lengths(axis_length: Extent, lengths: [Extent]) -> List<Int>? {
   split = try Split.of(0, axis_length, lengths)
@@ -21,7 +22,7 @@ test "a region's parts hold its values once, where the model's files have them" 
   layout = model.any_layout(model.any_array())
   region = model.any_region(layout.array)
   series = model.any_series(layout)
-  split = series.split()
+  split = split_of(series)
   files = series.file_orders()
 
   var seen = List<List<Int>>()
@@ -37,10 +38,4 @@ test "a region's parts hold its values once, where the model's files have them" 
   })
 
   expect seen.sorted() == model.points(region)
-}
-
-test "a series' simplest form has the same bytes in every file" (_seed: u32) {
-  series = model.any_series(model.any_layout(model.any_array()))
-  simpler = model.Series { ..series, layout: simplest(series.layout, series.split()) }
-  expect simpler.file_orders() == series.file_orders()
 }

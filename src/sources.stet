@@ -1,0 +1,46 @@
+// What a pass reads: one file or a series of them, in a layout.
+import ./layouts { Layout }
+import ./series { Split }
+
+// Where blocks start on a series' split axis. Even ones may drift against the files and cut their
+// chunks. Those that follow the files, as `Split.step` does, may cut the new chunks instead.
+pub type Spacing = even | by_file
+
+pub type Files = one | series(Split, Spacing)
+
+pub type Source {
+  pub readonly given: Layout,   // each file's layout, as the user or the plan wrote it
+  pub readonly layout: Layout,  // its simplest form, which the copy and the estimates go by
+  pub readonly files: Files,
+}
+
+// With a `split`, it's a series that's read in even blocks.
+pub fn Source.new(take given: Layout, split: Split? = none) -> Source {
+  claim result.given == given and result.is_split_as(split)
+  claim result.layout.array == given.array
+
+  files = split else return Source { layout: given.simplest(), given, files: :one }
+
+  // Chunks that don't change the longest file's bytes don't change a shorter one's either.
+  layout = Layout { ..given, chunk: files.file_layout(given, files.longest).simplest().chunk }
+  Source { given, layout, files: :series(files, :even) }
+}
+
+// Whether it's that series, or one file if there's none.
+pub spec fn Source.is_split_as(self, split: Split?) -> Bool {
+  match @files {
+    :one => split is none
+    :series(own, _) => split == own
+  }
+}
+
+// The same series, read in blocks that follow its files. Returns none for one file.
+pub fn Source.by_file(self) -> Source? {
+  claim if result is some(source) {
+    source.given == @given
+      and every split: Split? { source.is_split_as(split) == @is_split_as(split) }
+  }
+
+  :series(split, _) = @files else return none
+  Source { ..self, files: :series(split, :by_file) }
+}
