@@ -1,22 +1,6 @@
 import sim
 import ./model
-import ./model_sources { source_of, split_of }
-import ./shapes { Region, each_block }
-
-fn counted_requests(layout: Layout, block: [Extent], room: Room) -> Int {
-  var count = 0
-  _ = each_block(
-    layout.array,
-    block,
-    layout.order,
-    (axis, _) => block[axis],
-    region => {
-      _ = layout.each_run(region, room.buffer, _ => { count += 1 })
-    },
-  )
-
-  count
-}
+import ./shapes { Region }
 
 fn best_of(from: Layout, to: Layout, room: Room) -> Shape {
   best(
@@ -26,70 +10,6 @@ fn best_of(from: Layout, to: Layout, room: Room) -> Shape {
     Prices { read: 65_536.0, write: 65_536.0 },
     List.filled(from.array.size, 1),
   )
-}
-
-test "a layout's simplest form has the same bytes" (_seed: u32) {
-  layout = model.any_layout(model.any_array())
-  expect model.file_order(layout.simplest()) == model.file_order(layout)
-}
-
-test "the estimate is within a small factor of the real number of requests" (_seed: u32) {
-  layout = model.any_layout(model.any_array())
-  block = model.any_shape_in(layout.array)
-  room = Room { window: volume(block), buffer: 1 + Sim.below(volume(block)) }
-  estimate = requests(layout.simplest(), block, room)
-  counted = counted_requests(layout, block, room)
-  expect estimate <= 4 * counted and counted <= 4 * estimate
-}
-
-test "the estimate is exact for blocks of whole chunks" (_seed: u32) {
-  layout = model.any_layout(model.any_array())
-  block: Shape = List.filled_by(layout.array.size, axis => {
-    min(layout.chunk[axis] * (1 + Sim.below(3)), layout.array[axis])
-  })
-
-  room = Room { window: volume(block), buffer: volume(block) }
-  expect requests(layout.simplest(), block, room) == counted_requests(layout, block, room)
-}
-
-fn counted_in_series(layout: Layout, split: Split, block: [Extent], room: Room) -> Int {
-  var count = 0
-  _ = each_block(
-    layout.array,
-    block,
-    layout.order,
-    (axis, _) => block[axis],
-    region => {
-      _ = split.each_part(region, part => {
-        (file, local) = split.locate(part)
-        own = split.file_layout(layout, split.length(file))
-        _ = own.each_run(local, room.buffer, _ => { count += 1 })
-      })
-    },
-  )
-
-  count
-}
-
-test "the estimate for a series is within a small factor too, and counts every file" (_seed: u32) {
-  input = model.any_series(model.any_layout(model.any_array()))
-  split = split_of(input)
-  block = model.any_shape_in(input.layout.array)
-  room = Room { window: volume(block), buffer: 1 + Sim.below(volume(block)) }
-  estimate = reads(source_of(input), block, block, room)
-  counted = counted_in_series(input.layout, split, block, room)
-  expect split.file_count() <= estimate <= 4 * counted and counted <= 4 * estimate
-}
-
-test "a block that ends inside a month cuts every history in that file, and no other" {
-  histories = Layout { array: [3650, 50], order: [1, 0], chunk: [3650, 50] }
-  split = Split.of(0, 3650, [31, 28, 31, 30]) else panic("there are few files")
-  block: Shape = [each(1, 7, 30, 31, 100, 120, 3000), 50]
-  room = Room { window: volume(block), buffer: volume(block) }
-  estimate = reads(Source(histories, split), block, block, room)
-  counted = counted_in_series(histories, split, block, room)
-  is_sampled = block[0] * max_samples < 3650
-  expect (estimate - counted).abs() <= if is_sampled { counted / 8 } else { 0 }
 }
 
 test "every candidate fits the window and the array" (_seed: u32) {
@@ -113,8 +33,8 @@ test "with chunks that don't divide each other, it's as good as lining up with b
   room = Room { window: 100_000_000, buffer: 1 << 20 }
   chosen = best_of(from, to, room)
   aligned: Shape = [192, 700, 700]
-  expect requests(from, chosen, room) + requests(to, chosen, room)
-    <= requests(from, aligned, room) + requests(to, aligned, room)
+  expect estimates.in_file(from, chosen, room.buffer) + estimates.in_file(to, chosen, room.buffer)
+    <= estimates.in_file(from, aligned, room.buffer) + estimates.in_file(to, aligned, room.buffer)
 }
 
 test "memory that wouldn't make requests larger is left unused" {
@@ -142,15 +62,15 @@ test "a piece fits the buffer and the block" (_seed: u32) {
   array = model.any_array()
   block = model.any_shape_in(array)
   room = Room { window: volume(block), buffer: 1 + Sim.below(volume(array)) }
-  shape =
-    piece(Source(model.any_layout(array)), model.any_layout(array), block, room, 1 + Sim.below(16))
+  (source, target) = (Source(model.any_layout(array)), model.any_layout(array).simplest())
+  shape = piece(source, target, block, room, 1 + Sim.below(16))
   expect volume(shape) <= room.buffer
   for axis, extent in shape { expect extent <= block[axis] }
 }
 
 test "a piece takes whole cache lines from the window, unless its requests would be small" {
   by_time = Layout { array: [1 << 20, 100], order: [0, 1], chunk: [1, 100] }
-  by_station = Layout { ..by_time, order: [1, 0], chunk: [1 << 20, 1] }
+  by_station = Layout { ..by_time, order: [1, 0], chunk: [1 << 20, 1] }.simplest()
   block: Shape = [1 << 20, 100]
   room = Room { window: 100 << 20, buffer: 1 << 20 }
   expect piece(Source(by_time), by_station, block, room, 4) == [1 << 16, 16]

@@ -57,3 +57,8 @@ test "a region's own offsets are its values' places in the file's order" (_seed:
     expect layout.offset_within(region, part) == offset
   }
 }
+
+test "a layout's simplest form has the same bytes" (_seed: u32) {
+  layout = model.any_layout(model.any_array())
+  expect model.file_order(layout.simplest()) == model.file_order(layout)
+}

@@ -7,6 +7,7 @@
 import cores
 import ./blocks { Room }
 import ./checksums
+import ./estimates { Requests }
 import ./layouts { Layout }
 import ./series { Split }
 import ./shapes { Extent, Region, Shape, Visited, product, total_volume, volume }
@@ -16,7 +17,20 @@ import ./tiles { Loop }
 // No block is larger than `block`.
 pub data Pass { source: Source, to: Layout, block: Shape }
 
+// The copy and the estimate of its requests both go by these three, so that they stay in step.
+pub fn Pass.target(self) -> Layout { @to.simplest() }
+
 pub fn Pass.slab_shape(self, room: Room) -> Shape { blocks.slab(@source, @block, room) }
+
+pub fn Pass.piece_shape(self, room: Room, value_size: Extent) -> Shape {
+  blocks.piece(@source, @target(), @block, room, value_size)
+}
+
+// Estimates how many requests the pass makes.
+pub fn Pass.requests(self, room: Room, value_size: Extent) -> Requests {
+  (slab, piece) = (@slab_shape(room), @piece_shape(room, value_size))
+  estimates.for_pass(@source, @target(), @block, slab, piece, room.buffer)
+}
 
 // Blocks that follow the files differ in length, and none need be as long as there's room for.
 pub fn Pass.longest_block(self, room: Room) -> Shape {
@@ -212,9 +226,9 @@ pub fn Pass.run<Opened: Owned, E: Copy>(
 
   size = memory.value_size
   room = memory.room
-  to = @to.simplest()
+  to = @target()
   slab_shape = @slab_shape(room)
-  piece_shape = blocks.piece(@source, to, @block, room, size)
+  piece_shape = @piece_shape(room, size)
   file_bytes = volume(to.array) * size
 
   var traffic = Traffic {}

@@ -1,5 +1,6 @@
 // Decides the passes of a copy, and how they share the memory budget.
-import ./blocks { Prices, Room }
+import ./blocks { Room }
+import ./estimates { Prices, Requests }
 import ./layouts { Layout }
 import ./passes { Pass, leads, splits_only_input }
 import ./routes
@@ -210,16 +211,9 @@ fn Job.choose_blocks(self, edit pass: Pass, room: Room) {
   }
 }
 
-// Unlike the search for a block, this allows for the pass's slabs and pieces.
+// What a pass's requests cost, if it takes only the part of the room that it needs.
 fn Job.requests_cost(self, pass: Pass, room: Room) -> F64 {
-  alone = Plan {
-    passes: [pass],
-    room: @room_used(room, volume(pass.block)),
-    value_size: @value_size,
-    array_bytes: @array_bytes(),
-  }
-
-  @prices().total(alone.reads(pass), alone.writes(pass))
+  @prices().total(pass.requests(@room_used(room, volume(pass.block)), @value_size))
 }
 
 proof fn fewer_values_fit(fewer: Int, more: Int, value_size: Extent) {
@@ -249,40 +243,12 @@ pub proof fn passes_change_files(plan: Plan, done: Size) {
   claim plan.place_after(done) != plan.place_after(done + 1)
 }
 
-// Estimates how many requests a pass reads.
-pub fn Plan.reads(self, pass: Pass) -> Size {
-  blocks.reads(pass.source, pass.block, pass.slab_shape(@room), @room)
-}
-
-// Estimates how many requests a pass writes.
-pub fn Plan.writes(self, pass: Pass) -> Size {
-  target = pass.to.simplest()
-  piece = blocks.piece(pass.source, target, pass.block, @room, @value_size)
-  in_even_pieces = blocks.requests(target, piece, @room)
-  :series(split, :by_file) =
-    pass.source.files else return max(blocks.requests(target, pass.block, @room), in_even_pieces)
-
-  // On the split axis, a piece ends with its block, and only evenly if that block is the longer.
-  axis = split.axis
-  thickness = pass.slab_shape(@room)[axis]
-  var long_piece = copy piece
-  long_piece[axis] = pass.block[axis]
-  at_block_ends = max(
-    blocks.writes_by_file(target, split, pass.block, thickness, @room),
-    blocks.writes_by_file(target, split, long_piece, thickness, @room),
-  )
-
-  if piece[axis] < pass.longest_block(@room)[axis] {
-    max(at_block_ends, in_even_pieces)
-  } else {
-    at_block_ends
-  }
-}
+pub fn Plan.requests(self, pass: Pass) -> Requests { pass.requests(@room, @value_size) }
 
 // Whether a pass's file should go to the disk as it's written. An intermediate one never has to.
 pub fn Plan.syncs_early(self, passes_done: Size) -> Bool {
-  writes = @writes(@passes[passes_done])
-  passes_done == @passes.size - 1 and @array_bytes / writes >= min_synced_request_bytes
+  passes_done == @passes.size - 1
+    and @array_bytes / @requests(@passes[passes_done]).writes >= min_synced_request_bytes
 }
 
 pub fn Plan.input_files(self) -> Size {

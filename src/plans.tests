@@ -184,7 +184,7 @@ test "blocks line up with files that the chunks don't divide" {
   expect pass.block[0] % 23 == 0
 
   // Each of four cores reads its part of a file's three chunks.
-  expect plan.reads(pass) <= 4 * 3 * 2400.ceil_div(23)
+  expect plan.requests(pass).reads <= 4 * 3 * 2400.ceil_div(23)
 }
 
 test "monthly files of histories are read in whole months, since even blocks would cut them" {
@@ -194,7 +194,8 @@ test "monthly files of histories are read in whole months, since even blocks wou
   plan = Plan(Job { from, to, value_size: 4, budget: 128 << 20, request_cost: 32 << 10, split })
   [pass] = plan.passes else panic("one pass fits")
   expect pass.source.files is :series(_, :by_file) and pass.block[0] >= 31
-  expect plan.array_bytes / max(plan.reads(pass), plan.writes(pass)) > 256 << 10
+  requests = plan.requests(pass)
+  expect plan.array_bytes / max(requests.reads, requests.writes) > 256 << 10
 }
 
 // A series of grids that's split on its first axis, where each new chunk is one position long. The
@@ -222,7 +223,7 @@ fn any_roomy_series() -> (Job, Split) {
 fn previewed_cost(job: Job) -> F64 {
   plan = Plan(job)
   [pass] = plan.passes else panic("one pass fits")
-  F64(plan.reads(pass)) * job.prices().read + F64(plan.writes(pass)) * job.prices().write
+  job.prices().total(plan.requests(pass))
 }
 
 test "a series' requests cost little more than those of its files, alone or joined" (_seed: u32) {
@@ -282,9 +283,10 @@ test "a large budget goes unused sooner for small reads than for small writes, o
 fn expect_fair_estimates(plan: Plan, factor: Int) {
   var memory = Memory(plan.value_size, plan.room)
   for pass in plan.passes {
+    previewed = plan.requests(pass)
     made = in_memory.count_requests(pass, edit memory)
-    expect made.reads <= factor * plan.reads(pass) and plan.reads(pass) <= factor * made.reads
-    expect made.writes <= factor * plan.writes(pass) and plan.writes(pass) <= factor * made.writes
+    expect made.reads <= factor * previewed.reads and previewed.reads <= factor * made.reads
+    expect made.writes <= factor * previewed.writes and previewed.writes <= factor * made.writes
   }
 }
 

@@ -13,11 +13,12 @@ pub fn describe(array: Array, plan: Plan) -> Text {
 
   for done, pass in plan.passes {
     block = array.shape_text(pass.longest_block(plan.room))
+    requests = plan.requests(pass)
     text.add("Pass {done + 1} of {plan.passes.size}, in blocks of {block}\n")
     text.add("  reads {file_name(plan, done)} as {array.layout_text(pass.source.given)}")
-    text.add(", in about {requests_text(plan, plan.reads(pass))}\n")
+    text.add(", in about {requests_text(plan, requests.reads)}\n")
     text.add("  writes {file_name(plan, done + 1)} as {array.layout_text(pass.to)}")
-    text.add(", in about {requests_text(plan, plan.writes(pass))}\n")
+    text.add(", in about {requests_text(plan, requests.writes)}\n")
   }
 
   text.add("Memory: {size_text(plan.memory_bytes())}\n")

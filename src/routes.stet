@@ -3,7 +3,8 @@
 //
 // It's a shortest path. The nodes are the blocks that a pass might use, and the edge between two of
 // them is the best layout for a file that one writes and the other reads.
-import ./blocks { Room, requests }
+import ./blocks { Room }
+import ./estimates
 import ./layouts { Layout }
 import ./passes { Pass, leads, splits_only_input }
 import ./series { Split }
@@ -39,7 +40,8 @@ pub fn cheapest(
   target = to.simplest()
   nodes = blocks.candidates(source, target, room.window)
   var arrivals = nodes.map(block => {
-    Arrival { cost: F64(blocks.reads(source, block, block, room)), previous: none, layout: from }
+    reads = estimates.reads(source, block, block, room.buffer)
+    Arrival { cost: F64(reads), previous: none, layout: from }
   })
 
   var last = 0, lowest = F64.infinity()
@@ -48,7 +50,7 @@ pub fn cheapest(
 
     arrivals[at].is_settled = true
     cost = arrivals[at].cost
-    total = cost + F64(requests(target, nodes[at], room))
+    total = cost + F64(estimates.in_file(target, nodes[at], room.buffer))
     if total < lowest { (last, lowest) = (at, total) }
 
     for next, edit arrival in arrivals {
@@ -119,7 +121,8 @@ fn best_between(from: Layout, written: Shape, reread: Shape, room: Room) -> (Lay
   costed = options.map(((chunk, order)) => {
     layout = Layout { array: from.array, order, chunk }
     simplest = layout.simplest()
-    (layout, requests(simplest, written, room) + requests(simplest, reread, room))
+    writes = estimates.in_file(simplest, written, room.buffer)
+    (layout, writes + estimates.in_file(simplest, reread, room.buffer))
   })
 
   costed.min_by(option => option.1) else panic("there are six options")

@@ -3,7 +3,8 @@ import ./model
 
 fn cost_of(route: [Pass], room: Room, pass_cost: F64) -> F64 {
   count = route.sum(pass => {
-    requests(pass.source.layout, pass.block, room) + requests(pass.to.simplest(), pass.block, room)
+    estimates.in_file(pass.source.layout, pass.block, room.buffer)
+      + estimates.in_file(pass.to.simplest(), pass.block, room.buffer)
   })
 
   F64(count) + F64(route.size) * pass_cost
@@ -36,7 +37,8 @@ test "each pass that's added to a transposition makes its runs longer" {
     expect route.size == pass_count
     for pass in route {
       for layout in [pass.source.given, pass.to] {
-        expect requests(layout.simplest(), pass.block, room) <= side * side / shortest_run
+        expect estimates.in_file(layout.simplest(), pass.block, room.buffer)
+          <= side * side / shortest_run
       }
     }
   }

@@ -112,9 +112,11 @@ pub fn Split.block_length(self, start: Size, length: Extent, thickness: Extent) 
 
 // The length of the longest of those blocks.
 pub fn Split.longest_block(self, length: Extent, thickness: Extent) -> Extent {
+  // A block that starts before the longest file can't reach its end, and so stops at its start. The
+  // next one then has all of its room inside that file.
   if length <= @longest { return length }
 
-  // Each block has whole files, so there aren't too many to visit.
+  // Otherwise each block has whole files, so there aren't too many to visit.
   var start: Size = 0, longest: Extent = 1
   while start < @axis_length() {
     block = @block_length(start, length, thickness)

@@ -103,6 +103,12 @@ pub fn longest_within(shape: [Extent], axis: Size, limit: Extent) -> Size {
   limit / (volume(shape) / extent)
 }
 
+// The least common multiple, or the axis's length if that's less.
+pub fn common_multiple(a: Extent, b: Extent, length: Extent) -> Extent {
+  factor = a / a.gcd(b)
+  if factor > length / b { length } else { factor * b }
+}
+
 // Whether one box is no longer than another on any axis.
 pub fn fits_in(shape: [Extent], outer: [Extent]) -> Bool {
   shape.size == outer.size and every axis in 0..shape.size { shape[axis] <= outer[axis] }
