@@ -4,7 +4,8 @@ import io
 import system { FileId, FsError, Stat }
 import tasks
 import ./backlog { Backlog, Unsynced }
-import ./passes { Memory, Pass, Traffic, Write }
+import ./copies { Memory, Traffic, Write }
+import ./passes { Pass }
 import ./patterns { Pattern }
 import ./plans { Plan }
 import ./shapes { product }
@@ -332,7 +333,8 @@ fn run_pass(
 
   with Backlog = Unsynced(sync_bytes) {
     backlog.sync_during(
-      () => pass.run(
+      () => copies.run(
+        pass,
         edit memory,
         index => match source {
           :input => input.open(index)

@@ -1,6 +1,7 @@
 // Runs a pass between files in memory, which several cores may use at once.
+import ./copies { Memory }
 import ./model
-import ./passes { Memory, Pass }
+import ./passes { Pass }
 
 // The new file, and how many times each byte was read and written.
 data Copied { output: List<u8>, reads: List<Int>, writes: List<Int> }
@@ -42,7 +43,8 @@ fn run_once(
   total = files.sum(file => file.size)
   zeros = List.filled(total, 0)
   with Record = Copied { output: List.filled(total, 0), reads: zeros, writes: zeros } {
-    traffic = pass.run(
+    traffic = copies.run(
+      pass,
       edit memory,
       index => index,
       (index, at, edit bytes) => {
@@ -73,7 +75,8 @@ fn Requests.totals(self) -> Requests { self }
 // Runs a pass with no files at all, and counts the requests that it makes.
 pub fn count_requests(pass: Pass, edit memory: Memory) -> Requests {
   with Counter = Requests {} {
-    _ = pass.run(
+    _ = copies.run(
+      pass,
       edit memory,
       index => index,
       (_, _, edit _bytes) => Counter.add_read(),

@@ -3,9 +3,9 @@ import cli
 import io
 import settings
 import sockets
+import ./copies { Traffic }
 import ./files { Margins }
 import ./notation { Array }
-import ./passes { Traffic }
 import ./patterns { Number, Numbering, Pattern }
 import ./plans { Job, Plan }
 import ./preview

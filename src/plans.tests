@@ -1,8 +1,8 @@
 import sim
+import ./copies { Memory }
 import ./in_memory
 import ./model
 import ./model_sources { source_of, split_of }
-import ./passes { Memory }
 import ./shapes { Region }
 
 fn any_job() -> Job {
