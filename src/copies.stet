@@ -99,22 +99,22 @@ fn Shelf.add_share(edit self, share: u32) { @checksum ^= share }
 
 fn Shelf.total_share(self) -> u32 { @checksum }
 
-// A part of a block, in memory.
-data Slab { region: Region, placement: Placement, bytes: List<u8> }
+// A part of a block, in memory. `steps` has the number of bytes from one value to the next along
+// each axis.
+data Slab { region: Region, steps: List<Size>, bytes: List<u8> }
 
-// Where a slab has each of its values: its first coordinates, and the number of bytes from one
-// value to the next along each axis.
-data Placement { start: List<Size>, steps: List<Size> }
-
-fn Placement.new(slab: Region, order: [Size], value_size: Extent) -> Placement {
+fn steps_of(slab: Region, order: [Size], value_size: Extent) -> List<Size> {
   var steps = List<Size>.filled(order.size, 0), step = value_size
   for axis in reverse order {
     steps[axis] = step
     step *= slab.shape[axis]
   }
 
-  Placement { start: slab.start, steps }
+  steps
 }
+
+// Where some bytes of a slab have each value: the coordinates of the first, and the slab's steps.
+data Placement { start: [Size], steps: [Size] }
 
 fn Placement.offset(self, region: Region) -> Size {
   var offset = 0
@@ -194,50 +194,38 @@ fn read_slab<Opened: Owned, E>(
   open: fn(Size) -> Opened fails E,
   load: fn(Opened, Size, edit [u8]) fails E,
 ) -> (Slab, Int) {
-  from = source.layout
-  placement = Placement(region, from.stored_order(), size)
+  steps = steps_of(region, source.layout.stored_order(), size)
   var bytes = Shared.take_slab(core), buffer = Shared.take_buffer(core), bytes_read = 0
-  if source.files is :series(files, _) {
-    _ = files.each_part(region, part => {
-      (index, local) = files.locate(part)
-      file = open(index)
-      bytes_read += read_region(
-        files.file_layout(from, files.length(index)).simplest(),
-        local,
-        Placement { start: local.start, steps: placement.steps },
-        size,
-        edit bytes[placement.offset(part)..],
-        edit buffer,
-        (at, edit into) => load(file, at, edit into),
-      )
-    })
-  } else {
-    file = open(0)
-    bytes_read = read_region(
-      from,
-      region,
-      placement,
+  source.each_file_part(region, part => {
+    file = open(part.file)
+    in_slab = Placement { start: region.start, steps }.offset(part.in_array)
+    bytes_read += read_region(
+      part.layout,
+      part.in_file,
+      steps,
       size,
-      edit bytes,
+      edit bytes[in_slab..],
       edit buffer,
-      (at, edit into) => { load(file, at, edit into) },
+      (at, edit into) => load(file, at, edit into),
     )
-  }
+  })
 
   Shared.put_buffer(core, buffer)
-  (Slab { region, placement, bytes }, bytes_read)
+  (Slab { region, steps, bytes }, bytes_read)
 }
 
-// Reads a region of one file into its place in `bytes`, and returns the number of bytes read.
+// Reads a region of one file into a slab's `bytes`, which start at the region's first value.
+// Returns the number of bytes that were read.
 fn read_region<E>(
   from: Layout,
   region: Region,
-  placement: Placement,
+  steps: [Size],
   size: Extent,
   edit bytes: [u8],
   edit buffer: [u8],
   load: fn(Size, edit [u8]) fails E,
 ) -> Int {
+  placement = Placement { start: region.start, steps }
   var bytes_read = 0
   _ = from.each_run(region, buffer.size / size, run => {
     at = from.offset(run) * size
@@ -309,7 +297,8 @@ fn checksum_share(batch: [Write], file_bytes: Size) -> u32 {
 // Copies the values that the slab has of a piece to their places in the piece's runs.
 fn Slab.gather(self, to: Layout, piece: Region, size: Extent, edit runs: [u8]) {
   part = piece.overlap(@region) else return
-  each_copy(to, piece, part, @placement, size, (in_runs, in_slab, loops) => {
+  placement = Placement { start: @region.start, steps: @steps }
+  each_copy(to, piece, part, placement, size, (in_runs, in_slab, loops) => {
     back = loops.map(each => Loop { ..each, from: each.to, to: each.from })
     tiles.copy_box(@bytes[in_slab..], edit runs[in_runs..], size, back)
   })

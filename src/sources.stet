@@ -1,6 +1,7 @@
 // What a pass reads: one file or a series of them, in a layout.
 import ./layouts { Layout }
 import ./series { Split }
+import ./shapes { Region }
 
 // Where blocks start on a series' split axis. Even ones may drift against the files and cut their
 // chunks. Those that follow the files, as `Split.step` does, may cut the new chunks instead.
@@ -43,4 +44,23 @@ pub fn Source.by_file(self) -> Source? {
 
   :series(split, _) = @files else return none
   Source { ..self, files: :series(split, :by_file) }
+}
+
+// The values of a region that are in one file.
+pub data FilePart {
+  file: Size,           // its place in the series, or 0 if there's no series
+  layout: read Layout,  // that file's own, in its simplest form
+  in_array: read Region,
+  in_file: read Region,
+}
+
+pub fn Source.each_file_part<E>(self, region: Region, visit: fn(FilePart) fails E) {
+  :series(split, _) = @files
+    else return visit(FilePart { file: 0, layout: @layout, in_array: region, in_file: region })
+
+  _ = split.each_part(region, in_array => {
+    (file, in_file) = split.locate(in_array)
+    layout = split.file_layout(@layout, split.length(file)).simplest()
+    visit(FilePart { file, layout, in_array, in_file })
+  })
 }
