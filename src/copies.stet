@@ -153,7 +153,7 @@ pub fn run<Opened: Owned, E: Copy>(
 
   var traffic = Traffic {}
   with Shared = memory.shelf_for(Region.whole(pass.block).parts(slab_shape)) {
-    _ = pass.each_block(pass.source.layout.stored_order(), slab_shape, block => {
+    _ = pass.each_block(slab_shape, block => {
       regions = pass.slabs(block, slab_shape)
       loaded = cores.map(first_cores(regions.size), core => {
         read_slab(core, pass.source, regions[core], size, open, load)

@@ -4,7 +4,7 @@ import ./blocks { Room }
 import ./estimates { Requests }
 import ./layouts { Layout }
 import ./series { Split }
-import ./shapes { Extent, Region, Shape, Visited }
+import ./shapes { Extent, Region, Shape, Visited, fits_in }
 import ./sources { Source }
 
 // No block is larger than `block`.
@@ -34,6 +34,8 @@ pub fn Pass.longest_block(self, room: Room) -> Shape {
 }
 
 fn Pass.block_length(self, slab_shape: Shape, axis: Size, start: Size) -> Extent {
+  claim result <= @block[axis]
+
   if @source.files is :series(split, :by_file) and split.axis == axis {
     return split.block_length(start, @block[axis], slab_shape[axis])
   }
@@ -41,18 +43,17 @@ fn Pass.block_length(self, slab_shape: Shape, axis: Size, start: Size) -> Extent
   @block[axis]
 }
 
-pub fn Pass.each_block<E>(
-  self,
-  order: [Size],
-  slab_shape: Shape,
-  visit: fn(Region) fails E,
-) -> Visited {
+// Visits the blocks in the order in which the source stores them.
+pub fn Pass.each_block<E>(self, slab_shape: Shape, visit: fn(Region) fails E) -> Visited {
+  require fits_in(@block, @source.given.array)
   claim if succeeds { Region.whole(@source.given.array).is_covered_by(result) }
+  claim if succeeds {
+    every each in result { fits_in(each.shape, @block) }
+  }
 
   shapes.each_block(
     @source.given.array,
-    @block,
-    order,
+    @source.layout.stored_order(),
     (axis, start) => @block_length(slab_shape, axis, start),
     visit,
   )

@@ -18,7 +18,7 @@ test "blocks that follow the files fit their slabs, and cut a file only from its
 fn expect_slabs_follow(pass: Pass, split: Split, thickness: Extent) {
   full = Region.whole(pass.block).parts([thickness])
   var longest = 0
-  _ = pass.each_block([0], [thickness], block => {
+  _ = pass.each_block([thickness], block => {
     longest = max(longest, block.shape[0])
     expect split.locate(block).1.start[0] % pass.block[0] == 0
     for core, slab in pass.slabs(block, [thickness]) {

@@ -96,6 +96,8 @@ pub fn Split.file_at(self, position: Size) -> Size {
 // Goes up to `length` positions on from `start`, and then back to the last end of a file, if it has
 // passed one. So repeated steps only cut a longer file, and do so from its own start.
 pub fn Split.step(self, start: Size, length: Extent) -> Size {
+  claim result <= start + length
+
   if length >= @axis_length() - start { return @axis_length() }
 
   last_start = @start(@file_at(start + length))
@@ -105,6 +107,8 @@ pub fn Split.step(self, start: Size, length: Extent) -> Size {
 // The length of the block at `start`, where blocks follow the files and have room for `length`
 // positions. That room is in slabs, which follow the files too, and so may leave some of it unused.
 pub fn Split.block_length(self, start: Size, length: Extent, thickness: Extent) -> Extent {
+  claim result <= length
+
   var reach = start
   for used in 0..length by thickness { reach = @step(reach, min(thickness, length - used)) }
   @step(start, reach - start) - start

@@ -171,26 +171,32 @@ pub inline fn visit_one<E>(region: Region, visit: fn(Region) fails E) -> Visited
   proof_only([region])
 }
 
-// Cuts the array into blocks, which are smaller at its far edges, and visits each one. `order`
-// lists the axes from the slowest to the fastest. `length_at` takes an axis and a position on it,
-// and can make the blocks that start there shorter than `block`.
+// Cuts the array into blocks, and visits each one. `order` lists the axes from the slowest to the
+// fastest. `length_at` takes an axis and a position on it, and gives the length of the blocks that
+// start there, unless the array ends first. For even blocks, `Region.parts` is simpler.
 pub fn each_block<E>(
   array: [Extent],
-  block: [Extent],
   order: [Size],
   length_at: fn(Size, Size) -> Extent,
   visit: fn(Region) fails E,
 ) -> Visited {
-  require is_order(order, array.size), fits_in(block, array)
+  require is_order(order, array.size)
   claim if succeeds { Region.whole(array).is_covered_by(result) }
   claim if succeeds {
-    every each in result { fits_in(each.shape, block) }
+    every each in result {
+      each.shape.size == array.size
+        and every axis in 0..array.size { each.shape[axis] <= length_at(axis, each.start[axis]) }
+    }
   }
 
-  first: Shape = List.filled_by(block.size, axis => min(block[axis], length_at(axis, 0)))
+  first: Shape = List.filled_by(array.size, axis => min(length_at(axis, 0), array[axis]))
   var region = Region.whole(first), visited: Visited = proof_only([])
   loop {
-    invariant is_block(region, array, block)
+    invariant is_block(region, array)
+    invariant every axis in 0..array.size {
+      region.shape[axis] <= length_at(axis, region.start[axis])
+    }
+
     invariant every point: Point {
       visited.count(each => each.holds(point))
         == Int(is_in_array(point, array) and side(point, region, order) < 0)
@@ -198,8 +204,8 @@ pub fn each_block<E>(
 
     one = visit_one(region, visit)
     visited = proof_only(visited + one)
-    proof side_of_block(region, array, block, order)
-    if not advance(edit region, array, block, order, length_at) { return visited }
+    proof side_of_block(region, array, order)
+    if not advance(edit region, array, order, length_at) { return visited }
   }
 }
 
@@ -207,12 +213,16 @@ pub fn each_block<E>(
 fn advance(
   edit region: Region,
   array: [Extent],
-  block: [Extent],
   order: [Size],
   length_at: fn(Size, Size) -> Extent,
 ) -> Bool {
-  proved require is_order(order, array.size), is_block(region, array, block)
-  claim is_block(region, array, block)
+  proved require is_order(order, array.size), is_block(region, array)
+  proved require every axis in 0..array.size {
+    region.shape[axis] <= length_at(axis, region.start[axis])
+  }
+
+  claim is_block(region, array)
+  claim every axis in 0..array.size { region.shape[axis] <= length_at(axis, region.start[axis]) }
   claim every point: Point {
     if is_in_array(point, array) {
       (side(point, old region, order) <= 0) == (not result or side(point, region, order) < 0)
@@ -220,11 +230,10 @@ fn advance(
   }
 
   for place, axis in reverse order {
-    invariant has_wrapped(old region, region, array, block, order, place)
+    invariant has_wrapped(old region, region, array, order, place)
 
     start = region.end(axis) % array[axis]
-    length = min(block[axis], length_at(axis, start))
-    region.set_range(axis, start, min(start + length, array[axis]))
+    region.set_range(axis, start, min(start + length_at(axis, start), array[axis]))
     if start > 0 {
       prove every point: Point {
         if is_in_array(point, array) {

@@ -3,7 +3,7 @@ import ./model
 
 test "blocks come in the given order, and are cut short at the edges" {
   var blocks = List<Region>()
-  _ = each_block([3, 5], [2, 4], [1, 0], (_, _) => 4, block => blocks.push(block))
+  _ = each_block([3, 5], [1, 0], (axis, _) => [2, 4][axis], block => blocks.push(block))
   expect blocks == [
     Region { start: [0, 0], shape: [2, 4] },
     Region { start: [2, 0], shape: [1, 4] },
@@ -19,9 +19,12 @@ test "every value is in exactly one block" (_seed: u32) {
   var seen = List<List<Int>>()
   _ = each_block(
     layout.array,
-    layout.chunk,
     layout.order,
-    (axis, start) => if are_even { layout.chunk[axis] } else { limits[start] },
+    (axis, start) => if are_even {
+      layout.chunk[axis]
+    } else {
+      min(layout.chunk[axis], limits[start])
+    },
     block => seen.append(model.points(block)),
   )
   expect seen.sorted() == model.points(Region.whole(layout.array))

@@ -19,11 +19,10 @@ spec fn is_in_array(point: Point, array: [Extent]) -> Bool {
   point.at.size == array.size and every axis in 0..array.size { 0 <= point.at[axis] < array[axis] }
 }
 
-// Whether the region is in the array, and no longer than a block on any axis.
-spec fn is_block(region: Region, array: [Extent], block: [Extent]) -> Bool {
-  region.shape.size == array.size and block.size == array.size and every axis in 0..array.size {
-    region.shape[axis] <= min(block[axis], array[axis] - region.start[axis])
-  }
+// Whether the region is in the array.
+spec fn is_block(region: Region, array: [Extent]) -> Bool {
+  region.shape.size == array.size
+    and every axis in 0..array.size { region.shape[axis] <= array[axis] - region.start[axis] }
 }
 
 // Where a point is in a walk of blocks, going by these axes: negative if it's in an earlier block
@@ -37,17 +36,10 @@ spec fn side(point: Point, region: Region, order: [Size]) -> Int {
 }
 
 // The axes from `place` on have gone from the array's far edge to 0, and the others haven't moved.
-spec fn has_wrapped(
-  was: Region,
-  now: Region,
-  array: [Extent],
-  block: [Extent],
-  order: [Size],
-  place: Int,
-) -> Bool {
+spec fn has_wrapped(was: Region, now: Region, array: [Extent], order: [Size], place: Int) -> Bool {
   is_order(order, array.size)
-    and is_block(was, array, block)
-    and is_block(now, array, block)
+    and is_block(was, array)
+    and is_block(now, array)
     and every i, axis in order {
       if i < place {
         now.start[axis] == was.start[axis] and now.shape[axis] == was.shape[axis]
@@ -106,8 +98,8 @@ proof fn side_by_axes(point: Point, region: Region, order: [Size]) {
   if order.size > 0 { side_by_axes(point, region, order[..order.size - 1]) }
 }
 
-proof fn side_of_block(region: Region, array: [Extent], block: [Extent], order: [Size]) {
-  require is_order(order, array.size), is_block(region, array, block)
+proof fn side_of_block(region: Region, array: [Extent], order: [Size]) {
+  require is_order(order, array.size), is_block(region, array)
   claim every point: Point {
     region.holds(point) == (is_in_array(point, array) and side(point, region, order) == 0)
   } by {
