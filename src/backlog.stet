@@ -3,17 +3,17 @@
 import tasks
 
 // Fewer bytes than this aren't worth the fixed cost of a sync.
-pub const usual_batch_bytes = 32 << 20
+pub const usual_bytes_per_sync = 32 << 20
 const changed = tasks.Notify.new()
 
-pub type Unsynced { batch_bytes: Size, bytes: Int = 0, is_closed: Bool = false }
+pub type Unsynced { bytes_per_sync: Size, bytes: Int = 0, is_closed: Bool = false }
 
 pub locked port Backlog = Unsynced { add, close, next_step }
 
-pub fn Unsynced.new(batch_bytes: Size) -> Unsynced { Unsynced { batch_bytes } }
+pub fn Unsynced.new(bytes_per_sync: Size) -> Unsynced { Unsynced { bytes_per_sync } }
 
 pub fn Unsynced.add(edit self, bytes: Size) {
-  if @bytes < @batch_bytes <= @bytes + bytes { changed.wake_all() }
+  if @bytes < @bytes_per_sync <= @bytes + bytes { changed.wake_all() }
   @bytes += bytes
 }
 
@@ -26,7 +26,7 @@ type Step = sync | stop
 
 fn Unsynced.next_step(edit self) -> Step? {
   if @is_closed { return :stop }
-  if @bytes < @batch_bytes { return none }
+  if @bytes < @bytes_per_sync { return none }
   @bytes = 0
   :sync
 }

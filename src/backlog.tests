@@ -8,12 +8,12 @@ fn Syncs.begin(edit self) { @begun += 1 }
 fn Syncs.end(edit self) { @ended += 1 }
 fn Syncs.counts(self) -> (Int, Int) { (@begun, @ended) }
 
-with Drive = Syncs {}, Backlog = Unsynced(usual_batch_bytes)
+with Drive = Syncs {}, Backlog = Unsynced(usual_bytes_per_sync)
 
-// Writes a quarter of a batch each second.
+// Writes enough for a sync every four seconds.
 fn write_for(seconds: Int) {
   for _ in 0..seconds {
-    Backlog.add(usual_batch_bytes / 4)
+    Backlog.add(usual_bytes_per_sync / 4)
     _ = tasks.sleep(1s)
   }
 }
@@ -24,9 +24,9 @@ fn sync_for(time: Duration) {
   Drive.end()
 }
 
-test "there's a sync for each batch, and none for a small file" {
+test "there's a sync each time that enough has been written, and none for a small file" {
   for (seconds, syncs) in [(3, 0), (4, 1), (14, 3)] {
-    with Drive = Syncs {}, Backlog = Unsynced(usual_batch_bytes) {
+    with Drive = Syncs {}, Backlog = Unsynced(usual_bytes_per_sync) {
       sync_during(() => write_for(seconds), () => sync_for(1ms))
       expect Drive.counts() == (syncs, syncs)
     }

@@ -109,9 +109,9 @@ pub fn slab(source: Source, block: Shape, room: Room) -> Shape {
   grain = Grain.of(source)
   options = source.layout.stored_order().map(axis => {
     var shape = copy block
-    share = block[axis].ceil_div(room.cores)
-    unit = grain.largest_unit(axis, length => length <= share)
-    shape[axis] = min(share.round_up(unit), block[axis])
+    per_core = block[axis].ceil_div(room.cores)
+    unit = grain.largest_unit(axis, length => length <= per_core)
+    shape[axis] = min(per_core.round_up(unit), block[axis])
     thinness = 1.0 + 1.0 / F64(shape[axis])
     reads = estimates.reads(source, block, shape, room.buffer)
     (shape, F64(reads) * F64(volume(shape)) * thinness)

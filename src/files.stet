@@ -147,7 +147,7 @@ type Source = input | written(Handle)
 
 // Makes the file `name` in `folder`. It's written under a hidden name until it's whole, and the
 // temporary file has no name at all, so a failure leaves nothing behind. If the plan syncs early,
-// a sync is due each time that `sync_bytes` more have been written.
+// a sync is due each time that `bytes_per_sync` more have been written.
 pub fn rewrite(
   plan: Plan,
   input: Input,
@@ -155,7 +155,7 @@ pub fn rewrite(
   name: Str,
   temp_folder: Path,
   wants_checksum: Bool = false,
-  sync_bytes: Size = backlog.usual_batch_bytes,
+  bytes_per_sync: Size = backlog.usual_bytes_per_sync,
 ) -> Traffic {
   // The output only gets its name once every pass has succeeded, and success means that it has.
   claim before PendingFile.commit(_) { run_passes returned _ }
@@ -192,10 +192,18 @@ pub fn rewrite(
     output = Handle { id: draft.file, name: parent.name_of(name) }
     traffic = match input.files {
       :one(file, _) => file.fail_if_changed(
-        () => run_passes(plan, input, output, temp_folder, wants_checksum, sync_bytes, edit memory)
+        () => run_passes(
+          plan,
+          input,
+          output,
+          temp_folder,
+          wants_checksum,
+          bytes_per_sync,
+          edit memory,
+        )
       )
       :series(_) =>
-        run_passes(plan, input, output, temp_folder, wants_checksum, sync_bytes, edit memory)
+        run_passes(plan, input, output, temp_folder, wants_checksum, bytes_per_sync, edit memory)
     }
 
     give_name(draft, parent, name)
@@ -231,7 +239,7 @@ fn run_passes(
   output: Handle,
   temp_folder: Path,
   wants_checksum: Bool,
-  sync_bytes: Size,
+  bytes_per_sync: Size,
   edit memory: Memory,
 ) -> Traffic {
   proved require memory.room == plan.room
@@ -299,7 +307,8 @@ fn run_passes(
     // An earlier pass may write to the output too, but only the last one's bytes stay there.
     is_summed = wants_checksum and done == plan.passes.size - 1
     syncs_early = plan.syncs_early(done)
-    moved = run_pass(pass, source, target, input, edit memory, is_summed, syncs_early, sync_bytes)
+    moved =
+      run_pass(pass, source, target, input, edit memory, is_summed, syncs_early, bytes_per_sync)
     if moved.bytes_read != plan.array_bytes or moved.bytes_written != plan.array_bytes {
       panic("a pass has to read and write each of the array's bytes once")
     }
@@ -324,14 +333,14 @@ fn run_pass(
   edit memory: Memory,
   wants_checksum: Bool,
   syncs_early: Bool,
-  sync_bytes: Size,
+  bytes_per_sync: Size,
 ) -> Traffic {
   proved require product(pass.block) <= memory.room.window
   claim memory.room == (old memory).room
   claim if succeeds { (result.checksum is not none) == wants_checksum }
   claim if succeeds { Handle.sync never failed }
 
-  with Backlog = Unsynced(sync_bytes) {
+  with Backlog = Unsynced(bytes_per_sync) {
     backlog.sync_during(
       () => copies.run(
         pass,

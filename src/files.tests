@@ -33,7 +33,7 @@ fn transpose_after(meanwhile: fn() fails io.Error) {
   plan = Plan(transposition())
   input = open_input("in", none, Margins {}, plan)
   meanwhile()
-  _ = rewrite(plan, input, ".", "out", ".", sync_bytes: value_size)
+  _ = rewrite(plan, input, ".", "out", ".", bytes_per_sync: value_size)
 }
 
 // The syncs that were made beside the writes. The one before the naming is of the whole file.

@@ -1,4 +1,4 @@
-// Decides the passes of a copy, and how they share the memory budget.
+// Decides the passes of a copy, and how they use the memory budget.
 import ./blocks { Room }
 import ./estimates { Prices, Requests }
 import ./layouts { Layout }
@@ -16,7 +16,7 @@ const ample_buffer_bytes = 1 << 20
 
 // A smaller buffer isn't worth handing to another core. More cores would only wait to write, since
 // most file systems let one write to a file at a time.
-const min_share_bytes = 128 << 10
+const min_core_buffer_bytes = 128 << 10
 const max_cores = 4
 
 // What starting a request costs on a solid-state disk, in bytes that it could have moved.
@@ -48,11 +48,11 @@ fn Job.room(self) -> Room {
   Room { window: values - cores * buffer, buffer, cores }
 }
 
-// How many cores should share this many values. A share limits the size of a request, so it has to
-// be worth several times the cost of starting one.
+// How many cores should each get a buffer, out of this many values. A buffer limits the size of a
+// request, so it has to be worth several times the cost of starting one.
 fn Job.cores_for(self, values: Extent) -> Extent {
-  share_bytes = max(min_share_bytes, 4 * @request_cost)
-  min(values, (values * @value_size / share_bytes).clamp(1, max_cores))
+  least_bytes = max(min_core_buffer_bytes, 4 * @request_cost)
+  min(values, (values * @value_size / least_bytes).clamp(1, max_cores))
 }
 
 fn Job.prices(self) -> Prices {
