@@ -7,9 +7,33 @@
 part proofs/shares
 
 import crc
+import ./copies { Write }
 
 const polynomial: u32 = 0xedb8_8320
 const one: u32 = 0x8000_0000
+
+// The shares so far of a file that several cores are writing.
+pub type Shares { sum: u32 = 0 }
+
+pub locked port Checksum = Shares { add, total }
+
+pub fn Shares.new() -> Shares { Shares {} }
+
+fn Shares.add(edit self, part: u32) { @sum ^= part }
+
+// Once each of the file's bytes has been added, this is its CRC-32.
+pub fn Shares.total(self) -> u32 { @sum }
+
+// Adds some writes to the Checksum of a file that's `file_bytes` long. Their shares are worked out
+// first, so that other cores needn't wait for that.
+pub fn add_writes(batch: [Write], file_bytes: Size) {
+  var sum = u32(0)
+  for write in batch {
+    sum ^= share(write.bytes, file_bytes - write.at - write.bytes.size)
+  }
+
+  Checksum.add(sum)
+}
 
 pub fn share(bytes: [u8], bytes_after: Size) -> u32 {
   claim result == shifted(crc.crc32_of(0, bytes), 8 * bytes_after)

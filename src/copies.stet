@@ -5,7 +5,6 @@
 // of the new file from the slabs, and write them.
 import cores
 import ./blocks { Room }
-import ./checksums
 import ./layouts { Layout }
 import ./passes { Pass }
 import ./shapes { Extent, Region, product, total_volume, volume }
@@ -18,9 +17,8 @@ pub data Write { at: Size, bytes: [u8] }
 // Keeps a list of writes small, even if each is a single value.
 const max_batch = 256
 
-// The bytes that were really moved, counted as each request returns, and the new file's CRC-32 if
-// that was asked for.
-pub data Traffic { bytes_read: Int = 0, bytes_written: Int = 0, checksum: u32? = none }
+// The bytes that were really moved, counted as each request returns.
+pub data Traffic { bytes_read: Int = 0, bytes_written: Int = 0 }
 
 // The memory that holds values. It's claimed in one piece, so that a machine that hasn't enough
 // says so at once. Each pass then trades that for lists of the sizes that it needs.
@@ -59,24 +57,11 @@ proof fn sizes_add_up(lists: [List<u8>], slabs: [Region], value_size: Int) {
 }
 
 // What the cores share during a pass. Each takes its own lists out while it fills them.
-type Shelf {
-  slabs: List<List<u8>>,
-  buffers: List<List<u8>>,
-  pieces_taken: Size = 0,
-  checksum: u32 = 0,
-}
+type Shelf { slabs: List<List<u8>>, buffers: List<List<u8>>, pieces_taken: Size = 0 }
 
 spec fn Shelf.held_bytes(self) -> Int { (@slabs + @buffers).sum(bytes => bytes.size) }
 
-locked port Shared = Shelf {
-  take_slab,
-  take_buffer,
-  put_buffer,
-  take_piece,
-  end_block,
-  add_share,
-  total_share,
-}
+locked port Shared = Shelf { take_slab, take_buffer, put_buffer, take_piece, end_block }
 
 fn Shelf.take_slab(edit self, core: Size) -> List<u8> { replace(edit @slabs[core], []) }
 
@@ -94,10 +79,6 @@ fn Shelf.end_block(edit self, take slabs: List<Slab>) {
   for core, slab in take slabs { @slabs[core] = take slab.bytes }
   @pieces_taken = 0
 }
-
-fn Shelf.add_share(edit self, share: u32) { @checksum ^= share }
-
-fn Shelf.total_share(self) -> u32 { @checksum }
 
 // A part of a block, in memory. `steps` has the number of bytes from one value to the next along
 // each axis.
@@ -138,18 +119,15 @@ pub fn run<Opened: Owned, E: Copy>(
   open: concurrent fn(Size) -> Opened fails E,
   load: concurrent fn(Opened, Size, edit [u8]) fails E,
   store: concurrent fn([Write]) fails E,
-  wants_checksum: Bool = false,
 ) -> Traffic {
   proved require product(pass.block) <= memory.room.window
   claim memory.room == (old memory).room and memory.value_size == (old memory).value_size
-  claim if succeeds { (result.checksum is not none) == wants_checksum }
 
   size = memory.value_size
   room = memory.room
   to = pass.target()
   slab_shape = pass.slab_shape(room)
   piece_shape = pass.piece_shape(room, size)
-  file_bytes = volume(to.array) * size
 
   var traffic = Traffic {}
   with Shared = memory.shelf_for(Region.whole(pass.block).parts(slab_shape)) {
@@ -167,17 +145,12 @@ pub fn run<Opened: Owned, E: Copy>(
 
       pieces = block.cells(piece_shape, to.stored_order())
       written = cores.map(first_cores(min(room.cores, pieces.size)), core => {
-        write_pieces(core, to, pieces, slabs, size, batch => {
-          if wants_checksum { Shared.add_share(checksum_share(batch, file_bytes)) }
-          store(batch)
-        })
+        write_pieces(core, to, pieces, slabs, size, store)
       })
 
       traffic.bytes_written += written.sum()
       Shared.end_block(slabs)
     })
-
-    if wants_checksum { traffic.checksum = Shared.total_share() }
   }
 
   traffic
@@ -282,16 +255,6 @@ fn write_pieces<E>(
 fn store_counted<E>(batch: [Write], store: fn([Write]) fails E) -> Int {
   store(batch)
   batch.sum(write => write.bytes.size)
-}
-
-// What these writes add to the CRC-32 of a file that's `file_bytes` long.
-fn checksum_share(batch: [Write], file_bytes: Size) -> u32 {
-  var sum = u32(0)
-  for write in batch {
-    sum ^= checksums.share(write.bytes, file_bytes - write.at - write.bytes.size)
-  }
-
-  sum
 }
 
 // Copies the values that the slab has of a piece to their places in the piece's runs.

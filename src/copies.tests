@@ -8,7 +8,7 @@ import ./sources { Spacing }
 // Runs the pass, and checks the new file, and that each byte was read once and written once.
 fn expect_copy(pass: Pass, value_size: Extent, buffer: Extent, core_count: Extent) {
   var memory = Memory(value_size, Room { window: volume(pass.block), buffer, cores: core_count })
-  expect in_memory.run_pass(pass, edit memory, model.file_bytes(pass.source.given, value_size))
+  expect in_memory.run_pass(pass, edit memory, [model.file_bytes(pass.source.given, value_size)])
     == model.file_bytes(pass.to, value_size)
 }
 
@@ -34,8 +34,7 @@ test "any pass gives from a series what it would from one file, and moves each b
   size = sim.one_of([1, 2, 3, 4, 8, 16])
   buffer = 1 + Sim.below(volume(array))
   var memory = Memory(size, Room { window: volume(pass.block), buffer, cores: 1 + Sim.below(4) })
-  expect in_memory.run_pass_on(pass, edit memory, input.file_bytes(size))
-    == model.file_bytes(to, size)
+  expect in_memory.run_pass(pass, edit memory, input.file_bytes(size)) == model.file_bytes(to, size)
 }
 
 test "every pair of layouts of a small array" {
@@ -80,7 +79,7 @@ test "several cores share three passes, with unequal slabs and odd sizes of valu
     slabs = Region.whole(pass.block).parts(pass.slab_shape(room))
     expect slabs.any(slab => slab.shape != slabs[0].shape)
 
-    file = in_memory.run_pass(pass, edit memory, file)
+    file = in_memory.run_pass(pass, edit memory, [file])
     expect file == model.file_bytes(pass.to, value_size)
   }
 }

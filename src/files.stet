@@ -4,11 +4,12 @@ import io
 import system { FileId, FsError, Stat }
 import tasks
 import ./backlog { Backlog, Unsynced }
+import ./checksums { Checksum, Shares }
 import ./copies { Memory, Traffic, Write }
 import ./passes { Pass }
 import ./patterns { Pattern }
 import ./plans { Plan }
-import ./shapes { product }
+import ./shapes { product, volume }
 
 // The bytes before and after the values in an input file.
 pub data Margins { header: Size = 0, trailer: Size = 0 }
@@ -142,6 +143,9 @@ fn Input.check_unchanged(self) {
   }
 }
 
+// What one or more passes moved, and the CRC-32 of the last one's file if that was asked for.
+pub data Outcome { traffic: Traffic, checksum: u32? = none }
+
 // What a pass reads.
 type Source = input | written(Handle)
 
@@ -156,14 +160,15 @@ pub fn rewrite(
   temp_folder: Path,
   wants_checksum: Bool = false,
   bytes_per_sync: Size = backlog.usual_bytes_per_sync,
-) -> Traffic {
+) -> Outcome {
   // The output only gets its name once every pass has succeeded, and success means that it has.
   claim before PendingFile.commit(_) { run_passes returned _ }
   claim if succeeds { PendingFile.commit returned _ and give_name returned _ }
 
   // The bytes moved are those in the preview.
   claim if succeeds {
-    result.bytes_read == plan.bytes_each_way() and result.bytes_written == plan.bytes_each_way()
+    result.traffic.bytes_read == plan.bytes_each_way()
+      and result.traffic.bytes_written == plan.bytes_each_way()
   }
 
   claim if succeeds { (result.checksum is not none) == wants_checksum }
@@ -190,7 +195,7 @@ pub fn rewrite(
   options = SaveOptions { mode: 0o666, overwrite: :nothing }
   file_changes.with_uncommitted_file_in(parent, name, options, draft => {
     output = Handle { id: draft.file, name: parent.name_of(name) }
-    traffic = match input.files {
+    outcome = match input.files {
       :one(file, _) => file.fail_if_changed(
         () => run_passes(
           plan,
@@ -207,7 +212,7 @@ pub fn rewrite(
     }
 
     give_name(draft, parent, name)
-    traffic
+    outcome
   })
 }
 
@@ -241,12 +246,12 @@ fn run_passes(
   wants_checksum: Bool,
   bytes_per_sync: Size,
   edit memory: Memory,
-) -> Traffic {
+) -> Outcome {
   proved require memory.room == plan.room
 
   claim if succeeds {
-    result.bytes_read == plan.passes.size * plan.array_bytes
-      and result.bytes_written == result.bytes_read
+    result.traffic.bytes_read == plan.passes.size * plan.array_bytes
+      and result.traffic.bytes_written == result.traffic.bytes_read
   }
 
   // The input's files were still as they'd been checked, after the pass that read them.
@@ -284,14 +289,14 @@ fn run_passes(
     temporary = file
   }
 
-  var traffic = Traffic {}, source = Source.input
+  var traffic = Traffic {}, checksum: u32? = none, source = Source.input
   for done, pass in plan.passes {
     invariant run_pass.calls.size == done and memory.room == plan.room
     invariant done == 0 or Input.check_unchanged returned _
     invariant traffic.bytes_read == done * plan.array_bytes
       and traffic.bytes_written == traffic.bytes_read
-    invariant (traffic.checksum is not none) == (wants_checksum and done == plan.passes.size)
-    invariant done == 0 or (last run_pass returned moved and traffic.checksum == moved.checksum)
+    invariant (checksum is not none) == (wants_checksum and done == plan.passes.size)
+    invariant done == 0 or (last run_pass returned moved and checksum == moved.checksum)
     invariant if done == 0 {
       source is :input
     } else {
@@ -309,20 +314,21 @@ fn run_passes(
     syncs_early = plan.syncs_early(done)
     moved =
       run_pass(pass, source, target, input, edit memory, is_summed, syncs_early, bytes_per_sync)
-    if moved.bytes_read != plan.array_bytes or moved.bytes_written != plan.array_bytes {
+    if moved.traffic.bytes_read != plan.array_bytes
+        or moved.traffic.bytes_written != plan.array_bytes {
       panic("a pass has to read and write each of the array's bytes once")
     }
 
     // A file may have changed while it was open for its last read.
     if source is :input { input.check_unchanged() }
 
-    traffic.bytes_read += moved.bytes_read
-    traffic.bytes_written += moved.bytes_written
-    traffic.checksum = moved.checksum
+    traffic.bytes_read += moved.traffic.bytes_read
+    traffic.bytes_written += moved.traffic.bytes_written
+    checksum = moved.checksum
     source = :written(target)
   }
 
-  traffic
+  Outcome { traffic, checksum }
 }
 
 fn run_pass(
@@ -334,14 +340,15 @@ fn run_pass(
   wants_checksum: Bool,
   syncs_early: Bool,
   bytes_per_sync: Size,
-) -> Traffic {
+) -> Outcome {
   proved require product(pass.block) <= memory.room.window
   claim memory.room == (old memory).room
   claim if succeeds { (result.checksum is not none) == wants_checksum }
   claim if succeeds { Handle.sync never failed }
 
-  with Backlog = Unsynced(bytes_per_sync) {
-    backlog.sync_during(
+  file_bytes = volume(pass.to.array) * memory.value_size
+  with Backlog = Unsynced(bytes_per_sync), Checksum = Shares() {
+    traffic = backlog.sync_during(
       () => copies.run(
         pass,
         edit memory,
@@ -350,11 +357,15 @@ fn run_pass(
           :written(handle) => Opened { handle }
         },
         (file, at, edit bytes) => file.handle.load(at, edit bytes),
-        batch => target.store(batch, syncs_early),
-        wants_checksum,
+        batch => {
+          if wants_checksum { checksums.add_writes(batch, file_bytes) }
+          target.store(batch, syncs_early)
+        },
       ),
       () => target.sync(),
     )
+
+    Outcome { traffic, checksum: if wants_checksum { Checksum.total() } else { none } }
   }
 }
 

@@ -68,7 +68,7 @@ test "whatever the disk does, a named output is whole, and every early sync of i
 test "whatever the disk does, a checksum that's returned is that of the output" {
   Fs.files["in"] = [1, 2, 3, 4, 5, 6]
   plan = Plan(Job { ..transposition(), value_size: 1, budget: 2 })
-  traffic: Traffic? = simulate(() => {
+  outcome: Outcome? = simulate(() => {
     rewrite(
       plan,
       open_input("in", none, Margins {}, plan),
@@ -81,8 +81,8 @@ test "whatever the disk does, a checksum that's returned is that of the output" 
     }
   })
 
-  if traffic is some(moved) {
-    expect Fs.files["out"] == [1, 4, 2, 5, 3, 6] and moved.checksum == model.crc32(Fs.files["out"])
+  if outcome is some(made) {
+    expect Fs.files["out"] == [1, 4, 2, 5, 3, 6] and made.checksum == model.crc32(Fs.files["out"])
   }
 }
 

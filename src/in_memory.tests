@@ -1,4 +1,5 @@
 // Runs a pass between files in memory, which several cores may use at once.
+import ./checksums { Checksum, Shares }
 import ./copies { Memory }
 import ./model
 import ./passes { Pass }
@@ -19,30 +20,13 @@ fn Copied.write(edit self, at: Size, bytes: [u8]) {
 
 fn Copied.finish(self) -> Copied { self }
 
-// Returns the new file, after checking that each byte was read once and written once, and that the
-// pass counted them all. It's run with and without a checksum, which has to be that file's.
-pub fn run_pass(pass: Pass, edit memory: Memory, input: [u8]) -> List<u8> {
-  files: List<List<u8>> = [copy input]
-  run_pass_on(pass, edit memory, files)
-}
-
-// The same, for any number of input files.
-pub fn run_pass_on(pass: Pass, edit memory: Memory, files: [List<u8>]) -> List<u8> {
-  (output, unasked) = run_once(pass, edit memory, files, false)
-  expect unasked is none
-  expect run_once(pass, edit memory, files, true) == (output, some(model.crc32(output)))
-  output
-}
-
-fn run_once(
-  pass: Pass,
-  edit memory: Memory,
-  files: [List<u8>],
-  wants_checksum: Bool,
-) -> (List<u8>, u32?) {
+// Returns the new file, after checking that each byte was read once and written once, that the pass
+// counted them all, and that its writes add up to that file's checksum.
+pub fn run_pass(pass: Pass, edit memory: Memory, files: [List<u8>]) -> List<u8> {
   total = files.sum(file => file.size)
   zeros = List.filled(total, 0)
-  with Record = Copied { output: List.filled(total, 0), reads: zeros, writes: zeros } {
+  with Record = Copied { output: List.filled(total, 0), reads: zeros, writes: zeros },
+      Checksum = Shares() {
     traffic = copies.run(
       pass,
       edit memory,
@@ -51,14 +35,17 @@ fn run_once(
         bytes.copy_from(files[index][at..at + bytes.size])
         Record.count_read(files[..index].sum(file => file.size) + at, bytes.size)
       },
-      batch => for write in batch { Record.write(write.at, write.bytes) },
-      wants_checksum,
+      batch => {
+        checksums.add_writes(batch, total)
+        for write in batch { Record.write(write.at, write.bytes) }
+      },
     )
 
     copied = Record.finish()
     expect copied.reads.all(count => count == 1) and copied.writes.all(count => count == 1)
     expect traffic.bytes_read == total and traffic.bytes_written == total
-    (copied.output, traffic.checksum)
+    expect Checksum.total() == model.crc32(copied.output)
+    copied.output
   }
 }
 

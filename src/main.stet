@@ -3,8 +3,7 @@ import cli
 import io
 import settings
 import sockets
-import ./copies { Traffic }
-import ./files { Margins }
+import ./files { Margins, Outcome }
 import ./notation { Array }
 import ./patterns { Number, Numbering, Pattern }
 import ./plans { Job, Plan }
@@ -159,10 +158,10 @@ fn run(
   print_totals(files.rewrite(plan, input, folder, name, temp_folder, wants_checksum))
 }
 
-fn print_totals(traffic: Traffic) {
-  checksum_line = traffic.checksum.map(checksum => "CRC-32: {checksum.hex(8)}")
-  Console.print("Read: {preview.size_text(traffic.bytes_read)}")
-  Console.print("Wrote: {preview.size_text(traffic.bytes_written)}")
+fn print_totals(outcome: Outcome) {
+  checksum_line = outcome.checksum.map(checksum => "CRC-32: {checksum.hex(8)}")
+  Console.print("Read: {preview.size_text(outcome.traffic.bytes_read)}")
+  Console.print("Wrote: {preview.size_text(outcome.traffic.bytes_written)}")
   if checksum_line is some(line) { Console.print(line) }
 
   // The runtime reports lost output too, and makes the exit code 101.

@@ -36,7 +36,7 @@ fn expect_good_plan_on(job: Job, take files: List<List<u8>>) -> Plan {
   var memory = Memory(job.value_size, plan.room)
   var bytes_each_way = 0
   for pass in plan.passes {
-    files = [in_memory.run_pass_on(pass, edit memory, files)]
+    files = [in_memory.run_pass(pass, edit memory, files)]
     bytes_each_way += files[0].size
   }
 
