@@ -3,7 +3,8 @@ import cli
 import io
 import settings
 import sockets
-import ./files { Margins, Outcome }
+import ./files/inputs { Margins }
+import ./files/rewrites { Outcome }
 import ./notation { Array }
 import ./patterns { Number, Numbering, Pattern }
 import ./plans { Job, Plan }
@@ -133,20 +134,23 @@ fn run(
   wants_checksum: Bool,
 ) {
   // A preview touches no file.
-  claim if command is :plan { files.open_input never called and files.rewrite never called }
-  claim never uses files except [files.open_input, files.rewrite]
+  claim if command is :plan {
+    inputs.open_input never called and rewrites.rewrite never called
+  }
+
+  claim never uses files except [inputs.open_input, rewrites.rewrite]
 
   // A run prints and creates nothing until the input has been checked.
-  claim before io.write_stdout(_) { command is :plan or files.open_input returned _ }
-  claim before files.rewrite(_, _, _, _, _, _, _) { files.open_input returned _ }
+  claim before io.write_stdout(_) { command is :plan or inputs.open_input returned _ }
+  claim before rewrites.rewrite(_, _, _, _, _, _, _) { inputs.open_input returned _ }
 
   // The totals and the checksum are only printed once the output has been made.
-  claim before Console.print(_) { files.rewrite returned _ }
-  claim before io.print_error(_) { files.rewrite returned _ }
+  claim before Console.print(_) { rewrites.rewrite returned _ }
+  claim before io.print_error(_) { rewrites.rewrite returned _ }
 
   :run(input_name, output, options) =
     command else return io.write_stdout(preview.describe(array, plan))
-  input = files.open_input(input_name.path(), pattern, margins, plan)
+  input = inputs.open_input(input_name.path(), pattern, margins, plan)
   io.write_stdout(preview.describe(array, plan))
 
   (whole, after_slash) = output.setting().path_text().cut_last('/')
@@ -155,7 +159,7 @@ fn run(
 
   folder: Path = "{output.setting().parent_folder()}"
   temp_folder = options.temp?.path() else folder
-  print_totals(files.rewrite(plan, input, folder, name, temp_folder, wants_checksum))
+  print_totals(rewrites.rewrite(plan, input, folder, name, temp_folder, wants_checksum))
 }
 
 fn print_totals(outcome: Outcome) {

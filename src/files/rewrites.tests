@@ -1,11 +1,13 @@
 import file_details
 import sim
 import system { FakeDisk, FileTime }
-import ./layouts { Layout }
-import ./model
-import ./patterns { Numbering }
-import ./plans { Job }
-import ./series { Split }
+import tasks
+import ../layouts { Layout }
+import ../model
+import ../patterns { Numbering, Pattern }
+import ../plans { Job }
+import ../series { Split }
+import ./inputs { Margins, open_input }
 
 with Fs, Disk, FileInfo, FileControl = FakeDisk.new()
 
@@ -158,17 +160,6 @@ test "a change is noticed whichever read it comes before, even the last" {
   expect not Fs.files.has("out")
 }
 
-// The fake disk can't be interrupted in a commit, so other names stand in for what it would find.
-test "the naming fails if the name leads to an equal file, to a link or to nothing" {
-  Fs.write_file("twin", [])
-  file_details.make_symlink("out", "link")
-  name = each("twin", "link", "nothing")
-  parent = io.Folder.open_to_edit(".")
-  expect file_changes.with_uncommitted_file_in(parent, "out", SaveOptions {}, draft => {
-    give_name(draft, parent, name)
-  }) fails WrongOutput { .. }
-}
-
 // The bytes that the disk has been asked to reserve, read or write.
 fn disk_work() -> Int {
   Disk.reserve.calls.sum(call => call.args.count)
@@ -199,16 +190,4 @@ test "whenever a stop comes, the disk is given little more to do, and nothing is
 
   expect work_before <= disk_work() <= work_before + (64 << 20)
   expect io.list_names(".") == ["in"]
-}
-
-test "all of the space is reserved, and a disk that's too small is only asked once" {
-  bytes = 2 * reserve_step_bytes + 1
-  Fs.free_bytes = bytes - 1
-  file = io.open_to_write("file")
-  expect Handle.of(file).reserve(bytes) fails io.Error { reason: :full, .. }
-  expect Disk.reserve.calls.size == 1
-
-  Fs.free_bytes = bytes
-  Handle.of(file).reserve(bytes)
-  expect file.size() == bytes and Fs.free_bytes == 0
 }
