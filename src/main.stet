@@ -3,7 +3,7 @@ import cli
 import io
 import settings
 import sockets
-import ./files/inputs { Margins }
+import ./files/inputs { Margins, Names }
 import ./files/rewrites { Outcome }
 import ./notation { Array }
 import ./patterns { Number, Numbering, Pattern }
@@ -134,15 +134,13 @@ fn run(
   wants_checksum: Bool,
 ) {
   // A preview touches no file.
-  claim if command is :plan {
-    inputs.open_input never called and rewrites.rewrite never called
-  }
+  claim if command is :plan { inputs.open never called and rewrites.rewrite never called }
 
-  claim never uses files except [inputs.open_input, rewrites.rewrite]
+  claim never uses files except [inputs.open, rewrites.rewrite]
 
   // A run prints and creates nothing until the input has been checked.
-  claim before io.write_stdout(_) { command is :plan or inputs.open_input returned _ }
-  claim before rewrites.rewrite(_, _, _, _, _, _, _) { inputs.open_input returned _ }
+  claim before io.write_stdout(_) { command is :plan or inputs.open returned _ }
+  claim before rewrites.rewrite(_, _, _, _, _, _, _) { inputs.open returned _ }
 
   // The totals and the checksum are only printed once the output has been made.
   claim before Console.print(_) { rewrites.rewrite returned _ }
@@ -150,7 +148,8 @@ fn run(
 
   :run(input_name, output, options) =
     command else return io.write_stdout(preview.describe(array, plan))
-  input = inputs.open_input(input_name.path(), pattern, margins, plan)
+  names: Names = if pattern is some(series) { :series(series) } else { :one(input_name.path()) }
+  input = inputs.open(names, margins, plan)
   io.write_stdout(preview.describe(array, plan))
 
   (whole, after_slash) = output.setting().path_text().cut_last('/')

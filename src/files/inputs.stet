@@ -6,6 +6,8 @@ import ../patterns { Pattern }
 import ../plans { Plan }
 import ./handles { Handle }
 
+pub type Names = one(Path) | series(Pattern)
+
 // The bytes before and after the values in an input file.
 pub data Margins { header: Size = 0, trailer: Size = 0 }
 
@@ -17,11 +19,11 @@ pub WrongSize is Shown {
   }
 }
 
-pub type Input { internal files: Files, header: Size, stamps: List<Stamp> }
+pub type Input { access: Access, header: Size, stamps: List<Stamp> }
 
 // A single input stays open. A series may have more files than can be open at once, so each is
 // opened whenever a core needs it.
-internal type Files = one(io.File, Path) | series(Pattern)
+type Access = held(io.File, Path) | reopened(Pattern)
 
 // What a file was like when it was checked. A new file may get the inode of one that was just
 // removed, and then only its time of creation tells them apart.
@@ -36,30 +38,33 @@ fn Stamp.of(file: io.File) -> Stamp {
   }
 }
 
-// Checks each of the input's files in turn. With a pattern, `path` isn't the name of one.
-pub fn open_input(path: Path, pattern: Pattern?, margins: Margins, plan: Plan) -> Input {
+// Checks each of the input's files in turn.
+pub fn open(names: Names, margins: Margins, plan: Plan) -> Input {
   claim never uses files except [files.read]
-  claim if succeeds and pattern is not none { result.stamps.size == plan.input_files() }
+  claim if succeeds and names is :series(_) { result.stamps.size == plan.input_files() }
   claim if succeeds {
     open_checked.calls.size == result.stamps.size and open_checked never failed
   }
 
   claim before open_checked(_, _, _, index) { index == open_checked.calls.size }
 
-  names = pattern else {
-    (file, stamp) = open_checked(path, margins, plan, 0)
-    return Input { files: :one(file, path), header: margins.header, stamps: [stamp] }
-  }
+  match names {
+    :one(path) => {
+      (file, stamp) = open_checked(path, margins, plan, 0)
+      Input { access: :held(file, path), header: margins.header, stamps: [stamp] }
+    }
+    :series(pattern) => {
+      var stamps = List<Stamp>()
+      stamps.reserve(plan.input_files())
+      for index in 0..plan.input_files() {
+        if not tasks.yield_now() { fail io.error("{pattern.whole}", :canceled) }
+        (_, stamp) = open_checked(pattern.path(index), margins, plan, index)
+        stamps.push(stamp)
+      }
 
-  var stamps = List<Stamp>()
-  stamps.reserve(plan.input_files())
-  for index in 0..plan.input_files() {
-    if not tasks.yield_now() { fail io.error(path, :canceled) }
-    (_, stamp) = open_checked(names.path(index), margins, plan, index)
-    stamps.push(stamp)
+      Input { access: :reopened(pattern), header: margins.header, stamps }
+    }
   }
-
-  Input { files: :series(names), header: margins.header, stamps }
 }
 
 // Opens a file, and checks that it's the size of its values and its margins.
@@ -102,30 +107,42 @@ fn reopen(path: Path, stamp: Stamp) -> io.File {
 internal data Opened { handle: Handle, owner: io.File? = none }
 
 internal fn Input.open(self, index: Size) -> Opened {
-  match @files {
-    :one(file, _) => Opened { handle: Handle { ..Handle.of(file), header: @header } }
-    :series(pattern) => {
+  match @access {
+    :held(file, _) => Opened { handle: Handle { ..Handle.of(file), header: @header } }
+    :reopened(pattern) => {
       file = reopen(pattern.path(index), @stamps[index])
       Opened { handle: Handle { ..Handle.of(file), header: @header }, owner: file }
     }
   }
 }
 
-// Fails if any file has been replaced or changed since it was checked.
+// Fails if any file has been replaced or changed since it was checked. It's for the end of the
+// pass that reads them.
 internal fn Input.check_unchanged(self) {
-  claim if succeeds and @files is :series(_) {
+  claim if succeeds and @access is :reopened(_) {
     reopen.calls.size == @stamps.size and reopen never failed
   }
 
-  match @files {
-    :one(file, path) => {
+  match @access {
+    :held(file, path) => {
       stamp = @stamps[0]
       is_replaced = io.stat(path) is some(named) and not named.is_same_file(stamp.stat)
       if is_replaced or file.stat() != stamp.stat { fail file.error(:changed) }
     }
-    :series(pattern) => for index, stamp in @stamps {
+    :reopened(pattern) => for index, stamp in @stamps {
       file = reopen(pattern.path(index), stamp)
       if not tasks.yield_now() { fail file.error(:canceled) }
     }
+  }
+}
+
+// Runs all of the passes, and fails if a single input's size or time changes before the last one
+// ends, which is longer than `check_unchanged` covers. It can't take that check's place, since it
+// doesn't see a replacement, or a change from before the passes. A series has no open file to
+// watch.
+internal fn Input.watch_during<T: Owned, E>(self, passes: fn() -> T fails E | io.Error) -> T {
+  match @access {
+    :held(file, _) => file.fail_if_changed(passes)
+    :reopened(_) => passes()
   }
 }

@@ -63,21 +63,9 @@ pub fn rewrite(
   options = SaveOptions { mode: 0o666, overwrite: :nothing }
   file_changes.with_uncommitted_file_in(parent, name, options, draft => {
     output = Handle { id: draft.file, name: parent.name_of(name) }
-    outcome = match input.files {
-      :one(file, _) => file.fail_if_changed(
-        () => run_passes(
-          plan,
-          input,
-          output,
-          temp_folder,
-          wants_checksum,
-          bytes_per_sync,
-          edit memory,
-        )
-      )
-      :series(_) =>
-        run_passes(plan, input, output, temp_folder, wants_checksum, bytes_per_sync, edit memory)
-    }
+    outcome = input.watch_during(() => {
+      run_passes(plan, input, output, temp_folder, wants_checksum, bytes_per_sync, edit memory)
+    })
 
     give_name(draft, parent, name)
     outcome

@@ -7,7 +7,7 @@ import ../model
 import ../patterns { Numbering, Pattern }
 import ../plans { Job }
 import ../series { Split }
-import ./inputs { Margins, open_input }
+import ./inputs { Margins }
 
 with Fs, Disk, FileInfo, FileControl = FakeDisk.new()
 
@@ -33,7 +33,7 @@ fn transpose() {
 // `meanwhile` comes between the check and the copy.
 fn transpose_after(meanwhile: fn() fails io.Error) {
   plan = Plan(transposition())
-  input = open_input("in", none, Margins {}, plan)
+  input = inputs.open(:one("in"), Margins {}, plan)
   meanwhile()
   _ = rewrite(plan, input, ".", "out", ".", bytes_per_sync: value_size)
 }
@@ -73,7 +73,7 @@ test "whatever the disk does, a checksum that's returned is that of the output" 
   outcome: Outcome? = simulate(() => {
     rewrite(
       plan,
-      open_input("in", none, Margins {}, plan),
+      inputs.open(:one("in"), Margins {}, plan),
       ".",
       "out",
       ".",
@@ -93,8 +93,8 @@ fn transpose_series(meanwhile: fn() fails io.Error) {
   Fs.write_file("in0", concat(["HEAD", file_of([1, 2, 3])]))
   Fs.write_file("in1", concat(["HEAD", file_of([4, 5, 6])]))
   plan = Plan(Job { ..transposition(), split: Split.of(0, 2, [1]) })
-  pattern = Pattern.parse("in#", Numbering { first: 0, step: 1 })
-  input = open_input("in#", pattern, Margins { header: 4 }, plan)
+  pattern = Pattern.parse("in#", Numbering { first: 0, step: 1 }) else panic("it has a #")
+  input = inputs.open(:series(pattern), Margins { header: 4 }, plan)
   meanwhile()
   _ = rewrite(plan, input, ".", "out", ".")
 }
@@ -177,7 +177,7 @@ test "whenever a stop comes, the disk is given little more to do, and nothing is
 
   // The run is stopped before it needs more of an input than this.
   Fs.write_file("in", rows)
-  input = open_input("in", none, Margins {}, Plan(transposition()))
+  input = inputs.open(:one("in"), Margins {}, Plan(transposition()))
 
   plan = Plan(large_transposition())
   work_before = each(1, 40 << 20, 100 << 20, (100 << 20) + 1)
