@@ -4,7 +4,7 @@ import io
 import settings
 import sockets
 import ./files/inputs { Margins, Names }
-import ./files/rewrites { Outcome }
+import ./files/rewrites { Outcome, Output }
 import ./notation { Array }
 import ./patterns { Number, Numbering, Pattern }
 import ./plans { Job, Plan }
@@ -125,40 +125,34 @@ fn parse_job(options: Options) -> (Array, Job) {
   (array, Job { from, to, value_size, budget, request_cost, split })
 }
 
-fn run(
-  command: Command,
-  array: Array,
-  plan: Plan,
-  pattern: Pattern?,
-  margins: Margins,
-  wants_checksum: Bool,
-) {
-  // A preview touches no file.
-  claim if command is :plan { inputs.open never called and rewrites.rewrite never called }
+fn output_named(file: cli.File, temp: cli.File?, options: Options) -> Output {
+  (whole, after_slash) = file.setting().path_text().cut_last('/')
+  name = after_slash else whole
+  if name is "" | "." | ".." { fail io.error(file.path(), :is_folder) }
 
+  folder: Path = "{file.setting().parent_folder()}"
+  Output { folder, name, temp_folder: temp?.path() else folder, wants_checksum: options.checksum }
+}
+
+fn run(options: Options, array: Array, plan: Plan, pattern: Pattern?, margins: Margins) {
+  // A preview touches no file.
+  claim if options.command is :plan { inputs.open never called and rewrites.rewrite never called }
   claim never uses files except [inputs.open, rewrites.rewrite]
 
   // A run prints and creates nothing until the input has been checked.
-  claim before io.write_stdout(_) { command is :plan or inputs.open returned _ }
-  claim before rewrites.rewrite(_, _, _, _, _, _, _) { inputs.open returned _ }
+  claim before io.write_stdout(_) { options.command is :plan or inputs.open returned _ }
+  claim before rewrites.rewrite { inputs.open returned _ }
 
   // The totals and the checksum are only printed once the output has been made.
   claim before Console.print(_) { rewrites.rewrite returned _ }
   claim before io.print_error(_) { rewrites.rewrite returned _ }
 
-  :run(input_name, output, options) =
-    command else return io.write_stdout(preview.describe(array, plan))
+  :run(input_name, output_name, Run { temp }) =
+    options.command else return io.write_stdout(preview.describe(array, plan))
   names: Names = if pattern is some(series) { :series(series) } else { :one(input_name.path()) }
   input = inputs.open(names, margins, plan)
   io.write_stdout(preview.describe(array, plan))
-
-  (whole, after_slash) = output.setting().path_text().cut_last('/')
-  name = after_slash else whole
-  if name is "" | "." | ".." { fail io.error(output.path(), :is_folder) }
-
-  folder: Path = "{output.setting().parent_folder()}"
-  temp_folder = options.temp?.path() else folder
-  print_totals(rewrites.rewrite(plan, input, folder, name, temp_folder, wants_checksum))
+  print_totals(rewrites.rewrite(plan, input, output_named(output_name, temp, options)))
 }
 
 fn print_totals(outcome: Outcome) {
@@ -187,9 +181,7 @@ fn main() -> u8 {
   // A request to stop cancels the copy, which then removes the unfinished output. Other signals are
   // left alone, since `receive_signals` would catch them even if the job was set to ignore them.
   (exit_code, received) = sockets.until_signal([:int, :term, :hup, :quit, :xcpu], 30s, () => {
-    run(options.command, array, plan, pattern, margins, options.checksum) catch e {
-      return io.report(1, "rechunk: {e}")
-    }
+    run(options, array, plan, pattern, margins) catch e { return io.report(1, "rechunk: {e}") }
 
     0
   })

@@ -19,6 +19,8 @@ fn file_of(values: [u8]) -> List<u8> { values.flat_map(value => List.filled(valu
 const rows = file_of([1, 2, 3, 4, 5, 6])
 const columns = file_of([1, 4, 2, 5, 3, 6])
 
+fn out() -> Output { Output { folder: ".", name: "out", temp_folder: "." } }
+
 fn transposition() -> Job {
   from = Layout { array: [2, 3], order: [0, 1], chunk: [1, 1] }
   to = Layout { ..from, order: [1, 0] }
@@ -35,7 +37,7 @@ fn transpose_after(meanwhile: fn() fails io.Error) {
   plan = Plan(transposition())
   input = inputs.open(:one("in"), Margins {}, plan)
   meanwhile()
-  _ = rewrite(plan, input, ".", "out", ".", bytes_per_sync: value_size)
+  _ = rewrite(plan, input, Output { ..out(), bytes_per_sync: value_size })
 }
 
 // The syncs that were made beside the writes. The one before the naming is of the whole file.
@@ -71,16 +73,8 @@ test "whatever the disk does, a checksum that's returned is that of the output" 
   Fs.files["in"] = [1, 2, 3, 4, 5, 6]
   plan = Plan(Job { ..transposition(), value_size: 1, budget: 2 })
   outcome: Outcome? = simulate(() => {
-    rewrite(
-      plan,
-      inputs.open(:one("in"), Margins {}, plan),
-      ".",
-      "out",
-      ".",
-      wants_checksum: true,
-    ) catch _ {
-      return none
-    }
+    input = inputs.open(:one("in"), Margins {}, plan) catch _ { return none }
+    rewrite(plan, input, Output { ..out(), wants_checksum: true }) catch _ { return none }
   })
 
   if outcome is some(made) {
@@ -96,7 +90,7 @@ fn transpose_series(meanwhile: fn() fails io.Error) {
   pattern = Pattern.parse("in#", Numbering { first: 0, step: 1 }) else panic("it has a #")
   input = inputs.open(:series(pattern), Margins { header: 4 }, plan)
   meanwhile()
-  _ = rewrite(plan, input, ".", "out", ".")
+  _ = rewrite(plan, input, out())
 }
 
 type Change = grown | shrunk | touched | replaced
@@ -183,7 +177,7 @@ test "whenever a stop comes, the disk is given little more to do, and nothing is
   work_before = each(1, 40 << 20, 100 << 20, (100 << 20) + 1)
   _ = tasks.race(
     () => {
-      expect rewrite(plan, input, ".", "out", ".") fails io.Error { reason: :canceled, .. }
+      expect rewrite(plan, input, out()) fails io.Error { reason: :canceled, .. }
     },
     () => while disk_work() < work_before { _ = tasks.yield_now() },
   )
