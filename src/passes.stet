@@ -82,6 +82,6 @@ pub spec fn leads(passes: [Pass], from: Layout, to: Layout) -> Bool {
 // Whether the first pass reads the input as it's split, and every later one reads a single file.
 pub spec fn splits_only_input(passes: [Pass], split: Split?) -> Bool {
   every i, pass in passes {
-    if i == 0 { pass.source.is_split_as(split) } else { pass.source.files is :one }
+    if i == 0 { pass.source.split() == split } else { pass.source.split() is none }
   }
 }

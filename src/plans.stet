@@ -190,9 +190,7 @@ const by_file_markup = 1.1
 fn Job.choose_blocks(self, edit pass: Pass, room: Room) {
   claim if product((old pass).block) <= room.window { product(pass.block) <= room.window }
   claim pass.source.given == (old pass).source.given and pass.to == (old pass).to
-  claim every split: Split? {
-    pass.source.is_split_as(split) == (old pass).source.is_split_as(split)
-  }
+  claim pass.source.split() == (old pass).source.split()
 
   even = blocks.best(pass.source, pass.to, room, @prices(), pass.block)
   pass.block = even

@@ -17,7 +17,7 @@ pub type Source {
 
 // With a `split`, it's a series that's read in even blocks.
 pub fn Source.new(take given: Layout, split: Split? = none) -> Source {
-  claim result.given == given and result.is_split_as(split)
+  claim result.given == given and result.split() == split
   claim result.layout.array == given.array
 
   files = split else return Source { layout: given.simplest(), given, files: :one }
@@ -27,20 +27,13 @@ pub fn Source.new(take given: Layout, split: Split? = none) -> Source {
   Source { given, layout, files: :series(files, :even) }
 }
 
-// Whether it's that series, or one file if there's none.
-pub spec fn Source.is_split_as(self, split: Split?) -> Bool {
-  match @files {
-    :one => split is none
-    :series(own, _) => split == own
-  }
+pub spec fn Source.split(self) -> Split? {
+  if @files is :series(split, _) { split } else { none }
 }
 
 // The same series, read in blocks that follow its files. Returns none for one file.
 pub fn Source.by_file(self) -> Source? {
-  claim if result is some(source) {
-    source.given == @given
-      and every split: Split? { source.is_split_as(split) == @is_split_as(split) }
-  }
+  claim if result is some(source) { source.given == @given and source.split() == @split() }
 
   :series(split, _) = @files else return none
   Source { ..self, files: :series(split, :by_file) }

@@ -130,6 +130,7 @@ fn run_passes(
   for done, pass in plan.passes {
     invariant run_pass.calls.size == done and memory.room == plan.room
     invariant done == 0 or Input.check_unchanged returned _
+    invariant Handle.sync never failed
     invariant traffic.bytes_read == done * plan.array_bytes
       and traffic.bytes_written == traffic.bytes_read
     invariant (checksum is not none) == (output.wants_checksum and done == plan.passes.size)
