@@ -9,6 +9,8 @@ import ./model
 
 fn with_tool(scene: fn()) { scenarios.run(main, autostart: false, scene) }
 
+// Previews, and mistakes in the options.
+
 const climate = "--shape time=1000,lat=720,lon=1440 --value-size 4 --from time=1,lat,lon"
 
 test "the preview of one pass" with scenarios {
@@ -122,6 +124,8 @@ test "a mistake in an option is named" with scenarios {
   })
 }
 
+// Runs on one file.
+
 // Three snapshots of five places. The letter is the time, and the digit is the place.
 const snapshots = "a1a2a3a4a5b1b2b3b4b5c1c2c3c4c5"
 const small = "--shape time=3,x=5 --value-size 2 --from time=1,x"
@@ -183,6 +187,24 @@ fn any_conversion() -> (Array, Layout, Layout, Int, Text) {
 
 fn remove_output() {
   main_host().edit_disk(disk => { _ = disk.files.swap_remove("out") })
+}
+
+// Runs a small job of one pass, whose preview has these lines before its totals.
+fn expect_checksum(arguments: Str, preview: Str, output: Str, checksum: Str) {
+  size = "{output.size} bytes"
+  stdout = """
+    {preview}
+    Memory: {2 * output.size} bytes
+    Temporary space: 0 bytes
+    To read: {size}
+    To write: {size}
+    Read: {size}
+    Wrote: {size}
+    CRC-32: {checksum}
+
+    """
+  expect run_command("run {arguments} --memory 1M --checksum") == CommandResult { stdout }
+  expect read_file("out") == output
 }
 
 fn expect_run_as_planned(input: Str, options: Str) {
@@ -275,6 +297,8 @@ test "a header and a trailer count in a file's size, and can't be negative" with
   })
 }
 
+// Series.
+
 test "a series of snapshots becomes histories, and other files are ignored" with scenarios {
   with_tool(() => {
     write_file("snap_000.bin", "a1a2a3a4a5")
@@ -320,6 +344,43 @@ test "chunks start afresh in each file" with scenarios {
     array = "--shape time=2,x=5 --value-size 1 --from time,x=2 --to time,x --memory 4"
     expect run_command("run part# out {array} --split x=3 --header 0").exit_code == 0
     expect read_file("out") == "abcdeABCDE"
+  })
+}
+
+test "values keep their coordinates where a file ends inside a chunk" with scenarios {
+  with_tool(() => {
+    write_file("s0", "abABcdCDeE")
+    write_file("s1", "fgFGhiHIjJ")
+    arguments = "s# out --shape time=10,x=2 --value-size 1 --from x,time=2 --split time=5"
+    preview = """
+      Array: time=10,x=2, 20 bytes
+      Input: 2 files, split along time
+      Pass 1 of 1, in blocks of time=10,x=2
+        reads the input as x,time=2, in about 2 requests of 10 B
+        writes the output as time=1,x, in about 1 request of 20 B
+      """
+    expect_checksum("{arguments} --to time=1,x", preview, "aAbBcCdDeEfFgGhHiIjJ", "163440b8")
+
+    remove_output()
+    tight = run_command("run {arguments} --to time=1,x --memory 5 --checksum")
+    expect tight.exit_code == 0 and tight.stdout.ends_with("CRC-32: 163440b8\n")
+    expect read_file("out") == "aAbBcCdDeEfFgGhHiIjJ"
+
+    remove_output()
+    expect run_command("run {arguments} --to x,time=3 --memory 6").exit_code == 0
+    expect read_file("out") == "abcABCdefDEFghiGHIjJ"
+  })
+}
+
+test "values keep their coordinates in uneven files that take several blocks" with scenarios {
+  with_tool(() => {
+    for index, values in ["abcABC", "deDE", "fghFGH", "iI", "jJ"] {
+      write_file("s{index}", "HDR{values}")
+    }
+
+    array = "--shape time=10,x=2 --value-size 1 --from x,time --to time=1,x --memory 12"
+    expect run_command("run s# out {array} --split time=3+2+3+1+1 --header 3").exit_code == 0
+    expect read_file("out") == "aAbBcCdDeEfFgGhHiIjJ"
   })
 }
 
@@ -463,7 +524,7 @@ test "files that their chunks don't divide are read in large requests" with scen
   })
 }
 
-test "so are monthly files with leap years" with scenarios {
+test "monthly files with leap years are read in large requests" with scenarios {
   years = List.filled_by(165, index => {
     year = 1850 + index
     "31+{28 + Int(year % 4 == 0 and year != 1900)}+31+30+31+30+31+31+30+31+30+31"
@@ -475,23 +536,7 @@ test "so are monthly files with leap years" with scenarios {
   )
 }
 
-// Runs a small job of one pass, whose preview has these lines before its totals.
-fn expect_checksum(arguments: Str, preview: Str, output: Str, checksum: Str) {
-  size = "{output.size} bytes"
-  stdout = """
-    {preview}
-    Memory: {2 * output.size} bytes
-    Temporary space: 0 bytes
-    To read: {size}
-    To write: {size}
-    Read: {size}
-    Wrote: {size}
-    CRC-32: {checksum}
-
-    """
-  expect run_command("run {arguments} --memory 1M --checksum") == CommandResult { stdout }
-  expect read_file("out") == output
-}
+// The checksum.
 
 test "the checksum is the CRC-32 of gzip, zip and PNG" with scenarios {
   with_tool(() => {
@@ -547,43 +592,6 @@ test "the checksum of a series leaves out its headers and trailers" with scenari
       """
     arguments = "snap_#.bin out {two_by_two} --split time=1 --header 4 --trailer 3"
     expect_checksum(arguments, preview, "a1b1a2b2", "956317f0")
-  })
-}
-
-test "values keep their coordinates where a file ends inside a chunk" with scenarios {
-  with_tool(() => {
-    write_file("s0", "abABcdCDeE")
-    write_file("s1", "fgFGhiHIjJ")
-    arguments = "s# out --shape time=10,x=2 --value-size 1 --from x,time=2 --split time=5"
-    preview = """
-      Array: time=10,x=2, 20 bytes
-      Input: 2 files, split along time
-      Pass 1 of 1, in blocks of time=10,x=2
-        reads the input as x,time=2, in about 2 requests of 10 B
-        writes the output as time=1,x, in about 1 request of 20 B
-      """
-    expect_checksum("{arguments} --to time=1,x", preview, "aAbBcCdDeEfFgGhHiIjJ", "163440b8")
-
-    remove_output()
-    tight = run_command("run {arguments} --to time=1,x --memory 5 --checksum")
-    expect tight.exit_code == 0 and tight.stdout.ends_with("CRC-32: 163440b8\n")
-    expect read_file("out") == "aAbBcCdDeEfFgGhHiIjJ"
-
-    remove_output()
-    expect run_command("run {arguments} --to x,time=3 --memory 6").exit_code == 0
-    expect read_file("out") == "abcABCdefDEFghiGHIjJ"
-  })
-}
-
-test "values keep their coordinates in uneven files that take several blocks" with scenarios {
-  with_tool(() => {
-    for index, values in ["abcABC", "deDE", "fghFGH", "iI", "jJ"] {
-      write_file("s{index}", "HDR{values}")
-    }
-
-    array = "--shape time=10,x=2 --value-size 1 --from x,time --to time=1,x --memory 12"
-    expect run_command("run s# out {array} --split time=3+2+3+1+1 --header 3").exit_code == 0
-    expect read_file("out") == "aAbBcCdDeEfFgGhHiIjJ"
   })
 }
 
@@ -643,6 +651,8 @@ test "the help lists --checksum" with scenarios {
     expect run_command(each("--help", "run --help", "plan --help")).stdout.contains("--checksum")
   })
 }
+
+// Failures, races and the temporary file.
 
 // A transposition, with too little memory for one good pass.
 const square = "--shape y=64,x=64 --value-size 1 --from y=1,x --to x=1,y --memory 512"

@@ -24,17 +24,18 @@ fn snapshots_job(budget: Size) -> Job {
   Job { from, to, value_size: 4, budget, request_cost: 1 << 18 }
 }
 
-// The plan has to give the new layout, in its budget and with the bytes that it says.
-fn expect_good_plan(job: Job) -> Plan {
-  expect_good_plan_on(job, [model.file_bytes(job.from, job.value_size)])
-}
-
-fn expect_good_plan_on(job: Job, take files: List<List<u8>>) -> Plan {
+// The plan has to give the new layout, in its budget and with the bytes that it says. If the job
+// has a split, `series` is the model of its input.
+fn expect_good_plan(job: Job, series: model.Series? = none) -> Plan {
   plan = Plan(job)
   expect plan.memory_bytes() <= job.budget
 
-  var memory = Memory(job.value_size, plan.room)
-  var bytes_each_way = 0
+  var files: List<List<u8>> = match series {
+    some(input) => input.file_bytes(job.value_size)
+    none => [model.file_bytes(job.from, job.value_size)]
+  }
+
+  var memory = Memory(job.value_size, plan.room), bytes_each_way = 0
   for pass in plan.passes {
     files = [in_memory.run_pass(pass, edit memory, files)]
     bytes_each_way += files[0].size
@@ -50,7 +51,7 @@ test "any plan does its job" (_seed: u32) { _ = expect_good_plan(any_job()) }
 test "any plan for a series does its job" (_seed: u32) {
   job = any_job()
   input = model.any_series(job.from)
-  _ = expect_good_plan_on(Job { ..job, split: split_of(input) }, input.file_bytes(job.value_size))
+  _ = expect_good_plan(Job { ..job, split: split_of(input) }, input)
 }
 
 // The arrays above are too small for more passes to pay, as a rule.
@@ -82,8 +83,7 @@ test "any plan of several passes for a series does its job" (_seed: u32) {
     input = model.any_series(joined.from)
     job = Job { ..joined, split: split_of(input) }
     if Plan(job).passes.size > 1 {
-      expect expect_good_plan_on(job, input.file_bytes(1)).temporary_bytes()
-        == volume(job.from.array)
+      expect expect_good_plan(job, input).temporary_bytes() == volume(job.from.array)
       return
     }
   }
@@ -148,7 +148,7 @@ test "if any order of reading each of a series' chunks once fits, it isn't joine
   }
 }
 
-test "the rule holds to the byte, even where two passes would be cheaper" {
+test "the rule for one pass holds to the byte, even where two passes would be cheaper" {
   from = Layout { array: [4096, 4096], order: [0, 1], chunk: [1, 16] }
   to = Layout { ..from, order: [1, 0], chunk: [16, 1] }
   job = Job { from, to, value_size: 4, budget: 16 * 16 * 4, request_cost: 1 << 18 }
@@ -156,7 +156,7 @@ test "the rule holds to the byte, even where two passes would be cheaper" {
   expect Plan(Job { ..job, budget: job.budget - 1 }).passes.size > 1
 }
 
-test "the rule goes by the largest chunk that's really in any file" {
+test "the rule for one pass goes by the largest chunk that's really in any file" {
   from = Layout { array: [4096, 4096], order: [0, 1], chunk: [1, 20] }
   to = Layout { ..from, order: [1, 0], chunk: [16, 1] }
 
@@ -324,7 +324,7 @@ test "the preview's requests are near the real ones for any pass, on any number 
   expect_fair_estimates(any_plan_of_small_chunks(), 6)
 }
 
-test "the preview's requests are as near for a series" (_seed: u32) {
+test "the preview's requests are near the real ones for any series" (_seed: u32) {
   var plan = any_plan_of_small_chunks()
   input = model.any_series(plan.passes[0].source.given)
   plan.passes[0].source = source_of(input, each(:even, :by_file))

@@ -28,12 +28,8 @@ fn transposition() -> Job {
 }
 
 // Transposes "in" to "out" a value at a time, and starts a sync whenever it has written one.
-fn transpose() {
-  transpose_after(() => {})
-}
-
 // `meanwhile` comes between the check and the copy.
-fn transpose_after(meanwhile: fn() fails io.Error) {
+fn transpose(meanwhile: fn() fails io.Error) {
   plan = Plan(transposition())
   input = inputs.open(:one("in"), Margins {}, plan)
   meanwhile()
@@ -49,14 +45,14 @@ test "whichever early sync fails, the output doesn't get its name" {
   good_syncs = each(0..5)
   for _ in 0..good_syncs { Disk.sync_yielding.answer_next(:done) }
   Disk.sync_yielding.answer_next(each(:failed(:other), :failed(:full), :canceled))
-  expect transpose() fails io.Error { path: "out", .. }
+  expect transpose(() => {}) fails io.Error { path: "out", .. }
   expect early_syncs() == good_syncs + 1 and Fs.files.keys() == ["in"]
 }
 
 test "whatever the disk does, a named output is whole, and every early sync of it succeeded" {
   Fs.files["in"] = rows
   is_done = simulate(() => {
-    transpose() catch _ { return false }
+    transpose(() => {}) catch _ { return false }
     true
   })
 
@@ -109,7 +105,7 @@ fn Change.apply(self, path: Path) {
   file_details.set_times(path, time, time)
 }
 
-test "a file that changes after the check is named, and leaves no output" {
+test "a series' file that changes after the check is named, and leaves no output" {
   change = each(Change.all)
   expect transpose_series(() => change.apply("in0")) fails io.Error {
     path: "in0",
@@ -126,14 +122,10 @@ test "a file that changes after the check is named, and leaves no output" {
   expect Fs.files.keys().sorted() == ["in0", "in1"]
 }
 
-test "a single input that changes after the check is named too" {
+test "a single input that changes after the check is named, and leaves no output" {
   Fs.write_file("in", rows)
   change = each(Change.all)
-  expect transpose_after(() => change.apply("in")) fails io.Error {
-    path: "in",
-    reason: :changed,
-    ..,
-  }
+  expect transpose(() => change.apply("in")) fails io.Error { path: "in", reason: :changed, .. }
 
   // `Fs.files` also has a file that was replaced while it was open, though it has no name.
   expect io.list_names(".") == ["in"]
