@@ -41,12 +41,27 @@ class Conversion(NamedTuple):
                    "--memory", self.memory, "--request-cost", self.request_cost, *(["--checksum"] if checksum else [])]
         return subprocess.run(command, capture_output=True, text=True, env={**os.environ, "STET_CORES": str(cores)})
 
-    def check_checksum(self, cores, report, expected, split=None):
-        """With --checksum, a run has to write the same file, and add a line to the same report."""
-        result = self.run(cores, split=split, checksum=True)
-        assert (result.returncode, result.stdout) == (0, report + checksum_line(expected)), (self, result)
-        assert pathlib.Path("out").read_bytes() == expected, (self, cores)
-        os.remove("out")
+    def check_output(self, core_counts, split=None):
+        """Writes the input, and compares every byte of each run's output with the model's. With
+        --checksum, a run has to write the same file, and add zlib's checksum to the same report."""
+        values = self.random_values()
+        if split:
+            self.write_series(values, split)
+        else:
+            pathlib.Path("in").write_bytes(self.stored(values, self.old))
+        expected = self.stored(values, self.new)
+
+        def checked_report(cores, checksum):
+            result = self.run(cores, split=split, checksum=checksum)
+            assert result.returncode == 0, (self, result)
+            assert pathlib.Path("out").read_bytes() == expected, (self, cores, checksum)
+            os.remove("out")
+            return result.stdout
+
+        for cores in core_counts:
+            report = checked_report(cores, checksum=False)
+            assert report.count("Pass ") == self.passes, (self, report)
+            assert checked_report(cores, checksum=True) == report + checksum_line(expected), (self, cores)
 
     def array_bytes(self):
         size = self.value_size
@@ -111,20 +126,19 @@ SHARED = [
 # The first of its passes writes to the unfinished output too.
 THREE_PASSES = Conversion("y=1021,x=1031", 3, "y,x", "x,y", "32K", "256K", 3)
 
-# Series that even blocks would read in tiny requests. Their blocks have a chunk, a file and several files.
-FOLLOWED = [
-    (Conversion("t=83,y=251,x=353", 3, "x,y,t=7", "t=1,y,x", "2200K", "32K", 1), "t=23"),
-    (Conversion("t=251,y=131,x=173", 3, "y,x,t", "t=1,y,x", "4M", "32K", 1), "t=31+28+31+30+31+29"),
-    (Conversion("t=6007,x=1009", 3, "x,t=3", "t=1,x", "16M", "32K", 1),
-     "t=" + "+".join(str(20 + i * i % 11) for i in range(300))),
-]
-
-# Some of those as series, split on slow and fast axes, at lengths that the chunks don't divide.
+# Some of SHARED as series, split on slow and fast axes, at lengths that the chunks don't divide.
 SERIES = [
     (SHARED[0], "t=31+28"),
     (SHARED[1], "y=1"),
     (SHARED[2], "y=40+5"),
     (SHARED[3], "z=3"),
     (SHARED[4], "x=600+9"),
-    *FOLLOWED,
+]
+
+# Series that even blocks would read in tiny requests. Their blocks have a chunk, a file and several files.
+FOLLOWED = [
+    (Conversion("t=83,y=251,x=353", 3, "x,y,t=7", "t=1,y,x", "2200K", "32K", 1), "t=23"),
+    (Conversion("t=251,y=131,x=173", 3, "y,x,t", "t=1,y,x", "4M", "32K", 1), "t=31+28+31+30+31+29"),
+    (Conversion("t=6007,x=1009", 3, "x,t=3", "t=1,x", "16M", "32K", 1),
+     "t=" + "+".join(str(20 + i * i % 11) for i in range(300))),
 ]

@@ -1,22 +1,13 @@
 #!/usr/bin/env python3
 """Runs the built program on series of real files, with only 256 open at once."""
 import os, pathlib, resource, shutil, signal, subprocess, time
-from conversions import PROGRAM, SERIES
+from conversions import FOLLOWED, PROGRAM, SERIES
 
 resource.setrlimit(resource.RLIMIT_NOFILE, (256, 256))
 
 # The second of these has 2,003 files.
-for conversion, split in SERIES:
-    values = conversion.random_values()
-    conversion.write_series(values, split)
-    expected = conversion.stored(values, conversion.new)
-    for cores in [1, 4]:
-        result = conversion.run(cores, split=split)
-        assert result.returncode == 0, (conversion, result)
-        assert result.stdout.count("Pass ") == conversion.passes, (conversion, result.stdout)
-        assert pathlib.Path("out").read_bytes() == expected, (conversion, cores)
-        os.remove("out")
-        conversion.check_checksum(cores, result.stdout, expected, split)
+for conversion, split in SERIES + FOLLOWED:
+    conversion.check_output([1, 4], split)
 
 os.mkdir("new")
 

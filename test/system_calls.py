@@ -2,6 +2,7 @@
 """Watches the built program's system calls with strace, which can make one fail, and can tell the
 array's bytes from those with which one thread wakes another."""
 import collections, os, pathlib, re, tempfile
+from typing import NamedTuple
 from conversions import FOLLOWED, HEADER, SERIES, SHARED, THREE_PASSES, Conversion, figure, skip_without_strace
 
 # Every call that could move a file's bytes.
@@ -45,8 +46,23 @@ EXPECTED = {
 }
 
 
-def check_bytes_moved(conversion, cores, split=None, file_sizes=(), checksum=False):
-    """Returns the number of threads that read or wrote the array."""
+def write_input(conversion):
+    pathlib.Path("in").write_bytes(conversion.random_values())
+
+
+class Moved(NamedTuple):
+    threads: int  # how many of them read or wrote the array
+    mean_request_bytes: float
+
+
+def check_bytes_moved(conversion, cores, split=None, checksum=False):
+    """Writes an input, and checks that each pass moves each byte once, as the preview says."""
+    if split:
+        file_sizes = conversion.write_series(conversion.random_values(), split)
+    else:
+        file_sizes = []
+        write_input(conversion)
+
     result, threads = traced(conversion, cores, "-e", f"trace={TRANSFERS}", split=split, checksum=checksum)
     assert result.returncode == 0, result
     os.remove("out")
@@ -60,9 +76,7 @@ def check_bytes_moved(conversion, cores, split=None, file_sizes=(), checksum=Fal
         if int(count) > 0:
             ranges[direction, role(path)].append((int(at), int(count)))
             totals[direction] += int(count)
-
-    if (conversion, split) in FOLLOWED:
-        assert sum(totals.values()) / sum(map(len, ranges.values())) > 64 << 10, (conversion, result.stdout)
+    requests = sum(map(len, ranges.values()))
 
     # Each file of a series is read from its header's end to its trailer's start, once.
     for index, size in enumerate(file_sizes):
@@ -73,24 +87,17 @@ def check_bytes_moved(conversion, cores, split=None, file_sizes=(), checksum=Fal
     assert totals == {"read": figure(result.stdout, "To read"), "write": figure(result.stdout, "To write")}, totals
     covered = {use: times_covered(each, conversion.array_bytes()) for use, each in ranges.items()}
     assert covered == EXPECTED[conversion.passes], (conversion, covered)
-    return sum(1 for calls in threads if calls)
-
-
-def write_input(conversion):
-    pathlib.Path("in").write_bytes(conversion.random_values())
+    return Moved(sum(1 for calls in threads if calls), sum(totals.values()) / requests)
 
 
 for conversion in SHARED:
-    write_input(conversion)
-    assert check_bytes_moved(conversion, 1) == 1
-    assert check_bytes_moved(conversion, 4) > 1, conversion
+    assert check_bytes_moved(conversion, 1).threads == 1
+    assert check_bytes_moved(conversion, 4).threads > 1, conversion
 
-write_input(THREE_PASSES)
 check_bytes_moved(THREE_PASSES, 4)
 
 # A checksum takes no reading of its own.
 for conversion in [SHARED[0], SHARED[1], THREE_PASSES]:
-    write_input(conversion)
     check_bytes_moved(conversion, 4, checksum=True)
 
 # The syncs beside the writes are the only calls of fdatasync. The last sync, an fsync, would succeed.
@@ -108,5 +115,9 @@ assert result.returncode == 1 and "CRC-32" not in result.stdout, result
 assert os.listdir() == ["in"], os.listdir()
 
 for conversion, split in SERIES:
-    file_sizes = conversion.write_series(conversion.random_values(), split)
-    assert check_bytes_moved(conversion, 4, split, file_sizes) > 1, conversion
+    assert check_bytes_moved(conversion, 4, split).threads > 1, conversion
+
+# Blocks that follow the files keep these requests large.
+for conversion, split in FOLLOWED:
+    moved = check_bytes_moved(conversion, 4, split)
+    assert moved.threads > 1 and moved.mean_request_bytes > 64 << 10, (conversion, moved)
