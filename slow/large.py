@@ -2,35 +2,29 @@
 """Converts an 8.3 GB array in one pass and in two, so that offsets pass 2^32, and compares its
 checksum with zlib's. Run it in an empty folder that has 25 GB free, with the built program's path in
 PROGRAM."""
-import os, random, subprocess, time, zlib
+import os, zlib
+from jobs import Job, rng
 
 TIME, LAT, LON = 2000, 721, 1440
-SNAPSHOT = LAT * LON * 4
-rng = random.Random(1)
+job = Job(f"time={TIME},lat={LAT},lon={LON}", 4, "time=1,lat,lon", "lat=1,lon=1,time")
 
 with open("in", "wb") as file:
     for _ in range(TIME):
-        file.write(rng.randbytes(SNAPSHOT))
+        file.write(rng.randbytes(LAT * LON * job.value_size))
 
 for memory, passes in [("1G", 1), ("64M", 2)]:
-    start = time.monotonic()
-    report = subprocess.run(
-        [os.environ["PROGRAM"], "run", "in", "out", "--shape", f"time={TIME},lat={LAT},lon={LON}",
-         "--value-size", "4", "--from", "time=1,lat,lon", "--to", "lat=1,lon=1,time", "--memory", memory,
-         "--request-cost", "256K", "--checksum"],
-        check=True, capture_output=True, text=True).stdout
-    print(f"--memory {memory}: {time.monotonic() - start:.1f} s")
+    seconds, _, report = job.run(memory, "--request-cost", "256K", "--checksum")
+    print(f"--memory {memory}: {seconds:.1f} s")
     assert report.count("Pass ") == passes, report
 
-    with open("in", "rb") as old, open("out", "rb") as new:
-        for place in [0, LAT * LON - 1] + rng.sample(range(LAT * LON), 200):
-            history = b"".join(os.pread(old.fileno(), 4, t * SNAPSHOT + place * 4) for t in range(TIME))
-            assert os.pread(new.fileno(), TIME * 4, place * TIME * 4) == history, place
+    places = [0, LAT * LON - 1] + rng.sample(range(LAT * LON), 200)
+    job.check_values({"time": t, "lat": place // LON, "lon": place % LON} for place in places for t in range(TIME))
 
-        checksum = 0
+    checksum = 0
+    with open("out", "rb") as new:
         while piece := new.read(1 << 24):
             checksum = zlib.crc32(piece, checksum)
-        assert report.endswith(f"CRC-32: {checksum:08x}\n"), report
+    assert report.endswith(f"CRC-32: {checksum:08x}\n"), report
     os.remove("out")
 
 os.remove("in")

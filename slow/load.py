@@ -4,7 +4,8 @@
 Run it in a folder that has 13 GB free, with the built program's path in PROGRAM. To compare builds,
 list several there with commas between them. Its arguments are the number of rounds, and a pattern
 that picks the cases. It prints each build's best and median times, and its peak memory."""
-import os, random, re, statistics, subprocess, sys, time
+import os, re, statistics, sys
+from jobs import PROGRAM, Job, rng
 
 BYTES = 1000 * 721 * 1440 * 4
 GRID = "lat=721,lon=1440"
@@ -22,46 +23,15 @@ for name, layout in HISTORIES.items():
 CASES["tiles to 7x7 64M"] = f"time=1000,{GRID}", 4, "time=1,lat=100,lon=100", "lat=7,lon=7,time", "64M"
 
 
-def axes(text):
-    return {name: int(length or 0) for name, _, length in (axis.partition("=") for axis in text.split(","))}
-
-
-def position(shape, layout, point):
-    before, inside, section = 0, 0, 1
-    for name, chunk in layout.items():
-        chunk = chunk or shape[name]
-        start = point[name] // chunk * chunk
-        extent = min(chunk, shape[name] - start)
-        before = before * shape[name] + start * section
-        inside = inside * extent + point[name] - start
-        section *= extent
-    return before + inside
-
-
-def check_sample(shape, size, old, new):
-    with open("in", "rb") as source, open("out", "rb") as target:
-        for _ in range(2000):
-            point = {name: rng.choice([0, length - 1] + 6 * [rng.randrange(length)]) for name, length in shape.items()}
-            expected = os.pread(source.fileno(), size, size * position(shape, old, point))
-            assert os.pread(target.fileno(), size, size * position(shape, new, point)) == expected, point
-
-
 def convert(program, shape, size, old, new, memory):
-    """Returns the seconds that it took, and its peak memory in MiB."""
-    os.sync()
-    start = time.monotonic()
-    child = subprocess.Popen([program, "run", "in", "out", "--shape", shape, "--value-size", str(size),
-                              "--from", old, "--to", new, "--memory", memory], stdout=subprocess.DEVNULL)
-    _, child.returncode, usage = os.wait4(child.pid, 0)
-    seconds = time.monotonic() - start
-    assert child.returncode == 0
-    check_sample(axes(shape), size, axes(old), axes(new))
+    job = Job(shape, size, old, new)
+    run = job.run(memory, program=program)
+    job.check_values(job.random_points())
     os.remove("out")
-    return seconds, usage.ru_maxrss / 1024
+    return run
 
 
-rng = random.Random(1)
-programs = os.environ["PROGRAM"].split(",")
+programs = PROGRAM.split(",")
 rounds = int(sys.argv[1]) if len(sys.argv) > 1 else 1
 pattern = sys.argv[2] if len(sys.argv) > 2 else ""
 
@@ -78,7 +48,7 @@ for name, case in CASES.items():
     results = [[convert(program, *case) for program in programs] for _ in range(rounds)]
     columns = []
     for total, runs in zip(totals, zip(*results)):
-        times, peaks = zip(*runs)
+        times, peaks, _ = zip(*runs)
         total[0] += min(times)
         total[1] += statistics.median(times)
         columns.append(f"{min(times):6.2f} s {statistics.median(times):6.2f} s {max(peaks):5.0f} MiB")

@@ -2,23 +2,18 @@
 """Times a thousand 4 MB snapshots beside their joined file, and converts a series of a million
 files, with only 256 open at once. Run it in an empty folder that has 13 GB free, with the built
 program's path in PROGRAM."""
-import os, pathlib, random, resource, shutil, subprocess, time
+import os, pathlib, resource, shutil, subprocess
+from jobs import Job, rng
 
 resource.setrlimit(resource.RLIMIT_NOFILE, (256, 256))
-rng = random.Random(1)
 
 
-def convert(source, *options):
+def convert(job, memory):
     """Returns the seconds that it took, its peak memory in MiB and the output's checksum."""
-    os.sync()
-    start = time.monotonic()
-    child = subprocess.Popen([os.environ["PROGRAM"], "run", source, "out", *options], stdout=subprocess.DEVNULL)
-    _, child.returncode, usage = os.wait4(child.pid, 0)
-    seconds = time.monotonic() - start
-    assert child.returncode == 0
+    run = job.run(memory)
     checksum = subprocess.check_output(["cksum", "out"])
     os.remove("out")
-    return seconds, usage.ru_maxrss / 1024, checksum
+    return run.seconds, run.peak_mib, checksum
 
 
 for count, lat, lon, budgets in [(1000, 721, 1440, ["1G", "256M", "32M"]), (1_000_000, 2, 3, ["1M"])]:
@@ -29,10 +24,9 @@ for count, lat, lon, budgets in [(1000, 721, 1440, ["1G", "256M", "32M"]), (1_00
             joined.write(snapshot)
             pathlib.Path(f"steps/{index}").write_bytes(snapshot)
 
+    job = Job(f"time={count},lat={lat},lon={lon}", 4, "time=1,lat,lon", "lat=1,lon=1,time")
     for memory in budgets:
-        options = ["--shape", f"time={count},lat={lat},lon={lon}", "--value-size", "4", "--from", "time=1,lat,lon",
-                   "--to", "lat=1,lon=1,time", "--memory", memory]
-        rounds = [(convert("in", *options), convert("steps/#", *options, "--split", "time=1")) for _ in range(3)]
+        rounds = [(convert(job, memory), convert(job._replace(lengths=[1]), memory)) for _ in range(3)]
         assert len({checksum for runs in rounds for _, _, checksum in runs}) == 1
         one, series = ("{:.1f} s, {:.0f} MiB".format(*min(runs)) for runs in zip(*rounds))
         print(f"{count} files, --memory {memory}: joined {one}; series {series}", flush=True)
