@@ -41,6 +41,7 @@ fn Stamp.of(file: io.File) -> Stamp {
 // Checks each of the input's files in turn.
 pub fn open(names: Names, margins: Margins, plan: Plan) -> Input {
   claim never uses files except [files.read]
+  claim if succeeds and names is :one(_) { result.stamps.size == 1 }
   claim if succeeds and names is :series(_) { result.stamps.size == plan.input_files() }
   claim if succeeds {
     open_checked.calls.size == result.stamps.size and open_checked never failed
