@@ -46,6 +46,7 @@ pub fn cheapest(
 
   var last = 0, lowest = F64.infinity()
   while nearest_unsettled(arrivals) is some(at) and arrivals[at].cost < lowest {
+    // A way with no pass before it reads the old layout, so tracing any way back ends there.
     invariant every arrival in arrivals { arrival.is_reached_from(from) }
 
     arrivals[at].is_settled = true
@@ -65,6 +66,7 @@ pub fn cheapest(
 
   var route: List<Pass> = [Pass { source: Source(arrivals[last].layout), to, block: nodes[last] }]
   while arrivals[last].previous is some(previous) {
+    // The route is built from its end, so each pass writes what the one listed before it reads.
     invariant route.size >= 1 and route[0].to == to
     invariant route[route.size - 1].source.given == arrivals[last].layout
     invariant every i in 1..route.size { route[i].to == route[i - 1].source.given }

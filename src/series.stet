@@ -163,9 +163,7 @@ pub fn Split.each_part<E>(self, region: Region, visit: fn(Region) fails E) -> Vi
     current = @file_at(rest.start[@axis])
     if @end(current) >= rest.end(@axis) { break }
 
-    spec whole = rest
     front = rest.split_off_front(@axis, @end(current))
-    proof shapes.split_loses_nothing(whole, front, rest, @axis)
     prove @is_in_file(front, current)
     one = visit_one(front, visit)
     visited = proof_only(visited + one)

@@ -192,11 +192,6 @@ pub fn each_block<E>(
   first: Shape = List.filled_by(array.size, axis => min(length_at(axis, 0), array[axis]))
   var region = Region.whole(first), visited: Visited = proof_only([])
   loop {
-    invariant is_block(region, array)
-    invariant every axis in 0..array.size {
-      region.shape[axis] <= length_at(axis, region.start[axis])
-    }
-
     invariant every point: Point {
       visited.count(each => each.holds(point))
         == Int(is_in_array(point, array) and side(point, region, order) < 0)
